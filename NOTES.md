@@ -1,0 +1,43 @@
+# Notes
+
+## Open questions
+- **Can a second contact make up for a miscopy in the first?** The brief says that two stations score together only once, so only one contact between them gives points: the first in which either of them scores. If only one of them copied it correctly, the other can't win the point back later. If both miscopied it, nothing was scored, and their next contact can count.
+- **Who pays for a miscopied callsign?** The brief only spares the other operator from a miscopied *number*. With a wrong callsign the logs don't agree on who was there, so the contact is missing for both. Each is told what probably happened.
+- **Which entries pair, if one could pair with several?** Those whose numbers agree best, then those closest in time, then the earliest. If one choice blames one operator and the other choice blames the other, the logs can't say who was right, and the times decide.
+- **May managers see logs before closing?** No, since in a club they're usually competing too.
+
+## Rules that always hold
+Who may do what:
+- A visitor can only join, sign in or reset a password.
+- An operator is anyone who is signed in. They see every contest and who has entered it, enter one station in each, and keep its log. Once a contest is closed, they see its standings and every station's checked log.
+- A manager is an operator who also announces, edits and closes contests, takes a station out of one, and invites or disables operators.
+- An admin is a manager who also gives out roles.
+
+Logs:
+- Until the logs are closed, nobody sees anything of my log but me, not even how long it is.
+- Nobody but me adds to my log, corrects it or deletes from it.
+- Once the logs are closed, nothing about that contest changes: no log, station, setting or result. It can't be reopened.
+- Only a manager announces, edits or closes a contest.
+- Nobody enters a station in my name, and no two stations in a contest have the same callsign.
+
+Scoring:
+- A contact scores only if both stations logged each other, within the contest's few minutes.
+- Each entry pairs with at most one other.
+- Two stations score together only once.
+- A miscopied number costs only the operator who copied it wrong.
+- Every entry that doesn't score is called missing, miscopied or repeated, with the reason.
+
+## Other rules
+- A contact is worth one point to each operator who copied it correctly. There are no penalties, and stations with equal points share a place.
+- The manager chooses how far apart two entries' times may be, from 1 to 15 minutes. It's 3 unless they change it, and a gap of exactly that much still pairs.
+- An entry that comes after the contact that counted with the same station is repeated, whatever else is wrong with it.
+- Logs are kept in UTC, to the minute. An entry with no time gets the server's.
+- An entry's time has to be within the contest's hours, including their last minute, and at most 5 minutes ahead of the server's clock. Entries can be added and corrected from the start until the logs are closed, so a paper log can be typed in afterward.
+- A contest lasts less than 24 hours. It may be announced after it has happened. Once it has begun and someone has entered, its hours can only be made longer.
+- A manager can close the logs at any time after the start, and is warned if the contest is still on or someone hasn't finished.
+- Marking a log as finished only tells the manager. It can still be corrected until the logs are closed.
+- A contest can be deleted only if it's open and nobody has ever entered it.
+- A station that's withdrawn isn't checked or ranked, and frees its callsign. Its log is kept, stays private even after closing, and comes back if the operator enters again.
+- A callsign has 3 to 12 letters, digits and slashes, with at least one letter and one digit. Case and surrounding spaces don't matter. An operator can correct theirs until the logs are closed.
+- Any callsign but your own can be logged, whether or not that station has entered.
+- Serial numbers go from 1 to 9999, and needn't be in order. A log holds up to 1,000 entries.
