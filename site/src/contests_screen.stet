@@ -1,0 +1,37 @@
+// The first screen, with the contests that are open and those that are over.
+import ../../src/contests { ListedContest }
+import ./contest_parts { PhaseBadge, schedule }
+import ./layout { Shell }
+import ./welcome { HowItWorks }
+
+view ContestsScreen() at "/" in Shell {
+  live listed = await Server.contests.list()
+  live open = @listed.filter(it => it.contest.closed_at is none).reversed()
+
+  <title>"Contests"</title>
+  <main class="flow">
+    <header><h1>"Contests"</h1></header>
+    if @open.is_empty() {
+      <p class="empty">"No contest is coming up."</p>
+    }
+    <ul class="contest-cards">
+      for item in @open key item.contest.id { <ContestCard listed={item}/> }
+    </ul>
+    <section>
+      <h2>"How it works"</h2>
+      <HowItWorks/>
+    </section>
+  </main>
+}
+
+view ContestCard(listed: ListedContest) {
+  live contest = listed.contest
+
+  <li class="card stack">
+    <div class="row">
+      <h2>{@contest.details.title}</h2>
+      <PhaseBadge contest={@contest}/>
+    </div>
+    <p class="muted">{schedule(@contest.details)}</p>
+  </li>
+}
