@@ -33,6 +33,10 @@
 .contest-cards:empty { display: none }
 .contest-cards > li { position: relative; margin: 0; --gap: .5rem }
 .contest-cards .row { justify-content: space-between }
+.contest-cards h2 a { color: inherit; text-decoration: none }
+.contest-cards h2 a::after { content: ""; position: absolute; inset: 0 }
+.contest-cards > li:hover { border-color: var(--ring) }
+.briefing .notes { white-space: pre-line; overflow-wrap: anywhere }
 .on-air::before { content: ""; width: .5em; height: .5em; border-radius: 50%; background: currentColor }
 
 .steps {

@@ -1,6 +1,26 @@
 // Who may see and do what. Queries and mutations get their rows from these functions, and don't
 // test the user themselves.
+import calls
 import server/backend { User }
+import ../share/contest { Contest }
 import ./roles { Role }
+import ./state { State }
 
 pub fn is_manager(user: User) -> Bool { user.role >= Role.manager.rank() }
+
+// Everyone who is signed in may see every contest.
+pub fn contest(db: State, id: Int) -> Contest {
+  saved = db.contests.get(id)
+    else fail calls.not_found("There's no such contest. It may have been deleted.")
+  saved.shown(id)
+}
+
+// Every change to a contest, its stations or its logs begins here.
+pub fn open_contest(db: State, id: Int) -> Contest {
+  found = contest(db, id)
+  if found.closed_at is not none {
+    fail calls.forbidden("The logs have been closed, so nothing in this contest can be changed.")
+  }
+
+  found
+}

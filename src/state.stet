@@ -19,6 +19,7 @@ pub type State {
   // By user id. Others are shown these, and not email addresses.
   pub names: store.Table<Text, UserName> = store.Table(),
   pub contests: store.Table<Int, SavedContest> = store.Table(),  // by id
+  pub last_contest_id: Int = 0,  // A deleted contest's id isn't used again.
 }
 
 pub State is store.Tables
@@ -42,7 +43,7 @@ pub State is saved_state.Stored {
   // This runs after every change, and nothing is saved if a rule is broken. Each `proved require`
   // has `stet prove` show that no mutation can break that rule.
   fn rules(before: State, after: State, edit tx: saved_state.Tx) {
-    State { names, contests } = after
+    State { names, contests, last_contest_id: _ } = after
     is_manager = tx.role >= Role.manager.rank()
 
     only_own_name = names.all_changes(before.names, (user_id, _, _) => user_id == tx.user_id)
@@ -52,5 +53,10 @@ pub State is saved_state.Stored {
     kept_by_manager =
       tx.keeps_rule("only a manager announces, edits or closes a contest", by_manager)
     proved require kept_by_manager
+
+    only_open_contests =
+      contests.all_old_rows(before.contests, contest => contest.closed_at is none)
+    kept_closed = tx.keeps_rule("a closed contest is never changed or reopened", only_open_contests)
+    proved require kept_closed
   }
 }

@@ -3,10 +3,12 @@
 import ./contests { sprint }
 
 const open = 1
+const closed = 2
 
 fn sample_state() -> State {
   var sample = State {}
   sample.contests.insert(open, SavedContest { details: sprint })
+  sample.contests.insert(closed, SavedContest { details: sprint, closed_at: sprint.ends })
   sample
 }
 
@@ -33,4 +35,10 @@ test "only a manager announces, edits or closes a contest" {
   expect broken_rule("meg", db => db.contests.put(id, changed)) is none
   expect broken_rule("ann", db => db.contests.put(id, changed)) == rule
   expect broken_rule("ann", db => db.contests.remove(open)) == rule
+}
+
+test "a closed contest is never changed or reopened" {
+  rule = "a closed contest is never changed or reopened"
+  expect broken_rule("meg", db => db.contests.put(closed, SavedContest { details: sprint })) == rule
+  expect broken_rule("meg", db => db.contests.remove(closed)) == rule
 }

@@ -3,7 +3,9 @@ import calls { CallError }
 import site
 import ./layout { Layout }
 import ./account_screen
+import ./contest_screen
 import ./contests_screen
+import ./manage_screens
 import ./people_screen
 import ./reset_screens
 import ./welcome { Welcome }

@@ -27,3 +27,25 @@ pub view PhaseBadge(contest: Contest) {
 pub fn schedule(details: Details) -> Text {
   "{locale.moment_date(details.starts, zone: "UTC")} · {details.hours()}"
 }
+
+// A contest's title and hours, with the screen's buttons beside them.
+pub view ContestHeader(contest: Contest, children: view()) {
+  <header>
+    <hgroup>
+      <div class="row"><h1>{contest.details.title}</h1><PhaseBadge contest={contest}/></div>
+      <p>{schedule(contest.details)}</p>
+    </hgroup>
+    children()
+  </header>
+}
+
+pub view Briefing(details: Details) {
+  <section class="briefing">
+    <h2>"About this contest"</h2>
+    if not details.notes.is_blank() { <p class="notes">{details.notes}</p> }
+    <p class="muted">
+      "It starts at {locale.date_time(details.starts)}, your time. "
+      "Two entries pair if their times are at most {details.tolerance.with_noun("minute", "minutes")} apart."
+    </p>
+  </section>
+}

@@ -1,16 +1,24 @@
 // The first screen, with the contests that are open and those that are over.
+import icons { Icon }
+import ../../src/account
 import ../../src/contests { ListedContest }
 import ./contest_parts { PhaseBadge, schedule }
 import ./layout { Shell }
 import ./welcome { HowItWorks }
 
 view ContestsScreen() at "/" in Shell {
+  live me = await Server.account.me()
   live listed = await Server.contests.list()
   live open = @listed.filter(it => it.contest.closed_at is none).reversed()
 
   <title>"Contests"</title>
   <main class="flow">
-    <header><h1>"Contests"</h1></header>
+    <header>
+      <h1>"Contests"</h1>
+      if @me.is_manager {
+        <a class="button primary" href="/announce"><Icon name={icons.plus}/>"Announce a contest"</a>
+      }
+    </header>
     if @open.is_empty() {
       <p class="empty">"No contest is coming up."</p>
     }
@@ -29,7 +37,7 @@ view ContestCard(listed: ListedContest) {
 
   <li class="card stack">
     <div class="row">
-      <h2>{@contest.details.title}</h2>
+      <h2><a href="/contests/{@contest.id}">{@contest.details.title}</a></h2>
       <PhaseBadge contest={@contest}/>
     </div>
     <p class="muted">{schedule(@contest.details)}</p>
