@@ -4,7 +4,7 @@ import calls
 import server/backend { User }
 import ../share/contest { Contest }
 import ./roles { Role }
-import ./state { State }
+import ./state { SavedStation, State }
 
 pub fn is_manager(user: User) -> Bool { user.role >= Role.manager.rank() }
 
@@ -23,4 +23,12 @@ pub fn open_contest(db: State, id: Int) -> Contest {
   }
 
   found
+}
+
+pub fn own_station(db: State, user_id: Str, contest_id: Int) -> SavedStation {
+  if db.stations.get((contest_id, user_id)) is some(station) and station.status is not :withdrawn {
+    return station
+  }
+
+  fail calls.forbidden("You haven't entered this contest, or your station has been withdrawn.")
 }

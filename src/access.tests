@@ -5,6 +5,7 @@ import ./account { joined, signed_in }
 import ./contests { sprint }
 import ./main { play }
 import ./people { invited }
+import ./stations
 import ./manage
 
 // This fails if a user can see or change what's another's, or use what's only for staff. It finds
@@ -15,6 +16,7 @@ test "each route keeps users apart" with scenarios {
     :shared("/_calls/account/join"),
     :shared("/_calls/reset/*"),
     :shared("/_calls/contests/*"),
+    :shared("/_calls/stations/roster"),
   ])
 }
 
@@ -46,7 +48,8 @@ fn set_up_users(name: Str) -> Customer {
   expect signed_out.post("/_calls/sign_out", "").status() == 204
   ((clerk, _), (leaver, leaver_id)) =
     (invited("clerk-{name}", :manager), invited("left-{name}", :manager))
-  _ = admin.send(Server.manage.announce(sprint))
+  contest_id = admin.send(Server.manage.announce(sprint))
+  user.send(Server.stations.enter(contest_id, "W1AW"))
   Customer {
     people: [user],
     staff: [copy admin, copy clerk],  // They may see every user's data.

@@ -17,7 +17,7 @@ pub fn announced(details: Details = sprint) -> Int {
 test "a manager announces a contest in their own time zone, and operators see it in UTC"
     with test_tabs {
   play(() => {
-    (tab, anns_tab) = (open_blank_tab(), joined("ann").open_tab("/"))
+    tab = open_blank_tab()
     tab.set_time_zone("America/New_York")
     tab.visit("/")
     sign_in_by_form(tab, "admin", "a-password")
@@ -33,16 +33,17 @@ test "a manager announces a contest in their own time zone, and operators see it
     tab.click("Announce")
     expect tab.address() == "/contests/1"
       and tab.has_text(css(".briefing"), "at most 3 minutes apart")
-    expect becomes_true(15s, () => anns_tab.is_visible("Mar 1, 2027 · 23:30–01:00 UTC"))
-    expect not anns_tab.is_visible("Announce a contest")
+    expect tab.is_visible("Mar 1, 2027 · 23:30–01:00 UTC")
   })
 }
 
 test "open contests are listed soonest first, and their badges follow the clock" with test_tabs {
   play(() => {
     _ = announced(Details { title: "Later", starts: today_at("09:05"), ends: today_at("09:10") })
-    _ = announced(sprint)
     tab = joined("ann").open_tab("/")
+    _ = announced(sprint)
+    expect becomes_true(15s, () => tab.is_visible("Mar 1, 2027 · 07:00–08:30 UTC"))
+    expect not tab.is_visible("Announce a contest")
     expect tab.texts(css(".contest-cards h2")) == ["Monday Sprint", "Later"]
     expect tab.texts(css(".phase")) == ["Logs due", "Coming up"]
     wait(6m)

@@ -3,6 +3,7 @@
 import server/members
 import server/saved_state
 import server/store
+import ../share/callsign { Callsign }
 import ../share/contest { Contest, Details }
 import ./roles { Role }
 
@@ -15,14 +16,52 @@ pub fn SavedContest.shown(self, id: Int) -> Contest {
   Contest { id, details: @details, closed_at: @closed_at }
 }
 
+// A withdrawn station keeps its row, so that its log still belongs to something.
+pub type StationStatus = logging | finished | withdrawn
+
+pub data SavedStation { call: Callsign, status: StationStatus }
+
+// A contest's id, and an operator's user id.
+pub type StationKey = (Int, Text)
+
+pub data StationIndexes { call: store.Index<(Int, Text)> }
+
+pub StationIndexes is store.Indexes<StationKey, SavedStation> {
+  fn add_keys(edit self, key: StationKey, station: SavedStation) {
+    if station.status is not :withdrawn { @call.add_unique((key.0, station.call)) }
+  }
+}
+
 pub type State {
   // By user id. Others are shown these, and not email addresses.
   pub names: store.Table<Text, UserName> = store.Table(),
   pub contests: store.Table<Int, SavedContest> = store.Table(),  // by id
   pub last_contest_id: Int = 0,  // A deleted contest's id isn't used again.
+  pub stations: store.Table<StationKey, SavedStation, store.InMemory, StationIndexes> =
+    store.Table(),
 }
 
 pub State is store.Tables
+
+pub fn State.is_open(self, contest_id: Int) -> Bool {
+  @contests.get(contest_id) is some(contest) and contest.closed_at is none
+}
+
+// The stations that are taking part in a contest, by their operators' ids.
+pub fn State.stations_in(self, contest_id: Int) -> Map<Text, SavedStation> {
+  var found = Map<Text, SavedStation>()
+  for row in @stations.all().under(contest_id) {
+    station = row.value()
+    if station.status is not :withdrawn { found[row.key().1] = station }
+  }
+
+  found
+}
+
+pub fn State.operator_of(self, contest_id: Int, call: Str) -> Text? {
+  (key, _) = try @stations.find(it => it.call, (contest_id, call))
+  key.1
+}
 
 pub const database = saved_state.Database<State>.new()
 
@@ -43,7 +82,7 @@ pub State is saved_state.Stored {
   // This runs after every change, and nothing is saved if a rule is broken. Each `proved require`
   // has `stet prove` show that no mutation can break that rule.
   fn rules(before: State, after: State, edit tx: saved_state.Tx) {
-    State { names, contests, last_contest_id: _ } = after
+    State { names, contests, last_contest_id: _, stations } = after
     is_manager = tx.role >= Role.manager.rank()
 
     only_own_name = names.all_changes(before.names, (user_id, _, _) => user_id == tx.user_id)
@@ -58,5 +97,28 @@ pub State is saved_state.Stored {
       contests.all_old_rows(before.contests, contest => contest.closed_at is none)
     kept_closed = tx.keeps_rule("a closed contest is never changed or reopened", only_open_contests)
     proved require kept_closed
+
+    stations_in_time = stations.all_changes(before.stations, (key, _, _) => before.is_open(key.0))
+    kept_stations_in_time = tx.keeps_rule("no station changes after closing", stations_in_time)
+    proved require kept_stations_in_time
+
+    only_own_station = stations.all_changes(before.stations, (key, was, now) => {
+      is_taken_out = was is some(station)
+        and now == SavedStation { call: station.call, status: :withdrawn }
+      key.1 == tx.user_id or (is_manager and is_taken_out)
+    })
+
+    kept_own_station = tx.keeps_rule(
+      "only its operator changes a station, but a manager can take it out",
+      only_own_station,
+    )
+    proved require kept_own_station
+
+    none_entered = contests.all_changes(before.contests, (id, _, now) => {
+      now is not none or stations.count_under(id) == 0
+    })
+
+    kept_entered = tx.keeps_rule("a contest that someone has entered isn't deleted", none_entered)
+    proved require kept_entered
   }
 }

@@ -4,11 +4,13 @@ import ./contests { sprint }
 
 const open = 1
 const closed = 2
+const anns_station = SavedStation { call: "W1AW", status: :logging }
 
 fn sample_state() -> State {
   var sample = State {}
   sample.contests.insert(open, SavedContest { details: sprint })
   sample.contests.insert(closed, SavedContest { details: sprint, closed_at: sprint.ends })
+  for id in [open, closed] { sample.stations.insert((id, "ann"), anns_station) }
   sample
 }
 
@@ -41,4 +43,27 @@ test "a closed contest is never changed or reopened" {
   rule = "a closed contest is never changed or reopened"
   expect broken_rule("meg", db => db.contests.put(closed, SavedContest { details: sprint })) == rule
   expect broken_rule("meg", db => db.contests.remove(closed)) == rule
+}
+
+test "no station changes after closing" {
+  rule = "no station changes after closing"
+  station = SavedStation { call: "K2BO", status: :logging }
+  expect broken_rule("bo", db => db.stations.put((open, "bo"), station)) is none
+  expect broken_rule("bo", db => db.stations.put((each(closed, 9), "bo"), station)) == rule
+  expect broken_rule("ann", db => db.stations.remove((closed, "ann"))) == rule
+}
+
+test "only its operator changes a station, but a manager can take it out" {
+  rule = "only its operator changes a station, but a manager can take it out"
+  withdrawn = SavedStation { ..anns_station, status: :withdrawn }
+  expect broken_rule(each("ann", "meg"), db => db.stations.put((open, "ann"), withdrawn)) is none
+  expect broken_rule("bo", db => db.stations.put((open, "ann"), withdrawn)) == rule
+
+  renamed = SavedStation { call: "W1AX", status: :logging }
+  expect broken_rule("meg", db => db.stations.put((open, each("ann", "bo")), renamed)) == rule
+}
+
+test "a contest that someone has entered isn't deleted" {
+  expect broken_rule("meg", db => db.contests.remove(open))
+    == "a contest that someone has entered isn't deleted"
 }

@@ -1,0 +1,102 @@
+import calls { Edit, Seen }
+import tasks
+import server/scenarios { TestClient, wait }
+import ../share/contest { Details }
+import ./account { joined }
+import ./contests { sprint, today_at }
+import ./main { play }
+import ./manage { announced, manager }
+
+with scenarios
+
+// Has someone join the club and enter a contest.
+pub fn entered(name: Str, contest_id: Int, call: TypedCall) -> TestClient {
+  operator = joined(name)
+  operator.send(Server.stations.enter(contest_id, call))
+  operator
+}
+
+fn calls_in(contest_id: Int) -> List<Text> {
+  manager().send(Server.stations.roster(contest_id)).map(it => Text(it.station.call))
+}
+
+test "of several people who enter with one callsign at once, just one gets it" {
+  play(() => {
+    simulate(only: [], () => {
+      id = announced()
+      people = ["ann", "bo", "cy"].map(name => joined(name))
+      spellings: List<TypedCall> = ["W1AW", "w1aw", " W1aw "]
+      replies =
+        tasks.map_index(3, i => people[i].post_call(Server.stations.enter(id, spellings[i])))
+      expect replies.count(reply => reply.status() == 200) == 1
+      expect replies.count(reply => reply.contains("Someone else has entered as W1AW.")) == 2
+      expect calls_in(id) == ["W1AW"]
+    })
+  })
+}
+
+test "an operator has one station in a contest, whose callsign they can correct" {
+  play(() => {
+    (first, second) = (announced(), announced())
+    ann = entered("ann", first, "W1AX")
+    ann.send(Server.stations.set_finished(first, true))
+    ann.send(Server.stations.enter(first, "W1AW"))
+    expect calls_in(first) == ["W1AW"] and ann.send(Server.stations.roster(first))[0].is_finished
+    expect calls_in(second) == [] and ann.send(Server.stations.usual_call()) == "W1AW"
+
+    ann.send(Server.stations.enter(second, "W1AW/P"))
+    expect ann.send(Server.stations.usual_call()) == "W1AW/P"
+  })
+}
+
+test "a manager takes out a station, which frees its callsign" {
+  play(() => {
+    id = announced()
+    (mal, ann) = (entered("mal", id, "W1AW"), joined("ann"))
+    removal = Server.manage.remove_station(id, Seen.of(Station { call: "W1AW", operator: "mal" }))
+    expect ann.send(removal) fails e and e.kind is :forbidden
+    manager().send(removal)
+    expect mal.send(Server.stations.set_finished(id, true)) fails e
+      and e.message == "You haven't entered this contest, or your station has been withdrawn."
+
+    // A second press, from a screen that's out of date, mustn't take out the callsign's new holder.
+    ann.send(Server.stations.enter(id, "W1AW"))
+    expect manager().send(removal) fails e and e.code == "changed_elsewhere"
+    expect calls_in(id) == ["W1AW"]
+  })
+}
+
+test "a contest that someone has entered can't be deleted, even if they've withdrawn" {
+  play(() => {
+    id = announced()
+    ann = entered("ann", id, "W1AW")
+    ann.send(Server.stations.withdraw(id))
+    expect calls_in(id) == []
+    expect manager().send(Server.manage.delete(Seen.of(ann.send(Server.contests.one(id))))) fails e
+      and e.message == "Someone has entered this contest, so it can't be deleted."
+  })
+}
+
+test "once a contest has begun with a station in it, its hours can only be made longer" {
+  play(() => {
+    planned = Details { ..sprint, starts: today_at("10:00"), ends: today_at("11:00") }
+    moved = Details { ..sprint, starts: today_at("09:10"), ends: today_at("10:00") }
+    (meg, id) = (manager(), announced(planned))
+    _ = entered("ann", id, "W1AW")
+    _ = meg.send(Server.manage.update(id, Edit.of(planned, moved)))
+
+    wait(10m)
+    for shorter in [
+      Details { ..moved, starts: today_at("09:11") },
+      Details { ..moved, ends: today_at("09:59") },
+    ] {
+      expect meg.send(Server.manage.update(id, Edit.of(moved, shorter))) fails e
+        and e.message == "The contest has begun, so its hours can only be made longer."
+    }
+
+    _ = meg.send(Server.manage.update(id, Edit.of(moved, Details {
+      ..moved,
+      ends: today_at("10:30"),
+    })))
+  })
+}
