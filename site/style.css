@@ -39,6 +39,17 @@
 .briefing .notes { white-space: pre-line; overflow-wrap: anywhere }
 .on-air::before { content: ""; width: .5em; height: .5em; border-radius: 50%; background: currentColor }
 
+/* An open contest */
+.call { font-family: var(--font-log); font-weight: 600; letter-spacing: .02em }
+.call-input { font-family: var(--font-log); text-transform: uppercase }
+.desk { display: grid; grid-template-columns: minmax(0, 1fr) 18rem; gap: 2.5rem; align-items: start }
+.desk > aside { --gap: 1.75rem }
+.desk > aside > section { display: grid; gap: .5rem }
+.enter form { max-width: 18rem }
+.station-bar { display: flex; flex-wrap: wrap; align-items: center; gap: .5rem }
+.station-bar h2 { margin-inline-end: auto }
+@media (width < 60rem) { .desk { grid-template-columns: minmax(0, 1fr) } }
+
 .steps {
   display: grid;
   grid-template-columns: repeat(auto-fit, minmax(min(17rem, 100%), 1fr));

@@ -2,7 +2,9 @@
 // test the user themselves.
 import calls
 import server/backend { User }
+import server/private_rows { Private }
 import ../share/contest { Contest }
+import ../share/entry { Entry }
 import ./roles { Role }
 import ./state { SavedStation, State }
 
@@ -31,4 +33,28 @@ pub fn own_station(db: State, user_id: Str, contest_id: Int) -> SavedStation {
   }
 
   fail calls.forbidden("You haven't entered this contest, or your station has been withdrawn.")
+}
+
+// ## Logs
+// Managers get no more than anyone else here, since they may be competing too.
+
+// The user's entries in a contest, by their numbers.
+pub fn own_log(db: State, user: User, contest_id: Int) -> Map<Int, Entry> {
+  var log = Map<Int, Entry>()
+  for row in db.entries.all().under((contest_id, user.id)) {
+    log[row.key().2] =
+      read_own(user, row.value()) else panic("a log has only its operator's entries")
+  }
+
+  log
+}
+
+pub fn own_entry(db: State, user: User, contest_id: Int, number: Int) -> Entry? {
+  read_own(user, try db.entries.get((contest_id, user.id, number)))
+}
+
+pub fn read_own(user: User, stored: Private<Entry>) -> Entry? {
+  claim (result is not none) == (stored.owner == user.id)
+
+  stored.read(private_rows.read_as(user.id))
 }

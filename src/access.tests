@@ -1,12 +1,15 @@
+import calls { Edit, Seen }
 import server/access_test { Customer }
-import server/scenarios { anonymous }
+import server/scenarios { TestClient, anonymous }
 import server/two_worlds
+import ../share/entry { TypedEntry }
 import ./account { joined, signed_in }
 import ./contests { sprint }
+import ./logs { logging }
 import ./main { play }
+import ./manage { announced }
 import ./people { invited }
-import ./stations
-import ./manage
+import ./stations { entered }
 
 // This fails if a user can see or change what's another's, or use what's only for staff. It finds
 // each export by itself, so only what the app is meant to share is listed here.
@@ -17,6 +20,9 @@ test "each route keeps users apart" with scenarios {
     :shared("/_calls/reset/*"),
     :shared("/_calls/contests/*"),
     :shared("/_calls/stations/roster"),
+    // A contest is everyone's. These routes act on the caller's own station or log in it.
+    :shared_input("/_calls/logs/*", "contest_id"),
+    :shared_input("/_calls/stations/*", "contest_id"),
   ])
 }
 
@@ -35,6 +41,35 @@ test "only staff can tell what a member's email address is" with scenarios {
   })
 }
 
+// Bo is the station that Ann logs, and the admin is the contest's manager. Bo goes on logging after
+// she has, so that the test would notice if that told him anything.
+test "nobody can tell that an operator has logged a contact" with scenarios {
+  set_time_limit(5m)
+  two_worlds.run(play, worlds => {
+    (admin, id) = (signed_in("admin"), announced())
+    (ann, bo) = (entered("ann", id, "W1AW"), entered("bo", id, "K2BO"))
+    _ = worlds.secretly(
+      owner: ann,
+      outsiders: [copy bo, copy admin, anonymous()],
+      () => ann.post_call(logging(id, "07:10", "K2BO", 1, 1)),
+    )
+
+    admin.send(Server.stations.enter(id, "N3CY"))
+    for outsider in [bo, copy admin] { use_log(outsider, id) }
+    _ = admin.send(Server.manage.announce(sprint))
+  })
+}
+
+// Logs two contacts, corrects one and deletes the other.
+fn use_log(operator: TestClient, contest_id: Int) {
+  for _ in 0..2 { operator.send(logging(contest_id, "07:10", "W1AW", 1, 1)) }
+  log = operator.send(Server.logs.mine(contest_id))
+  typed = log[1].entry.typed()
+  change = Edit.of(typed, TypedEntry { ..typed, heard: 2 })
+  _ = operator.send(Server.logs.correct(contest_id, log[1].number, change))
+  operator.send(Server.logs.delete(contest_id, Seen.of(log[0])))
+}
+
 // List what a lower role may use after `except`, so that a route that's added later is refused too.
 const only_for_admins = """
   /_calls/people/* except /_calls/people/list /_calls/people/invite /_calls/people/withdraw
@@ -49,7 +84,8 @@ fn set_up_users(name: Str) -> Customer {
   ((clerk, _), (leaver, leaver_id)) =
     (invited("clerk-{name}", :manager), invited("left-{name}", :manager))
   contest_id = admin.send(Server.manage.announce(sprint))
-  user.send(Server.stations.enter(contest_id, "W1AW"))
+  user.send(Server.stations.enter(contest_id, "K4DI"))
+  use_log(user, contest_id)
   Customer {
     people: [user],
     staff: [copy admin, copy clerk],  // They may see every user's data.

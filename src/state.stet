@@ -1,10 +1,12 @@
 // What the server saves, and the rules that every change follows. Rows are held in memory, and each
 // change is synced to a log on disk before the reply is sent.
 import server/members
+import server/private_rows { Private }
 import server/saved_state
 import server/store
 import ../share/callsign { Callsign }
 import ../share/contest { Contest, Details }
+import ../share/entry { Entry }
 import ./roles { Role }
 
 pub type UserName = Text
@@ -32,6 +34,9 @@ pub StationIndexes is store.Indexes<StationKey, SavedStation> {
   }
 }
 
+// A contest's id, an operator's user id, and the entry's number in that log.
+pub type EntryKey = (Int, Text, Int)
+
 pub type State {
   // By user id. Others are shown these, and not email addresses.
   pub names: store.Table<Text, UserName> = store.Table(),
@@ -39,6 +44,8 @@ pub type State {
   pub last_contest_id: Int = 0,  // A deleted contest's id isn't used again.
   pub stations: store.Table<StationKey, SavedStation, store.InMemory, StationIndexes> =
     store.Table(),
+  // Only access.stet can look inside these.
+  pub entries: store.Table<EntryKey, Private<Entry>> = store.Table(),
 }
 
 pub State is store.Tables
@@ -82,7 +89,7 @@ pub State is saved_state.Stored {
   // This runs after every change, and nothing is saved if a rule is broken. Each `proved require`
   // has `stet prove` show that no mutation can break that rule.
   fn rules(before: State, after: State, edit tx: saved_state.Tx) {
-    State { names, contests, last_contest_id: _, stations } = after
+    State { names, contests, last_contest_id: _, stations, entries } = after
     is_manager = tx.role >= Role.manager.rank()
 
     only_own_name = names.all_changes(before.names, (user_id, _, _) => user_id == tx.user_id)
@@ -120,5 +127,16 @@ pub State is saved_state.Stored {
 
     kept_entered = tx.keeps_rule("a contest that someone has entered isn't deleted", none_entered)
     proved require kept_entered
+
+    entries_in_time = entries.all_changes(before.entries, (key, _, _) => before.is_open(key.0))
+    kept_entries_in_time = tx.keeps_rule("no log changes after closing", entries_in_time)
+    proved require kept_entries_in_time
+
+    only_own_log = entries.all_changes(before.entries, (key, _, now) => {
+      key.1 == tx.user_id and (now is none or now?.owner == tx.user_id)
+    })
+
+    kept_own_log = tx.keeps_rule("only its operator changes a log", only_own_log)
+    proved require kept_own_log
   }
 }

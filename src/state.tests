@@ -6,11 +6,19 @@ const open = 1
 const closed = 2
 const anns_station = SavedStation { call: "W1AW", status: :logging }
 
+fn entry_of(owner: Str, heard: entry.Serial = 2) -> Private<Entry> {
+  Private(owner, Entry { at: sprint.starts, worked: "N3CY", sent: 1, heard })
+}
+
 fn sample_state() -> State {
   var sample = State {}
   sample.contests.insert(open, SavedContest { details: sprint })
   sample.contests.insert(closed, SavedContest { details: sprint, closed_at: sprint.ends })
-  for id in [open, closed] { sample.stations.insert((id, "ann"), anns_station) }
+  for id in [open, closed] {
+    sample.stations.insert((id, "ann"), anns_station)
+    sample.entries.insert((id, "ann", 1), entry_of("ann", heard: 1))
+  }
+
   sample
 }
 
@@ -66,4 +74,21 @@ test "only its operator changes a station, but a manager can take it out" {
 test "a contest that someone has entered isn't deleted" {
   expect broken_rule("meg", db => db.contests.remove(open))
     == "a contest that someone has entered isn't deleted"
+}
+
+test "no log changes after closing" {
+  rule = "no log changes after closing"
+  number = each(1, 2)
+  expect broken_rule("ann", db => db.entries.put((open, "ann", number), entry_of("ann"))) is none
+  expect broken_rule("ann", db => db.entries.put((closed, "ann", number), entry_of("ann"))) == rule
+  expect broken_rule("ann", db => db.entries.remove((closed, "ann", 1))) == rule
+}
+
+test "only its operator changes a log" {
+  rule = "only its operator changes a log"
+  other = each("bo", "meg")
+  key: EntryKey = (open, "ann", each(1, 2))
+  expect broken_rule(other, db => db.entries.put(key, entry_of(each("ann", other)))) == rule
+  expect broken_rule(other, db => db.entries.remove((open, "ann", 1))) == rule
+  expect broken_rule("ann", db => db.entries.put(key, entry_of(other))) == rule
 }

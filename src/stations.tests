@@ -1,6 +1,7 @@
 import calls { Edit, Seen }
 import tasks
-import server/scenarios { TestClient, wait }
+import test_tabs { css }
+import server/scenarios { TestClient, becomes_true, wait }
 import ../share/contest { Details }
 import ./account { joined }
 import ./contests { sprint, today_at }
@@ -98,5 +99,54 @@ test "once a contest has begun with a station in it, its hours can only be made 
       ..moved,
       ends: today_at("10:30"),
     })))
+  })
+}
+
+// ## Through the page
+
+test "an operator enters, corrects their callsign, finishes and withdraws" with test_tabs {
+  play(() => {
+    id = announced()
+    _ = entered("bo", id, "K2BO")
+    tab = joined("ann").open_tab("/")
+    tab.click("Monday Sprint")
+    for (typed, answer) in [
+      ("ann", "Enter a callsign, such as W1AW."),
+      ("k2bo", "Someone else has entered as K2BO."),
+      ("w1ax", "Log of W1AX"),
+    ] {
+      tab.type("Your callsign", typed)
+      tab.click("Enter the contest")
+      expect tab.has_text(css("main"), answer)
+    }
+
+    tab.click("Station options")
+    tab.click("Correct my callsign")
+    tab.type("Your callsign", "AA1W")
+    tab.click("Save")
+    tab.click("My log is finished")
+    expect tab.texts(css(".roster .call")) == ["AA1W", "K2BO"] and tab.is_visible("2 stations")
+    expect tab.texts(css(".roster small")) == ["ann · log finished", "bo"]
+    expect not tab.is_visible("Take out K2BO") and not tab.is_visible("Edit contest")
+
+    tab.click("Contests")
+    expect tab.is_visible("2 stations") and tab.is_visible("You're in as AA1W")
+    tab.click("Monday Sprint")
+    tab.click("Station options")
+    tab.click("Withdraw my station")
+    tab.click("Withdraw")
+    expect tab.is_visible("1 station") and tab.value("Your callsign") == "AA1W"
+  })
+}
+
+test "an operator sees at once that a manager has taken out their station" with test_tabs {
+  play(() => {
+    id = announced()
+    (anns, megs) =
+      (entered("ann", id, "W1AW").open_tab("/contests/{id}"), manager().open_tab("/contests/{id}"))
+    megs.click("Take out W1AW")
+    megs.click("Take out")
+    expect megs.is_visible("Nobody has entered yet.")
+    expect becomes_true(15s, () => anns.is_visible("Enter this contest"))
   })
 }

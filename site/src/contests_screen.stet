@@ -41,5 +41,13 @@ view ContestCard(listed: ListedContest) {
       <PhaseBadge contest={@contest}/>
     </div>
     <p class="muted">{schedule(@contest.details)}</p>
+    <p class="row">
+      <span>{listed.station_count.with_noun("station", "stations")}</span>
+      if listed.my_call is some(call) {
+        <span>"You're in as " <span class="call">{call}</span></span>
+      } else {
+        <span class="primary">"Enter →"</span>
+      }
+    </p>
   </li>
 }

@@ -1,0 +1,33 @@
+// One line of a station's log.
+import json { Json }
+import ./callsign { Callsign, TypedCall }
+import ./contest { Minute }
+import ./utc
+
+pub type Serial = Int where 1 <= it <= max_serial, "Enter a number from 1 to 9999."
+
+pub const max_serial = 9999
+
+pub data Entry { at: Minute, worked: Callsign, sent: Serial, heard: Serial }
+
+// Whoever may see an entry may see all of it.
+pub Entry is Json
+
+// A blank time means now.
+pub type TypedTime = Text
+  where it.is_blank() or utc.read_clock(it) is not none, "Enter a time in UTC, such as 19:32."
+
+// An entry as it's typed into a form.
+pub data TypedEntry { call: TypedCall, sent: Serial, heard: Serial, time: TypedTime = "" }
+
+pub fn Entry.typed(self) -> TypedEntry {
+  TypedEntry {
+    call: TypedCall.of(Text(@worked)) else panic("a callsign can be typed"),
+    sent: @sent,
+    heard: @heard,
+    time: TypedTime.of(utc.clock(@at)) else panic("a clock can be read"),
+  }
+}
+
+// Serial numbers are written with three digits, as they're sent on the air.
+pub fn serial_text(serial: Serial) -> Text { serial.zero_pad(3) }

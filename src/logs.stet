@@ -1,0 +1,110 @@
+// An operator's own log. Nothing here reads anyone else's, so no answer can give one away.
+import calls { Edit, Seen }
+import server/backend { Tx, User }
+import server/private_rows { Private }
+import ../share/callsign
+import ../share/contest { Details, Minute }
+import ../share/entry { Entry, TypedEntry }
+import ../share/utc
+import ./access
+import ./state { State }
+
+// This bounds the work of checking the logs, and is far more than an evening's contacts.
+const max_entries = 1_000
+
+// How far ahead of the server's clock an operator's may be.
+const clock_allowance = 5m
+
+// Each log numbers its own entries, since a shared counter would show how busy the others are.
+pub data LoggedEntry { key number: Int, entry: Entry }
+
+// The newest entry comes first.
+export query mine(user: User, db: State, contest_id: Int) -> List<LoggedEntry> {
+  logged =
+    access.own_log(db, user, contest_id).map((number, entry) => LoggedEntry { number, entry })
+  logged.sorted_by(it => (it.entry.at, it.number)).reversed()
+}
+
+export mutation add(edit db: State, edit tx: Tx, contest_id: Int, typed: TypedEntry) {
+  entry = accepted(db, tx, contest_id, typed)
+  numbers = db.entries.all().under((contest_id, tx.user_id)).keys().map(key => key.2)
+  if numbers.size >= max_entries {
+    fail calls.invalid("Your log is full, with {max_entries.with_commas()} entries.")
+  }
+
+  number = (numbers.last() else 0) + 1
+  db.entries.insert((contest_id, tx.user_id, number), Private(tx.user_id, entry))
+}
+
+export mutation correct(
+  user: User,
+  edit db: State,
+  edit tx: Tx,
+  contest_id: Int,
+  number: Int,
+  change: Edit<TypedEntry>,
+) -> TypedEntry {
+  _ = access.open_contest(db, contest_id)
+  saved = access.own_entry(db, user, contest_id, number)
+    else fail calls.not_found("That entry has been deleted.")
+  entry = accepted(db, tx, contest_id, change.over(saved.typed()))
+  db.entries.put((contest_id, tx.user_id, number), Private(tx.user_id, entry))
+  entry.typed()
+}
+
+// allow(mass-assignment): the entry that was seen is only compared.
+export mutation delete(
+  user: User,
+  edit db: State,
+  edit tx: Tx,
+  contest_id: Int,
+  seen: Seen<LoggedEntry>,
+) {
+  _ = access.open_contest(db, contest_id)
+  number = seen.value.number
+  entry = access.own_entry(db, user, contest_id, number) else return
+  seen.check_unchanged(LoggedEntry { number, entry })
+  db.entries.remove((contest_id, tx.user_id, number))
+}
+
+// Returns the entry to save, or says why this operator can't log it.
+fn accepted(db: State, tx: Tx, contest_id: Int, typed: TypedEntry) -> Entry {
+  details = access.open_contest(db, contest_id).details
+  station = access.own_station(db, tx.user_id, contest_id)
+  if tx.now < details.starts {
+    fail calls.invalid("The contest hasn't started yet. It runs {details.hours()}.")
+  }
+
+  worked = callsign.from_typed(typed.call)
+  if worked == station.call {
+    fail calls.invalid("That's your own callsign.", field: "call")
+  }
+
+  Entry {
+    at: contact_time(details, typed.time, tx.now),
+    worked,
+    sent: typed.sent,
+    heard: typed.heard,
+  }
+}
+
+fn contact_time(details: Details, typed: Str, now: Moment) -> Minute {
+  claim if succeeds {
+    details.starts <= result <= details.ends and result <= now + clock_allowance
+  }
+
+  at = match utc.read_clock(typed) {
+    some(of_day) => utc.next(of_day, details.starts)
+    none => now.round_down(1m)
+  }
+
+  if not (details.starts <= at <= details.ends) {
+    fail calls.invalid("Enter a time within the contest, {details.hours()}.", field: "time")
+  }
+
+  if at > now + clock_allowance {
+    fail calls.invalid("That time hasn't come yet. It's {utc.clock(now)} UTC now.", field: "time")
+  }
+
+  Minute.of(at) else panic("it's a whole minute within the contest")
+}
