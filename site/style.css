@@ -48,6 +48,40 @@
 .enter form { max-width: 18rem }
 .station-bar { display: flex; flex-wrap: wrap; align-items: center; gap: .5rem }
 .station-bar h2 { margin-inline-end: auto }
+.figure { font-family: var(--font-log) }
+.correction { --column-width: 8rem }
+.log-summary, .log-summary span { display: flex; flex-wrap: wrap; align-items: center; gap: .35rem }
+.log-summary { justify-content: space-between; font-size: .875rem }
+
+/* The entry form looks like the front of a radio, in light mode too. */
+.entry-form {
+  display: grid;
+  grid-template-columns: 2fr 1fr 1fr 1.15fr auto;
+  gap: .75rem;
+  align-items: start;
+  max-width: none;
+  padding: 1.25rem;
+  border: 1px solid var(--border);
+  border-radius: calc(var(--radius) * 1.5);
+  background: var(--dial);
+}
+.entry-form > div { display: grid; gap: .375rem; min-width: 0 }
+.entry-form label { gap: .375rem; color: var(--muted-foreground); font-size: .8rem; line-height: 1rem }
+.entry-form input {
+  width: 100%;
+  height: 3rem;
+  background: #0c0a09;
+  color: var(--dial-glow);
+  font: 600 1.35rem var(--font-log);
+}
+.entry-form input::placeholder { font-weight: 400 }
+.entry-form > button { height: 3rem; margin-block-start: 1.375rem; padding-inline: 1.25rem }
+.entry-form :is(.advice, .form-error) { grid-column: 1 / -1 }
+.entry-form .advice { color: var(--muted-foreground); font-size: .875rem }
+@media (width < 40rem) {
+  .entry-form { grid-template-columns: repeat(3, 1fr); padding: 1rem }
+  .entry-form > :is(:first-child, button) { grid-column: 1 / -1; margin: 0; width: 100% }
+}
 @media (width < 60rem) { .desk { grid-template-columns: minmax(0, 1fr) } }
 
 .steps {

@@ -1,4 +1,5 @@
 import tasks
+import test_tabs { BrowserTab, css, role }
 import server/scenarios { TestClient, kill, start, wait }
 import ../share/callsign { TypedCall }
 import ../share/entry { Serial, TypedTime }
@@ -141,5 +142,116 @@ test "a contact is logged once, even if the server crashes or its disk fails" {
     start([])
     same_call.send(logging(id, "07:10", "K2BO", 1, 1))
     expect log_of(ann, id) == ["07:10 K2BO 1 1"]
+  })
+}
+
+// ## Through the page
+
+// Ann has entered as W1AW, and two other stations have too.
+fn anns_desk() -> BrowserTab {
+  id = announced(morning)
+  _ = (entered("bo", id, "K2BO"), entered("cy", id, "N3CY"))
+  entered("ann", id, "W1AW").open_tab("/contests/{id}")
+}
+
+// The log's columns have the same names as the form's fields.
+pub fn field(label: Str) -> Text { role(:field, label) }
+
+pub fn log_by_form(tab: BrowserTab, call: Str, heard: Str, time: Str = "") {
+  tab.type(field("Callsign"), call)
+  tab.type(field("Heard"), heard)
+  tab.type("Time (UTC)", time)
+  tab.click("Log it")
+}
+
+// Each row of a table, with a space between its cells.
+pub fn rows_shown(tab: BrowserTab, table: Str) -> List<Text> {
+  width = tab.count(css("{table} thead th"))
+  cells = tab.texts(css("{table} tbody :is(th, td)"))
+  cells.chunks(width).map(row => Text(row.join(" ").trim()))
+}
+
+test "an operator logs from the keyboard, and the next serial number is ready" with test_tabs {
+  play(() => {
+    tab = anns_desk()
+    expect tab.is_visible("Your contacts will be listed here.")
+      and tab.value(field("Sent")) == "001"
+    tab.type(field("Callsign"), "k2bo")
+    tab.press_in(field("Callsign"), "space")
+    expect tab.is_focused(field("Heard"))
+    tab.type(field("Heard"), "017")
+    tab.press("enter")
+    expect rows_shown(tab, ".log") == ["09:00 K2BO 001 017"]
+    expect tab.is_focused(field("Callsign"))
+      and tab.value(field("Callsign")) == ""
+      and tab.value(field("Sent")) == "002"
+
+    tab.type(field("Callsign"), "cy")
+    tab.click(role(:option, "N3CY"))
+    expect tab.value(field("Callsign")) == "N3CY" and tab.is_focused(field("Heard"))
+  })
+}
+
+test "an operator is warned of a repeat and of a station that hasn't entered" with test_tabs {
+  play(() => {
+    tab = anns_desk()
+    log_by_form(tab, "K2BO", "4", time: "0830")
+    tab.type(field("Callsign"), "k2bo")
+    expect tab.is_visible("You logged K2BO at 08:30. A station scores only once.")
+    log_by_form(tab, "K2BO", "9")
+    tab.type(field("Callsign"), "K9ZZ")
+    expect tab.is_visible("No other station has entered as K9ZZ. Check the callsign.")
+    log_by_form(tab, "K9ZZ", "2", time: "8:45")
+
+    expect rows_shown(tab, ".log")
+      == ["09:00 K2BO 002 009 Repeat", "08:45 K9ZZ 003 002 Not entered", "08:30 K2BO 001 004"]
+    expect tab.is_visible("3 entries with 2 stations") and tab.value(field("Sent")) == "004"
+    expect tab.texts(css(".roster li:has(.success) .call")) == ["K2BO"]
+  })
+}
+
+test "a mistake in an entry is explained, and what was typed stays" with test_tabs {
+  play(() => {
+    tab = anns_desk()
+    for (call, heard, time, reason) in [
+      ("bo", "4", "", "Enter a callsign, such as W1AW."),
+      ("W1AW", "4", "", "That's your own callsign."),
+      ("K2BO", "0", "", "Enter a number from 1 to 9999."),
+      ("K2BO", "4", "9am", "Enter a time in UTC, such as 19:32."),
+      ("K2BO", "4", "2100", "Enter a time within the contest, 08:00–10:00 UTC."),
+    ] {
+      log_by_form(tab, call, heard, time: time)
+      expect tab.is_visible(reason) and tab.value(field("Callsign")) == call
+    }
+
+    expect tab.is_visible("0 entries with 0 stations")
+  })
+}
+
+test "an operator corrects one entry and deletes another" with test_tabs {
+  play(() => {
+    tab = anns_desk()
+    log_by_form(tab, "K2BO", "4", time: "0830")
+    log_by_form(tab, "N3CY", "6", time: "0840")
+    tab.click("Correct K2BO at 08:30")
+    tab.type("Number heard", "14")
+    tab.type("Time in UTC", "0731")
+    tab.click("Save")
+    expect tab.has_text(css("dialog"), "Enter a time within the contest")
+    tab.type("Time in UTC", "0831")
+    tab.click("Save")
+    tab.click("Delete N3CY at 08:40")
+    tab.click("Delete")
+    expect rows_shown(tab, ".log") == ["08:31 K2BO 001 014"]
+  })
+}
+
+test "a contact is logged once, whatever the network does" with test_tabs {
+  play(() => {
+    tab = anns_desk()
+    tab.set_network(each(:lost_request(1), :lost_reply(1), :repeat(5s)))
+    log_by_form(tab, "K2BO", "4", time: "0830")
+    wait(45s)
+    expect rows_shown(tab, ".log") == ["08:30 K2BO 001 004"] and tab.value(field("Callsign")) == ""
   })
 }

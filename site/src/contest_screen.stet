@@ -5,7 +5,9 @@ import ../../src/contests
 import ../../src/logs
 import ../../src/stations
 import ./contest_parts { Briefing, ContestHeader }
+import ./entry_form { EntryForm }
 import ./layout { Shell }
+import ./log_table { LogTable }
 import ./roster { EnterCard, Roster, StationBar }
 
 view ContestScreen(id: Int) at "/contests/{id}" in Shell {
@@ -14,6 +16,7 @@ view ContestScreen(id: Int) at "/contests/{id}" in Shell {
   live entered = await Server.stations.roster(id)
   live usual_call = await Server.stations.usual_call()
   live log = await Server.logs.mine(id)
+  live other_calls = @entered.filter(it => not it.is_mine).map(it => Text(it.station.call))
   live worked = Set.of(@log.map(logged => Text(logged.entry.worked)))
 
   <title>{@contest.details.title}</title>
@@ -29,6 +32,8 @@ view ContestScreen(id: Int) at "/contests/{id}" in Shell {
       <div class="stack">
         if @entered.first_where(it => it.is_mine) is some(mine) {
           <StationBar contest_id={id} mine={mine}/>
+          <EntryForm contest={@contest} log={@log} other_calls={@other_calls}/>
+          <LogTable contest_id={id} log={@log} other_calls={@other_calls}/>
         } else {
           <EnterCard contest_id={id} usual_call={@usual_call}/>
         }
