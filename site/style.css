@@ -10,7 +10,6 @@
 }
 
 /* The frame */
-.brand svg, .wordmark svg { color: var(--primary-text) }
 .account { display: flex; text-decoration: none }
 .utc-clock {
   padding: .2rem .65rem;
@@ -20,7 +19,7 @@
   font: 600 1.05rem var(--font-log);
   white-space: nowrap;
 }
-.utc-clock small { color: inherit; font-size: .65rem }
+.utc-clock small { display: inline; color: inherit; font-size: .65rem }
 
 /* Contests */
 .contest-cards {
@@ -36,6 +35,7 @@
 .contest-cards h2 a { color: inherit; text-decoration: none }
 .contest-cards h2 a::after { content: ""; position: absolute; inset: 0 }
 .contest-cards > li:hover { border-color: var(--ring) }
+.hint { margin-block: -.75rem 0; font-size: .8125rem }
 .briefing .notes { white-space: pre-line; overflow-wrap: anywhere }
 .on-air::before { content: ""; width: .5em; height: .5em; border-radius: 50%; background: currentColor }
 
@@ -45,13 +45,18 @@
 .desk { display: grid; grid-template-columns: minmax(0, 1fr) 18rem; gap: 2.5rem; align-items: start }
 .desk > aside { --gap: 1.75rem }
 .desk > aside > section { display: grid; gap: .5rem }
+.desk > aside > section > *, .enter > * { margin: 0 }
 .enter form { max-width: 18rem }
 .station-bar { display: flex; flex-wrap: wrap; align-items: center; gap: .5rem }
-.station-bar h2 { margin-inline-end: auto }
+.station-bar h2 { margin: 0; margin-inline-end: auto }
 .figure { font-family: var(--font-log) }
 .correction { --column-width: 8rem }
 .log-summary, .log-summary span { display: flex; flex-wrap: wrap; align-items: center; gap: .35rem }
-.log-summary { justify-content: space-between; font-size: .875rem }
+.log-summary { justify-content: space-between; max-width: none; font-size: .875rem }
+@media (width < 40rem) {
+  .log :is(th, td) { padding-inline: .25rem }
+  .log tr > :nth-child(5) { display: none }
+}
 
 /* The entry form looks like the front of a radio, in light mode too. */
 .entry-form {
@@ -105,6 +110,7 @@
   font: 600 .9rem/1.75rem var(--font-log);
   text-align: center;
 }
+section > .steps { margin-block-start: 1rem }
 .steps strong { display: block; color: var(--foreground) }
 
 /* Signing in */
@@ -120,7 +126,9 @@
   padding: 2rem 1.25rem;
 }
 .wordmark { display: flex; align-items: center; gap: .5rem; font-size: 1.25rem; font-weight: 650 }
+.wordmark svg { color: var(--primary-text) }
 .tagline { margin-block-end: 1rem; font-size: 2.4rem; font-weight: 700; line-height: 1.1; letter-spacing: -.02em }
+.sign-in button { width: 100% }
 .sign-in { width: 100%; max-width: 24rem; margin-inline: auto }
 .signed-out { visibility: hidden }
 .sign-in-again { width: 26rem; border: 0; background: none; box-shadow: none }

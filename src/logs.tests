@@ -204,7 +204,7 @@ test "an operator is warned of a repeat and of a station that hasn't entered" wi
     log_by_form(tab, "K9ZZ", "2", time: "8:45")
 
     expect rows_shown(tab, ".log")
-      == ["09:00 K2BO 002 009 Repeat", "08:45 K9ZZ 003 002 Not entered", "08:30 K2BO 001 004"]
+      == ["09:00 K2BO 002 009 Repeat", "08:45 K9ZZ 003 002 Unknown station", "08:30 K2BO 001 004"]
     expect tab.is_visible("3 entries with 2 stations") and tab.value(field("Sent")) == "004"
     expect tab.texts(css(".roster li:has(.success) .call")) == ["K2BO"]
   })

@@ -56,7 +56,7 @@ test "a manager edits a contest, and then deletes it" with test_tabs {
   play(() => {
     tab = manager().open_tab("/contests/{announced()}")
     tab.click("Edit contest")
-    tab.type("Most minutes between two entries that pair", "5")
+    tab.type("Minutes that two logs may differ by", "5")
     tab.type("Notes for operators", "146.55 FM")
     tab.click("Save")
     expect tab.is_visible("146.55 FM") and tab.has_text(css(".briefing"), "at most 5 minutes apart")

@@ -44,7 +44,7 @@ pub view Briefing(details: Details) {
     <h2>"About this contest"</h2>
     if not details.notes.is_blank() { <p class="notes">{details.notes}</p> }
     <p class="muted">
-      "It starts at {locale.date_time(details.starts)}, your time. "
+      "In your time zone, the start is {locale.date_time(details.starts)}. "
       "Two entries pair if their times are at most {details.tolerance.with_noun("minute", "minutes")} apart."
     </p>
   </section>

@@ -88,7 +88,7 @@ pub view EntryCell(entry: Entry, field: Str) {
 
 view Note(row: LogRow) {
   if not row.has_entered {
-    <span class="badge warning">"Not entered"</span>
+    <span class="badge warning">"Unknown station"</span>
   } else if row.is_repeat {
     <span class="badge">"Repeat"</span>
   }

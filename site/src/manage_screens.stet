@@ -78,7 +78,7 @@ view DetailsFields(edit details: Draft<Details>) {
     }
   </p>
   <Field
-    label="Most minutes between two entries that pair"
+    label="Minutes that two logs may differ by"
     type="number"
     value={edit @details.tolerance}
     required
