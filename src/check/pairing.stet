@@ -1,0 +1,127 @@
+// The first step of the check, which finds the two entries that describe each contact.
+import /share/callsign { Callsign }
+import /share/entry { Entry }
+
+// An entry, and the station whose log it's in. The check has every log's lines in one list, and
+// knows a line by its position there.
+pub data Line { station: Callsign, entry: Entry }
+
+// A station, and a station that it logged.
+pub type Route = (Callsign, Callsign)
+
+pub fn Line.route(self) -> Route { (@station, @entry.worked) }
+pub fn Line.return_route(self) -> Route { (@entry.worked, @station) }
+
+pub fn Line.gap(self, other: Line) -> Duration { (@entry.at - other.entry.at).abs() }
+pub fn Line.has_copied(self, sender: Line) -> Bool { @entry.heard == sender.entry.sent }
+
+// Two stations logged each other, at about the same time.
+pub spec fn could_pair(a: Line, b: Line, tolerance: Duration) -> Bool {
+  a.station != b.station
+    and a.entry.worked == b.station
+    and b.entry.worked == a.station
+    and -tolerance <= a.entry.at - b.entry.at <= tolerance
+}
+
+// Each line has at most one partner, whose own partner is that line.
+pub spec fn is_pairing(lines: [Line], partners: [Int?], tolerance: Duration) -> Bool {
+  partners.size == lines.size and every i in 0..lines.size {
+    if partners[i] is some(j) {
+      0 <= j < lines.size and partners[j] == i and could_pair(lines[i], lines[j], tolerance)
+    }
+  }
+}
+
+// Returns the position of each line's partner.
+pub fn pair_up(lines: [Line], tolerance: Duration) -> List<Int?> {
+  claim is_pairing(lines, result, tolerance)
+
+  // No contact is overlooked.
+  claim every i in 0..lines.size {
+    every j in 0..lines.size {
+      if could_pair(lines[i], lines[j], tolerance) {
+        result[i] is not none or result[j] is not none
+      }
+    }
+  }
+
+  var partners = List<Int?>.filled(lines.size, none)
+  choices = likeliest_first(lines, candidates(lines, tolerance))
+  for done, (i, j) in choices {
+    invariant is_pairing(lines, partners, tolerance)
+    invariant every (a, b) in choices[..done] { partners[a] is not none or partners[b] is not none }
+
+    if partners[i] is none and partners[j] is none {
+      partners[i] = j
+      partners[j] = i
+    }
+  }
+
+  partners
+}
+
+// Every two lines that could pair, both ways round.
+fn candidates(lines: [Line], tolerance: Duration) -> List<(Int, Int)> {
+  claim every i: Int {
+    every j: Int {
+      result.has((i, j))
+        == (0 <= i < lines.size
+          and 0 <= j < lines.size
+          and could_pair(lines[i], lines[j], tolerance))
+    }
+  }
+
+  routes = by_route(lines)
+  var found = List<(Int, Int)>()
+  for i, line in lines {
+    invariant every a: Int {
+      every b: Int {
+        found.has((a, b))
+          == (0 <= a < i and 0 <= b < lines.size and could_pair(lines[a], lines[b], tolerance))
+      }
+    }
+
+    if line.station == line.entry.worked { continue }
+    answers = routes.get(line.return_route()) else continue
+    found.append(answers.filter(j => line.gap(lines[j]) <= tolerance).map(j => (i, j)))
+  }
+
+  found
+}
+
+// The positions of the lines that have each route.
+pub fn by_route(lines: [Line]) -> Map<Route, List<Int>> {
+  claim lists_routes(result, lines, lines.size)
+
+  var routes = Map<Route, List<Int>>()
+  for i, line in lines {
+    invariant lists_routes(routes, lines, i)
+
+    routes.get_or_insert(line.route(), []).push(i)
+  }
+
+  routes
+}
+
+spec fn lists_routes(routes: Map<Route, List<Int>>, lines: [Line], count: Int) -> Bool {
+  every route: Route {
+    every i: Int {
+      (routes.get(route) is some(listed) and listed.has(i))
+        == (0 <= i < count and lines[i].route() == route)
+    }
+  }
+}
+
+// A line has a choice only if two stations logged each other again within minutes. The numbers then
+// say more than the clocks do. Above all, an operator isn't blamed for a miscopy if another choice
+// has the very number that they heard.
+fn likeliest_first(lines: [Line], pairs: [(Int, Int)]) -> List<(Int, Int)> {
+  claim is_permutation(result, pairs)
+
+  has_match = Set.of(pairs.filter(((i, j)) => lines[i].has_copied(lines[j])).map(pair => pair.0))
+  pairs.sorted_by(((i, j)) => {
+    blamed =
+      [(i, j), (j, i)].filter(((copier, sender)) => not lines[copier].has_copied(lines[sender]))
+    (blamed.count(it => has_match.has(it.0)), blamed.size, lines[i].gap(lines[j]), i, j)
+  })
+}
