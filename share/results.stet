@@ -1,0 +1,3 @@
+// What the check finds once the logs are closed.
+
+pub type Verdict = scored | missing | miscopied | repeated

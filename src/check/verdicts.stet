@@ -1,0 +1,110 @@
+// The second step of the check, which decides what each entry scores.
+import /share/results { Verdict }
+import ./pairing { Line, Route, is_pairing }
+
+// `partners` and `verdicts` have an item for each line. Two stations have at most one contact that
+// counts, and `counted` has each one's line of it.
+pub data Judgment { partners: List<Int?>, counted: Map<Route, Int>, verdicts: List<Verdict> }
+
+pub fn judge(lines: [Line], tolerance: Duration) -> Judgment {
+  claim is_pairing(lines, result.partners, tolerance) and result.verdicts.size == lines.size
+  claim every i in 0..lines.size { is_deserved(lines, result, i) }
+
+  // Two stations score together only once: if two of their lines score, they're one contact.
+  claim every i in 0..lines.size {
+    every k in 0..lines.size {
+      if i != k and is_point_between(lines, result, i, k) and result.verdicts[i] is :scored {
+        result.partners[i] == k
+      }
+    }
+  }
+
+  partners = pairing.pair_up(lines, tolerance)
+  counted = counted_lines(lines, partners, tolerance)
+  verdicts = List.filled_by(lines.size, i => {
+    is_right = partners[i].map(j => lines[i].has_copied(lines[j]))
+    verdict(turn(i, counted.get(lines[i].route())), is_right)
+  })
+
+  Judgment { partners, counted, verdicts }
+}
+
+// What has to be true of a line that gets each verdict. The number that its partner heard doesn't
+// come into it, so a miscopy costs only the operator who made it.
+spec fn is_deserved(lines: [Line], judged: Judgment, i: Int) -> Bool {
+  match judged.verdicts[i] {
+    :scored => judged.partners[i] is some(j) and lines[i].entry.heard == lines[j].entry.sent
+    :miscopied => judged.partners[i] is some(j) and lines[i].entry.heard != lines[j].entry.sent
+    :missing => judged.partners[i] is none
+    :repeated => any k in 0..lines.size {
+      k != i and judged.partners[i] != k and is_point_between(lines, judged, i, k)
+    }
+  }
+}
+
+// Line k scores, and is between the same two stations as line i.
+spec fn is_point_between(lines: [Line], judged: Judgment, i: Int, k: Int) -> Bool {
+  judged.verdicts[k] is :scored
+    and (lines[k].route() == lines[i].route() or lines[k].route() == lines[i].return_route())
+}
+
+// The contact that counts for two stations is the first in which either copied the other correctly.
+// The lines are in order of time.
+fn counted_lines(lines: [Line], partners: [Int?], tolerance: Duration) -> Map<Route, Int> {
+  proved require is_pairing(lines, partners, tolerance)
+  claim are_scoring_contacts(lines, partners, result)
+  claim covers_right_lines(lines, partners, result, lines.size)
+
+  var counted = Map<Route, Int>()
+  for i, line in lines {
+    invariant are_scoring_contacts(lines, partners, counted)
+    invariant covers_right_lines(lines, partners, counted, i)
+
+    j = partners[i] else continue
+    if not counted.has(line.route()) and (line.has_copied(lines[j]) or lines[j].has_copied(line)) {
+      counted[line.route()] = i
+      counted[line.return_route()] = j
+    }
+  }
+
+  counted
+}
+
+spec fn are_scoring_contacts(lines: [Line], partners: [Int?], counted: Map<Route, Int>) -> Bool {
+  every route, i in counted {
+    0 <= i < lines.size
+      and lines[i].route() == route
+      and partners[i] is some(j)
+      and counted.get(lines[i].return_route()) == j
+      and (lines[i].has_copied(lines[j]) or lines[j].has_copied(lines[i]))
+  }
+}
+
+spec fn covers_right_lines(
+  lines: [Line],
+  partners: [Int?],
+  counted: Map<Route, Int>,
+  count: Int,
+) -> Bool {
+  every i in 0..count {
+    if partners[i] is some(j) and lines[i].has_copied(lines[j]) { counted.has(lines[i].route()) }
+  }
+}
+
+// Where a line comes in its log, next to the contact that counts with the same station.
+type Turn = none_counts | earlier | counts | later
+
+fn turn(position: Int, counted: Int?) -> Turn {
+  at = counted else return :none_counts
+  if position < at { :earlier } else if position == at { :counts } else { :later }
+}
+
+// `is_right` is none for a line that has no partner. An earlier line can be right if two contacts
+// came so close together that the logs have them in different orders.
+table verdict(turn: Turn, is_right: Bool?) -> Verdict {
+  :later  | _           => :repeated
+  _       | none        => :missing
+  _       | some(false) => :miscopied
+  :counts | some(true)  => :scored
+  _       | some(true)  => :repeated
+}
