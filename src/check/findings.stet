@@ -1,0 +1,93 @@
+// The last step of the check, which gives the reason for each verdict.
+import /share/callsign { Callsign }
+import /share/entry { Entry }
+import /share/results { CheckedEntry, Finding }
+import ./pairing { Line, Route }
+import ./verdicts { Judgment }
+
+// Returns each station's checked log, in order of time. Entries that have the same time stay in the
+// order that they're given in.
+pub fn check_logs(
+  logs: Map<Callsign, List<Entry>>,
+  tolerance: Duration,
+) -> Map<Callsign, List<CheckedEntry>> {
+  var lines = List<Line>(), checked = Map<Callsign, List<CheckedEntry>>()
+  for station, log in logs {
+    checked[station] = []
+    for entry in log { lines.push(Line { station, entry }) }
+  }
+
+  lines.sort_by(line => (line.entry.at, line.station[..]))
+  evidence = Evidence(lines, Set.of(logs.keys()), tolerance)
+  for i, line in lines {
+    checked.get_or_insert(line.station, [])
+      .push(CheckedEntry { entry: line.entry, finding: evidence.explain(i) })
+  }
+
+  checked
+}
+
+type Evidence {
+  lines: [Line],
+  stations: Set<Callsign>,
+  tolerance: Duration,
+  judged: Judgment,
+  routes: Map<Route, List<Int>>,
+  unpaired: Map<(Int, Int), List<Int>>,  // by the numbers that were sent and heard
+}
+
+fn Evidence.new(lines: [Line], take stations: Set<Callsign>, tolerance: Duration) -> Evidence {
+  judged = verdicts.judge(lines, tolerance)
+  var unpaired = Map<(Int, Int), List<Int>>()
+  for i, line in lines {
+    if judged.partners[i] is none {
+      unpaired.get_or_insert((line.entry.sent, line.entry.heard), []).push(i)
+    }
+  }
+
+  Evidence { lines, stations, tolerance, judged, routes: pairing.by_route(lines), unpaired }
+}
+
+fn Evidence.explain(self, i: Int) -> Finding {
+  // Explaining a verdict never changes it.
+  claim result.verdict() == @judged.verdicts[i]
+
+  match @judged.verdicts[i] {
+    :scored => :confirmed(@partner_of(i))
+    :miscopied => :misheard(@partner_of(i))
+    :missing => @why_missing(@lines[i])
+    :repeated => {
+      counted = @judged.counted.get(@lines[i].route()) else panic("a repeat follows a contact")
+      :repeat_of(@lines[counted].entry.at)
+    }
+  }
+}
+
+fn Evidence.partner_of(self, i: Int) -> Entry {
+  @lines[@judged.partners[i] else panic("only a paired line is right or wrong")].entry
+}
+
+fn Evidence.why_missing(self, line: Line) -> Finding {
+  if @wrong_call(line) is some(finding) { return finding }
+  if not @stations.has(line.entry.worked) { return :no_log }
+
+  // An unpaired answer has to be too far away, or it would have been paired with this line.
+  answers =
+    (@routes.get(line.return_route()) else []).filter(j => @lines[j].station != line.station)
+  nearest = answers.min_by(j => (@judged.partners[j] is not none, line.gap(@lines[j])))
+    else return :not_in_log
+  theirs = @lines[nearest].entry
+  if @judged.partners[nearest] is none { :too_far_apart(theirs) } else { :paired_elsewhere(theirs) }
+}
+
+// Looks for an unpaired line that would be a perfect partner, but for one callsign.
+fn Evidence.wrong_call(self, line: Line) -> Finding? {
+  for j in try @unpaired.get((line.entry.heard, line.entry.sent)) {
+    other = @lines[j]
+    if other.station == line.station or line.gap(other) > @tolerance { continue }
+    if other.entry.worked == line.station { return :wrong_call_here(other.station, other.entry) }
+    if other.station == line.entry.worked { return :wrong_call_there(other.entry) }
+  }
+
+  none
+}
