@@ -1,4 +1,5 @@
 // What the check finds once the logs are closed.
+import json { Json }
 import ./callsign { Callsign }
 import ./contest { Minute }
 import ./entry { Entry }
@@ -20,11 +21,22 @@ pub type Finding =
   | wrong_call_there(theirs: Entry)
 
 pub table Finding.verdict(self) -> Verdict {
-  :confirmed(_) => :scored
-  :misheard(_) => :miscopied
-  :repeat_of(_) => :repeated
+  :confirmed(_)                                  => :scored
+  :misheard(_)                                   => :miscopied
+  :repeat_of(_)                                  => :repeated
   :no_log or :not_in_log or :too_far_apart(_) or :paired_elsewhere(_) => :missing
   :wrong_call_here(_, _) or :wrong_call_there(_) => :missing
 }
 
 pub data CheckedEntry { entry: Entry, finding: Finding }
+
+// How many of a log's entries got each verdict. Each that scored is worth one point.
+pub data Tally { scored: Int, missing: Int, miscopied: Int, repeated: Int }
+
+pub fn Tally.logged(self) -> Int { @scored + @missing + @miscopied + @repeated }
+
+pub data Standing { place: Int, call: Callsign, tally: Tally }
+
+// Results are public in full.
+pub CheckedEntry is Json
+pub Standing is Json

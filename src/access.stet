@@ -3,10 +3,11 @@
 import calls
 import server/backend { User }
 import server/private_rows { Private }
+import ../share/callsign { Callsign }
 import ../share/contest { Contest }
 import ../share/entry { Entry }
 import ./roles { Role }
-import ./state { SavedStation, State }
+import ./state { EntryKey, SavedStation, State }
 
 pub fn is_manager(user: User) -> Bool { user.role >= Role.manager.rank() }
 
@@ -22,6 +23,15 @@ pub fn open_contest(db: State, id: Int) -> Contest {
   found = contest(db, id)
   if found.closed_at is not none {
     fail calls.forbidden("The logs have been closed, so nothing in this contest can be changed.")
+  }
+
+  found
+}
+
+pub fn closed_contest(db: State, id: Int) -> Contest {
+  found = contest(db, id)
+  if found.closed_at is none {
+    fail calls.forbidden("The logs are private until a manager closes them.")
   }
 
   found
@@ -57,4 +67,25 @@ pub fn read_own(user: User, stored: Private<Entry>) -> Entry? {
   claim (result is not none) == (stored.owner == user.id)
 
   stored.read(private_rows.read_as(user.id))
+}
+
+// The log of each station that took part, in the order that its entries were made.
+pub fn closed_logs(db: State, contest_id: Int) -> Map<Callsign, List<Entry>> {
+  var logs = Map<Callsign, List<Entry>>()
+  for operator_id, station in db.stations_in(contest_id) {
+    keys = db.entries.all().under((contest_id, operator_id)).keys()
+    logs[station.call] = keys.map(key => read_closed(db, key) else panic("the contest is closed"))
+  }
+
+  logs
+}
+
+pub fn read_closed(db: State, key: EntryKey) -> Entry? {
+  claim if result is not none {
+    db.contests.row(key.0) is some(saved) and saved.closed_at is not none
+  }
+
+  if not db.is_closed(key.0) { return none }
+  stored = try db.entries.get(key)
+  stored.read(private_rows.read_as(stored.owner))
 }

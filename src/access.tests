@@ -19,6 +19,7 @@ test "each route keeps users apart" with scenarios {
     :shared("/_calls/account/join"),
     :shared("/_calls/reset/*"),
     :shared("/_calls/contests/*"),
+    :shared("/_calls/results/*"),
     :shared("/_calls/stations/roster"),
     // A contest is everyone's. These routes act on the caller's own station or log in it.
     :shared_input("/_calls/logs/*", "contest_id"),
@@ -89,7 +90,7 @@ fn set_up_users(name: Str) -> Customer {
   Customer {
     people: [user],
     staff: [copy admin, copy clerk],  // They may see every user's data.
-    staff_only: ["/_calls/people/*", "/_calls/manage/*"],
+    staff_only: ["/_calls/people/*", "/_calls/manage/*", "/_calls/closing/*"],
     refused: [(signed_out, "/_calls/account/me"), (clerk, only_for_admins)],
     leavers: [(leaver, admin.new_call(Server.people.set_disabled(leaver_id, true)))],
   }

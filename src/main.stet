@@ -17,8 +17,8 @@ import ./people
 import ./routes
 import ./state { database }
 
-// Nothing can look inside a saved entry but its own operator's requests.
-claim never uses private_rows.read_as except [access.read_own]
+// A saved entry can be read only for its own operator, or once its contest is closed.
+claim never uses private_rows.read_as except [access.read_own, access.read_closed]
 
 fn main() {
   system.private_file_modes()  // so that this machine's other users can't read what it saves

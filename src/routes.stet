@@ -3,11 +3,13 @@ import server/backend
 import server/http
 import ./account
 import ./account_mail
+import ./closing
 import ./contests
 import ./logs
 import ./manage
 import ./people
 import ./reset
+import ./results
 import ./state { database }
 import ./stations
 
@@ -21,11 +23,13 @@ pub fn config() -> http.Config {
 // A file's add_routes serves its queries and mutations.
 pub fn add(edit router: backend.Router) {
   account.add_routes(edit router)
+  closing.add_routes(edit router)
   contests.add_routes(edit router)
   logs.add_routes(edit router)
   manage.add_routes(edit router)
   people.add_routes(edit router)
   reset.add_routes(edit router)
+  results.add_routes(edit router)
   stations.add_routes(edit router)
   backend.add_sign_out(edit router, database)
   router.background(() => account_mail.send_codes(database))

@@ -7,6 +7,7 @@ import server/store
 import ../share/callsign { Callsign }
 import ../share/contest { Contest, Details }
 import ../share/entry { Entry }
+import ../share/results { CheckedEntry, Standing }
 import ./roles { Role }
 
 pub type UserName = Text
@@ -46,12 +47,19 @@ pub type State {
     store.Table(),
   // Only access.stet can look inside these.
   pub entries: store.Table<EntryKey, Private<Entry>> = store.Table(),
+  // These two are filled as a contest closes. A checked log is found by its contest and callsign.
+  pub standings: store.Table<Int, List<Standing>> = store.Table(),
+  pub checked_logs: store.Table<(Int, Text), List<CheckedEntry>> = store.Table(),
 }
 
 pub State is store.Tables
 
 pub fn State.is_open(self, contest_id: Int) -> Bool {
   @contests.get(contest_id) is some(contest) and contest.closed_at is none
+}
+
+pub fn State.is_closed(self, contest_id: Int) -> Bool {
+  @contests.get(contest_id) is some(contest) and contest.closed_at is not none
 }
 
 // The stations that are taking part in a contest, by their operators' ids.
@@ -89,7 +97,8 @@ pub State is saved_state.Stored {
   // This runs after every change, and nothing is saved if a rule is broken. Each `proved require`
   // has `stet prove` show that no mutation can break that rule.
   fn rules(before: State, after: State, edit tx: saved_state.Tx) {
-    State { names, contests, last_contest_id: _, stations, entries } = after
+    State { names, contests, last_contest_id: _, stations, entries, standings, checked_logs } =
+      after
     is_manager = tx.role >= Role.manager.rank()
 
     only_own_name = names.all_changes(before.names, (user_id, _, _) => user_id == tx.user_id)
@@ -138,5 +147,16 @@ pub State is saved_state.Stored {
 
     kept_own_log = tx.keeps_rule("only its operator changes a log", only_own_log)
     proved require kept_own_log
+
+    only_at_closing = standings.all_changes(
+      before.standings,
+      (id, _, _) => before.is_open(id) and after.is_closed(id),
+    )
+      and checked_logs.all_changes(
+        before.checked_logs,
+        (key, _, _) => before.is_open(key.0) and after.is_closed(key.0),
+      )
+    kept_results = tx.keeps_rule("results are written only as a contest closes", only_at_closing)
+    proved require kept_results
   }
 }

@@ -92,3 +92,15 @@ test "only its operator changes a log" {
   expect broken_rule(other, db => db.entries.remove((open, "ann", 1))) == rule
   expect broken_rule("ann", db => db.entries.put(key, entry_of(other))) == rule
 }
+
+test "results are written only as a contest closes" {
+  rule = "results are written only as a contest closes"
+  id = each(open, closed)
+  expect broken_rule("meg", db => db.standings.put(id, [])) == rule
+  expect broken_rule("meg", db => db.checked_logs.put((id, "W1AW"), [])) == rule
+  expect broken_rule("meg", db => {
+    db.contests.put(open, SavedContest { details: sprint, closed_at: sprint.ends })
+    db.standings.put(open, [])
+    db.checked_logs.put((open, "W1AW"), [])
+  }) is none
+}
