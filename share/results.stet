@@ -33,6 +33,15 @@ pub data CheckedEntry { entry: Entry, finding: Finding }
 // How many of a log's entries got each verdict. Each that scored is worth one point.
 pub data Tally { scored: Int, missing: Int, miscopied: Int, repeated: Int }
 
+pub fn Tally.of(self, verdict: Verdict) -> Int {
+  match verdict {
+    :scored => @scored
+    :missing => @missing
+    :miscopied => @miscopied
+    :repeated => @repeated
+  }
+}
+
 pub fn Tally.logged(self) -> Int { @scored + @missing + @miscopied + @repeated }
 
 pub data Standing { place: Int, call: Callsign, tally: Tally }

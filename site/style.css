@@ -89,6 +89,24 @@
 }
 @media (width < 60rem) { .desk { grid-template-columns: minmax(0, 1fr) } }
 
+/* Results. Each verdict has a color for text, a soft one behind that, and one for bars. */
+.verdict-scored { --ink: var(--success); --soft: var(--success-soft); --mark: var(--success-mark) }
+.verdict-missing { --ink: var(--warning); --soft: var(--warning-soft); --mark: var(--warning-mark) }
+.verdict-miscopied { --ink: var(--destructive); --soft: var(--destructive-soft); --mark: var(--destructive-fill) }
+.verdict-repeated { --ink: var(--muted-foreground); --soft: var(--accent); --mark: var(--input) }
+.badge[class*=verdict-] { background: var(--soft); color: var(--ink) }
+.scorecard dt { display: flex; align-items: center; gap: .3rem }
+.scorecard svg { color: var(--ink) }
+.tally-bar { display: flex; gap: 2px; width: 18rem; height: .6rem }
+.tally-bar span { min-width: 2px; border-radius: 2px; background: var(--mark) }
+.place { display: inline-flex; align-items: center; gap: .35rem }
+.place svg { color: var(--warning-mark) }
+.standings .points { font-weight: 700 }
+.standings .operator { margin-inline-start: .35rem }
+.standings tr:has(.mine) { --row-background: var(--selected) }
+@media (width < 60rem) { .standings tr > :nth-child(3) { display: none } }
+@media (width < 40rem) { .standings tr > :nth-child(n + 5) { display: none } }
+
 .steps {
   display: grid;
   grid-template-columns: repeat(auto-fit, minmax(min(17rem, 100%), 1fr));

@@ -168,7 +168,7 @@ pub fn log_by_form(tab: BrowserTab, call: Str, heard: Str, time: Str = "") {
 pub fn rows_shown(tab: BrowserTab, table: Str) -> List<Text> {
   width = tab.count(css("{table} thead th"))
   cells = tab.texts(css("{table} tbody :is(th, td)"))
-  cells.chunks(width).map(row => Text(row.join(" ").trim()))
+  cells.chunks(width).map(row => row.filter(cell => not cell.is_empty()).join(" "))
 }
 
 test "an operator logs from the keyboard, and the next serial number is ready" with test_tabs {

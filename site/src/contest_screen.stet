@@ -1,14 +1,20 @@
-// One contest, where an operator enters it and keeps their log.
+// One contest. While it's open, an operator enters it and keeps their log here, and afterward this
+// has the results.
 import icons { Icon }
+import ../../share/contest { Contest }
 import ../../src/account
 import ../../src/contests
-import ../../src/logs
-import ../../src/stations
+import ../../src/logs { LoggedEntry }
+import ../../src/results
+import ../../src/stations { ListedStation }
+import ./clock
+import ./close_button { CloseButton }
 import ./contest_parts { Briefing, ContestHeader }
 import ./entry_form { EntryForm }
 import ./layout { Shell }
 import ./log_table { LogTable }
 import ./roster { EnterCard, Roster, StationBar }
+import ./standings { Standings }
 
 view ContestScreen(id: Int) at "/contests/{id}" in Shell {
   live me = await Server.account.me()
@@ -16,32 +22,57 @@ view ContestScreen(id: Int) at "/contests/{id}" in Shell {
   live entered = await Server.stations.roster(id)
   live usual_call = await Server.stations.usual_call()
   live log = await Server.logs.mine(id)
-  live other_calls = @entered.filter(it => not it.is_mine).map(it => Text(it.station.call))
-  live worked = Set.of(@log.map(logged => Text(logged.entry.worked)))
+  live ranking = await Server.results.standings(id)
+  live phase = @contest.phase(clock.now)
 
   <title>{@contest.details.title}</title>
   <main class="flow">
     <ContestHeader contest={@contest}>
-      if @me.is_manager {
+      if @me.is_manager and @phase is not :closed {
         <a class="button ghost" href="/contests/{id}/edit">
           <Icon name={icons.pencil}/>"Edit contest"
         </a>
+        if @phase is not :upcoming { <CloseButton contest={@contest} roster={@entered}/> }
       }
     </ContestHeader>
-    <div class="desk">
-      <div class="stack">
-        if @entered.first_where(it => it.is_mine) is some(mine) {
-          <StationBar contest_id={id} mine={mine}/>
-          <EntryForm contest={@contest} log={@log} other_calls={@other_calls}/>
-          <LogTable contest_id={id} log={@log} other_calls={@other_calls}/>
-        } else {
-          <EnterCard contest_id={id} usual_call={@usual_call}/>
-        }
-      </div>
-      <aside class="stack">
-        <Briefing details={@contest.details}/>
-        <Roster contest_id={id} roster={@entered} worked={@worked} is_manager={@me.is_manager}/>
-      </aside>
-    </div>
+    if @phase is :closed {
+      <Standings contest_id={id} ranking={@ranking}/>
+      <Briefing details={@contest.details}/>
+    } else {
+      <Desk
+        contest={@contest}
+        entered={@entered}
+        log={@log}
+        usual_call={@usual_call}
+        is_manager={@me.is_manager}
+      />
+    }
   </main>
+}
+
+view Desk(
+  contest: Contest,
+  entered: List<ListedStation>,
+  log: List<LoggedEntry>,
+  usual_call: Text,
+  is_manager: Bool,
+) {
+  live other_calls = entered.filter(it => not it.is_mine).map(it => Text(it.station.call))
+  live worked = Set.of(log.map(logged => Text(logged.entry.worked)))
+
+  <div class="desk">
+    <div class="stack">
+      if entered.first_where(it => it.is_mine) is some(mine) {
+        <StationBar contest_id={contest.id} mine={mine}/>
+        <EntryForm contest={contest} log={log} other_calls={@other_calls}/>
+        <LogTable contest_id={contest.id} log={log} other_calls={@other_calls}/>
+      } else {
+        <EnterCard contest_id={contest.id} usual_call={usual_call}/>
+      }
+    </div>
+    <aside class="stack">
+      <Briefing details={contest.details}/>
+      <Roster contest_id={contest.id} roster={entered} worked={@worked} is_manager={is_manager}/>
+    </aside>
+  </div>
 }

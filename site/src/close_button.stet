@@ -1,0 +1,40 @@
+// The manager's button that closes a contest's logs.
+import calls
+import icons { Icon }
+import locale
+import widgets/dialog
+import ../../share/contest { Contest }
+import ../../src/closing { Closing }
+import ../../src/stations { ListedStation }
+import ./clock
+
+pub view CloseButton(contest: Contest, roster: List<ListedStation>) {
+  live unfinished = roster.filter(it => not it.is_finished).map(it => it.station.call)
+  live decision = calls.deciding_on(Closing { contest, unfinished: @unfinished })
+
+  <button
+    on.click={
+      detail = warning(@decision.seen.value, clock.now)
+      if await dialog.confirm(
+        "Close the logs?",
+        detail: detail,
+        accept: "Close and score",
+        is_destructive: true,
+      ) {
+        await Server.closing.close(@decision.seen)
+      }
+    }
+  >
+    <Icon name={icons.lock}/>"Close the logs"
+  </button>
+}
+
+fn warning(closing: Closing, now: Moment) -> Text {
+  var text = ""
+  if closing.contest.phase(now) is :on_air { text += "The contest is still on the air. " }
+  if not closing.unfinished.is_empty() {
+    text += "{locale.list(closing.unfinished.map(call => Text(call)))} may still be logging. "
+  }
+
+  text + "Everyone will see the standings and every log, and no log can be changed again."
+}

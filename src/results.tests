@@ -1,0 +1,117 @@
+// These read back what the page shows of one evening, whose results were worked out by hand.
+import test_tabs { css }
+import server/scenarios { TestClient, becomes_true, wait }
+import ../share/callsign { TypedCall }
+import ../share/entry { Serial, TypedTime }
+import ./closing { closing_of }
+import ./logs { log_by_form, logging, rows_shown }
+import ./main { play }
+import ./manage { announced, manager }
+import ./stations { entered }
+
+with scenarios
+
+// Has someone enter, and type in a log whose lines are a time, a callsign, and the numbers sent and
+// heard.
+fn station(
+  name: Str,
+  id: Int,
+  call: TypedCall,
+  log: [(TypedTime, TypedCall, Serial, Serial)],
+) -> TestClient {
+  operator = entered(name, id, call)
+  for (time, worked, sent, heard) in log { operator.send(logging(id, time, worked, sent, heard)) }
+  operator
+}
+
+// Plays contest 1 up to its closing, and returns Ann.
+fn evening() -> TestClient {
+  id = announced()
+  _ = station("bo", id, "K2BO", [
+    ("07:06", "W1AW", 1, 1),
+    ("07:15", "N3CY", 2, 2),
+    ("07:40", "W1AW", 3, 6),
+    ("07:50", "VE3DI/P", 4, 2),
+  ])
+  _ = station("cy", id, "N3CY", [
+    ("07:10", "W1AW", 1, 2), ("07:15", "K2BO", 2, 9), ("07:55", "K4ED", 3, 2),
+  ])
+  _ = station("di", id, "VE3DI/P", [
+    ("07:20", "W1AW", 1, 3), ("07:50", "K2BO", 2, 4), ("08:00", "N3CY", 3, 4),
+  ])
+  _ = station("ed", id, "K4ED", [("07:38", "W1AW", 1, 5), ("07:56", "N3CY", 2, 3)])
+  _ = station("flo", id, "K5FL", [])
+  station("ann", id, "W1AW", [
+    ("07:05", "K2BO", 1, 1),
+    ("07:10", "N3CY", 2, 7),
+    ("07:20", "VE3DI", 3, 1),
+    ("07:25", "K9ZZ", 4, 12),
+    ("07:30", "K4ED", 5, 1),
+    ("07:40", "K2BO", 6, 3),
+    ("07:45", "K2BO", 7, 3),
+  ])
+}
+
+fn closed_evening() -> TestClient {
+  ann = evening()
+  manager().send(closing_of(1))
+  ann
+}
+
+test "a manager closes the logs, and an operator's screen turns into the standings" with test_tabs {
+  play(() => {
+    ann = evening()
+    ann.send(Server.stations.set_finished(1, true))
+    (anns, megs) = (ann.open_tab("/contests/1"), manager().open_tab("/contests/1"))
+    expect not anns.is_visible("Close the logs")
+    megs.click("Close the logs")
+    expect megs.has_text(css("dialog"), "K2BO, K4ED, K5FL, N3CY, and VE3DI/P may still be logging.")
+    expect not megs.has_text(css("dialog"), "still on the air")
+    megs.click("Close and score")
+    expect not megs.is_visible("Edit contest") and not megs.is_visible("See your checked log")
+
+    expect becomes_true(15s, () => anns.is_visible("Standings")) and not anns.is_visible("Log it")
+    expect anns.texts(css(".scorecard dt"))
+      == ["Place", "Points", "Missing", "Miscopied", "Repeated"]
+    expect anns.texts(css(".scorecard dd")) == ["3 of 6", "1", "3", "1", "2"]
+    expect anns.texts(css(".standings .mine")) == ["W1AW"]
+
+    // Each row has the place, the station, and its points, missing, miscopied and repeated.
+    expect rows_shown(anns, ".standings") == [
+      "1 K2BO bo 3 0 0 1",
+      "2 N3CY cy 2 0 1 0",
+      "3 K4ED ed 1 1 0 0",
+      "3 VE3DI/P di 1 2 0 0",
+      "3 W1AW ann 1 3 1 2",
+      "6 K5FL flo 0 0 0 0",
+    ]
+
+    // Ann's seven entries fill the bar, so Bo's three points take three sevenths of it.
+    expect anns.attribute(css(".standings tr:first-child .verdict-scored"), "style")
+      == "width: 42%;"
+  })
+}
+
+test "an operator whose contact arrives just after the closing is told so" with test_tabs {
+  play(() => {
+    id = announced()
+    tab = entered("ann", id, "W1AW").open_tab("/contests/{id}")
+    tab.set_network(:late_request(5s))
+    log_by_form(tab, "K2BO", "1", time: "0710")
+    manager().send(closing_of(id))
+    wait(10s)
+    expect tab.has_text(css("body"), "The logs have been closed")
+    expect rows_shown(tab, ".standings") == ["1 W1AW ann 0 0 0 0"]
+  })
+}
+
+test "a manager is warned before closing a contest that's on the air, even an empty one"
+    with test_tabs {
+  play(() => {
+    tab = manager().open_tab("/contests/{announced(logs.morning)}")
+    tab.click("Close the logs")
+    expect tab.has_text(css("dialog"), "The contest is still on the air. Everyone will see")
+    tab.click("Close and score")
+    expect tab.is_visible("No station took part.")
+  })
+}
