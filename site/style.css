@@ -101,6 +101,7 @@
 .tally-bar span { min-width: 2px; border-radius: 2px; background: var(--mark) }
 .place { display: inline-flex; align-items: center; gap: .35rem }
 .place svg { color: var(--warning-mark) }
+.back { display: inline-flex; align-items: center; gap: .25rem; text-decoration: none }
 .standings .points { font-weight: 700 }
 .standings .operator { margin-inline-start: .35rem }
 .standings tr:has(.mine) { --row-background: var(--selected) }

@@ -2,13 +2,13 @@
 import calls
 import server/backend { User }
 import ../share/callsign
-import ../share/results { CheckedEntry, Standing }
+import ../share/checked_log { CheckedEntry, Standing }
 import ./access
 import ./account
 import ./state { State }
 
 pub data Ranked { standing: Standing, operator: Text, is_mine: Bool }
-pub data Report { ranked: Ranked, station_count: Int, log: List<CheckedEntry> }
+pub data Report { ranked: Ranked, log: List<CheckedEntry> }
 
 // This is empty while the contest is open.
 export query standings(user: User, db: State, contest_id: Int) -> List<Ranked> {
@@ -22,7 +22,7 @@ export query report(user: User, db: State, contest_id: Int, call: Text) -> Repor
   standing = all.first_where(it => it.call == callsign.tidy(call))
     else fail calls.not_found("No station with that callsign took part.")
   log = db.checked_logs.get((contest_id, standing.call)) else panic("closing saves every log")
-  Report { ranked: ranked(db, user, contest_id, standing), station_count: all.size, log }
+  Report { ranked: ranked(db, user, contest_id, standing), log }
 }
 
 fn ranked(db: State, user: User, contest_id: Int, standing: Standing) -> Ranked {

@@ -115,3 +115,63 @@ test "a manager is warned before closing a contest that's on the air, even an em
     expect tab.is_visible("No station took part.")
   })
 }
+
+test "an operator reads why each contact was lost, and follows one to the other log"
+    with test_tabs {
+  play(() => {
+    tab = closed_evening().open_tab("/contests/1")
+    tab.click("See your checked log")
+    expect tab.texts(css(".scorecard dd")) == ["3 of 6", "1", "3", "1", "2"]
+    expect rows_shown(tab, ".report") == [
+      "K2BO 07:05 001 001 Scored Both logs agree.",
+      "N3CY 07:10 002 007 Miscopied N3CY sent 001, but you logged 007.",
+      "VE3DI 07:20 003 001 Missing This was probably VE3DI/P, who logged you at 07:20 with the same numbers.",
+      "K9ZZ 07:25 004 012 Missing No station took part as K9ZZ, so there's no log to compare.",
+      "K4ED 07:30 005 001 Missing K4ED logged you at 07:38. That's 8 minutes away, and the limit is 3.",
+      "K2BO 07:40 006 003 Repeated Only one contact with K2BO counts, and that's the one at 07:05.",
+      "K2BO 07:45 007 003 Repeated Only one contact with K2BO counts, and that's the one at 07:05.",
+    ]
+    expect tab.texts(css(".report a")) == ["K2BO", "N3CY", "K4ED", "K2BO", "K2BO"]
+
+    tab.click("N3CY")
+    expect rows_shown(tab, ".report") == [
+      "W1AW 07:10 001 002 Scored W1AW miscopied 001 as 007, which costs only them.",
+      "K2BO 07:15 002 009 Miscopied K2BO sent 002, but N3CY logged 009.",
+      "K4ED 07:55 003 002 Scored Both logs agree.",
+    ]
+  })
+}
+
+test "a log whose callsign has a slash can be opened, reloaded and downloaded" with test_tabs {
+  play(() => {
+    tab = closed_evening().open_tab("/contests/1")
+    tab.click("VE3DI/P")
+    tab.reload()
+    tab.click("Download")
+    expect tab.downloads()[0].text().lines() == [
+      "Time (UTC),Callsign,Sent,Heard,Result,Why",
+      `07:20,W1AW,1,3,missing,"W1AW probably logged VE3DI/P as VE3DI, at 07:20 with the same numbers."`,
+      "07:50,K2BO,2,4,scored,Both logs agree.",
+      "08:00,N3CY,3,4,missing,N3CY didn't log VE3DI/P.",
+    ]
+  })
+}
+
+test "an entry whose partner is taken says so, and a log can be narrowed to one result"
+    with test_tabs {
+  play(() => {
+    id = announced()
+    _ = station("bo", id, "K2BO", [("07:30", "W1AW", 1, 2)])
+    ann = station("ann", id, "W1AW", [("07:10", "K2BO", 1, 1), ("07:30", "K2BO", 2, 1)])
+    tab = ann.open_tab("/contests/{id}/logs/K2BO")
+    expect tab.is_visible("The logs are private until a manager closes them.")
+
+    manager().send(closing_of(id))
+    tab.visit("/contests/{id}/logs/W1AW")
+    tab.click(css(".row button", text: "Result"))
+    tab.click(css("label", text: "Missing 1"))
+    expect rows_shown(tab, ".report") == [
+      "K2BO 07:10 001 001 Missing K2BO logged you at 07:30, but that pairs with another entry here.",
+    ]
+  })
+}

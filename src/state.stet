@@ -7,7 +7,7 @@ import server/store
 import ../share/callsign { Callsign }
 import ../share/contest { Contest, Details }
 import ../share/entry { Entry }
-import ../share/results { CheckedEntry, Standing }
+import ../share/checked_log { CheckedEntry, Standing }
 import ./roles { Role }
 
 pub type UserName = Text

@@ -7,6 +7,7 @@ import ./contest_screen
 import ./contests_screen
 import ./manage_screens
 import ./people_screen
+import ./report_screen
 import ./reset_screens
 import ./welcome { Welcome }
 

@@ -1,6 +1,6 @@
 // How verdicts are shown, on whichever screen they appear.
 import icons { Icon }
-import ../../share/results { Standing, Tally, Verdict }
+import ../../share/checked_log { Standing, Tally, Verdict }
 
 pub table verdict_label(verdict: Verdict) -> Str {
   :scored    => "Scored"

@@ -1,7 +1,7 @@
 // The last step of the check, which gives the reason for each verdict.
 import /share/callsign { Callsign }
 import /share/entry { Entry }
-import /share/results { CheckedEntry, Finding }
+import /share/checked_log { CheckedEntry, Finding }
 import ./pairing { Line, Route }
 import ./verdicts { Judgment }
 

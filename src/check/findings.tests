@@ -1,4 +1,4 @@
-import /share/results { Verdict }
+import /share/checked_log { Verdict }
 import ./pairing { ann, bo, cy, line }
 
 fn checked(lines: [Line]) -> Map<Callsign, List<CheckedEntry>> {

@@ -1,6 +1,6 @@
 // Ranks the stations by their checked logs.
 import /share/callsign { Callsign }
-import /share/results { CheckedEntry, Standing, Tally, Verdict }
+import /share/checked_log { CheckedEntry, Standing, Tally, Verdict }
 
 pub fn tally(log: [CheckedEntry]) -> Tally {
   // There's one point for each entry that scored, and no penalty for any other.

@@ -1,5 +1,5 @@
 // The second step of the check, which decides what each entry scores.
-import /share/results { Verdict }
+import /share/checked_log { Verdict }
 import ./pairing { Line, Route, is_pairing }
 
 // `partners` and `verdicts` have an item for each line. Two stations have at most one contact that
