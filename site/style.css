@@ -108,6 +108,23 @@
 @media (width < 60rem) { .standings tr > :nth-child(3) { display: none } }
 @media (width < 40rem) { .standings tr > :nth-child(n + 5) { display: none } }
 
+.contact-grid { overflow-x: auto }
+.contact-grid table { width: auto; margin: 0; border: 0; border-collapse: separate; border-spacing: 3px }
+.contact-grid :is(th, td) { height: 1.9rem; padding: 0; border: 0; font-size: .8rem; vertical-align: middle }
+.contact-grid thead th { vertical-align: bottom; text-align: center }
+.contact-grid thead .call { padding-inline-start: .3rem; writing-mode: vertical-rl; rotate: 180deg }
+.contact-grid tbody th { padding-inline-end: .5rem; text-align: end }
+.contact-grid tbody td { width: 1.9rem; min-width: 1.9rem; border-radius: 4px; box-shadow: inset 0 0 0 1px var(--border) }
+.contact-grid td.self { background: var(--accent) }
+.contact-grid [role=img] {
+  display: grid;
+  place-items: center;
+  height: 1.9rem;
+  border-radius: 4px;
+  background: color-mix(in oklab, var(--mark) 22%, var(--background));
+  color: var(--ink);
+}
+
 .steps {
   display: grid;
   grid-template-columns: repeat(auto-fit, minmax(min(17rem, 100%), 1fr));

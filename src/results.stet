@@ -1,8 +1,8 @@
 // What every operator may read once a contest's logs are closed.
 import calls
 import server/backend { User }
-import ../share/callsign
-import ../share/checked_log { CheckedEntry, Standing }
+import ../share/callsign { Callsign }
+import ../share/checked_log { CheckedEntry, Standing, Verdict }
 import ./access
 import ./account
 import ./state { State }
@@ -21,8 +21,33 @@ export query report(user: User, db: State, contest_id: Int, call: Text) -> Repor
   all = db.standings.get(contest_id) else panic("closing saves the standings")
   standing = all.first_where(it => it.call == callsign.tidy(call))
     else fail calls.not_found("No station with that callsign took part.")
-  log = db.checked_logs.get((contest_id, standing.call)) else panic("closing saves every log")
+  log = checked_log(db, contest_id, standing.call)
   Report { ranked: ranked(db, user, contest_id, standing), log }
+}
+
+// `outcomes` has an item for each row of the grid, which is none if that station wasn't logged.
+pub data GridRow { key call: Callsign, outcomes: List<Verdict?> }
+
+// A larger grid couldn't be read.
+const max_grid_size = 30
+
+export query grid(_user: User, db: State, contest_id: Int) -> List<GridRow> {
+  var leaders = (db.standings.get(contest_id) else []).map(standing => standing.call)
+  leaders.truncate(max_grid_size)
+  leaders.map(call => {
+    log = checked_log(db, contest_id, call)
+    GridRow { call, outcomes: leaders.map(other => best_outcome(log, other)) }
+  })
+}
+
+// A repeat always comes with a contact that was scored or miscopied.
+fn best_outcome(log: [CheckedEntry], worked: Str) -> Verdict? {
+  found = log.filter(it => it.entry.worked == worked).map(it => it.finding.verdict())
+  [Verdict.scored, Verdict.miscopied, Verdict.missing].first_where(verdict => found.has(verdict))
+}
+
+fn checked_log(db: State, contest_id: Int, call: Str) -> List<CheckedEntry> {
+  db.checked_logs.get((contest_id, call)) else panic("closing saves every log")
 }
 
 fn ranked(db: State, user: User, contest_id: Int, standing: Standing) -> Ranked {

@@ -1,5 +1,5 @@
 // These read back what the page shows of one evening, whose results were worked out by hand.
-import test_tabs { css }
+import test_tabs { css, role }
 import server/scenarios { TestClient, becomes_true, wait }
 import ../share/callsign { TypedCall }
 import ../share/entry { Serial, TypedTime }
@@ -173,5 +173,43 @@ test "an entry whose partner is taken says so, and a log can be narrowed to one 
     expect rows_shown(tab, ".report") == [
       "K2BO 07:10 001 001 Missing K2BO logged you at 07:30, but that pairs with another entry here.",
     ]
+  })
+}
+
+test "the grid shows how each station's contact with each other turned out" with test_tabs {
+  play(() => {
+    tab = closed_evening().open_tab("/contests/1")
+    calls: List<Text> = ["K2BO", "N3CY", "K4ED", "VE3DI/P", "W1AW", "K5FL"]
+    expect tab.texts(css(".contact-grid thead th")) == calls
+      and tab.texts(css(".contact-grid tbody th")) == calls
+
+    drawn = List.filled_by(
+      6,
+      row => List
+        .filled_by(6, column => {
+          cell = ".contact-grid tbody tr:nth-child({row + 1}) td:nth-of-type({column + 1})"
+          marks = [("scored", "+"), ("missing", "?"), ("miscopied", "x")]
+          Text(
+            marks.first_where(mark => tab.count(css("{cell} .verdict-{mark.0}")) == 1)?.1 else "."
+          )
+        })
+        .join(""),
+    )
+    expect drawn == [".+.++.", "x.+.+.", ".+..?.", "+?..?.", "+x?...", "......"]
+    expect tab.is_visible(role(:img, "W1AW with N3CY: Miscopied"))
+  })
+}
+
+test "the first screen lists who won each closed contest, and the viewer's place" with test_tabs {
+  play(() => {
+    ann = closed_evening()
+    quiet = announced(logs.morning)
+    _ = entered("gus", quiet, "K6GUS")
+    manager().send(closing_of(quiet))
+
+    tab = ann.open_tab("/")
+    expect rows_shown(tab, ".past")
+      == ["Morning Sprint Mar 1, 2027 1", "Monday Sprint Mar 1, 2027 K2BO 6 3"]
+    expect tab.is_visible("No contest is coming up.")
   })
 }

@@ -9,6 +9,7 @@ import ../../src/results
 import ../../src/stations { ListedStation }
 import ./clock
 import ./close_button { CloseButton }
+import ./contact_grid { ContactGrid }
 import ./contest_parts { Briefing, ContestHeader }
 import ./entry_form { EntryForm }
 import ./layout { Shell }
@@ -37,6 +38,7 @@ view ContestScreen(id: Int) at "/contests/{id}" in Shell {
     </ContestHeader>
     if @phase is :closed {
       <Standings contest_id={id} ranking={@ranking}/>
+      <ContactGrid contest_id={id} station_count={@ranking.size}/>
       <Briefing details={@contest.details}/>
     } else {
       <Desk

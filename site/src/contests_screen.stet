@@ -4,12 +4,14 @@ import ../../src/account
 import ../../src/contests { ListedContest }
 import ./contest_parts { PhaseBadge, schedule }
 import ./layout { Shell }
+import ./past_contests { PastContests }
 import ./welcome { HowItWorks }
 
 view ContestsScreen() at "/" in Shell {
   live me = await Server.account.me()
   live listed = await Server.contests.list()
   live open = @listed.filter(it => it.contest.closed_at is none).reversed()
+  live past = @listed.filter(it => it.contest.closed_at is not none)
 
   <title>"Contests"</title>
   <main class="flow">
@@ -25,6 +27,7 @@ view ContestsScreen() at "/" in Shell {
     <ul class="contest-cards">
       for item in @open key item.contest.id { <ContestCard listed={item}/> }
     </ul>
+    if not @past.is_empty() { <PastContests past={@past}/> }
     <section>
       <h2>"How it works"</h2>
       <HowItWorks/>
