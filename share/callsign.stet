@@ -12,6 +12,10 @@ pub fn from_typed(typed: TypedCall) -> Callsign {
   Callsign.of(tidy(typed)) else panic("TypedCall has tested it")
 }
 
+pub fn as_typed(call: Callsign) -> TypedCall {
+  TypedCall.of(Text(call)) else panic("a callsign is already tidy")
+}
+
 pub fn is_callsign(text: Str) -> Bool {
   3 <= text.size <= 12
     and text.bytes.all(c => c is 'A'..='Z' | '0'..='9' | '/')

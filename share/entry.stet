@@ -22,7 +22,7 @@ pub data TypedEntry { call: TypedCall, sent: Serial, heard: Serial, time: TypedT
 
 pub fn Entry.typed(self) -> TypedEntry {
   TypedEntry {
-    call: TypedCall.of(Text(@worked)) else panic("a callsign can be typed"),
+    call: callsign.as_typed(@worked),
     sent: @sent,
     heard: @heard,
     time: TypedTime.of(utc.clock(@at)) else panic("a clock can be read"),

@@ -85,7 +85,8 @@ fn set_up_users(name: Str) -> Customer {
   ((clerk, _), (leaver, leaver_id)) =
     (invited("clerk-{name}", :manager), invited("left-{name}", :manager))
   contest_id = admin.send(Server.manage.announce(sprint))
-  user.send(Server.stations.enter(contest_id, "K4DI"))
+  user.send(Server.stations.enter(contest_id, "K4DX"))
+  _ = user.send(Server.stations.correct_call(contest_id, Edit.of("K4DX", "K4DI")))
   use_log(user, contest_id)
   Customer {
     people: [user],

@@ -76,6 +76,7 @@ test "nothing in a closed contest can be changed, even after a restart" {
       }))),
       ann.post_call(Server.logs.delete(id, Seen.of(logged))),
       ann.post_call(Server.stations.set_finished(id, true)),
+      ann.post_call(Server.stations.correct_call(id, Edit.of("W1AW", "W1AX"))),
       ann.post_call(Server.stations.withdraw(id)),
       joined("cy").post_call(Server.stations.enter(id, "N3CY")),
       meg.post_call(Server.manage.update(id, Edit.of(sprint, Details { ..sprint, tolerance: 1 }))),

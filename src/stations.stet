@@ -1,5 +1,5 @@
 // Entering a contest, and who else has.
-import calls
+import calls { Edit }
 import server/backend { Tx, User }
 import ../share/callsign { Callsign, TypedCall }
 import ./access
@@ -33,10 +33,32 @@ export query usual_call(user: User, db: State) -> Text {
   ""
 }
 
-// This also corrects a callsign, and brings back a station that was withdrawn.
+// This also brings back a station that was withdrawn.
 export mutation enter(edit db: State, edit tx: Tx, contest_id: Int, call: TypedCall) {
   _ = access.open_contest(db, contest_id)
-  wanted = callsign.from_typed(call)
+  if db.stations_in(contest_id).get(tx.user_id) is some(station) {
+    fail calls.invalid("You've already entered, as {station.call}.")
+  }
+
+  free = free_callsign(db, tx, contest_id, call)
+  db.stations.put((contest_id, tx.user_id), SavedStation { call: free, status: :logging })
+}
+
+export mutation correct_call(
+  edit db: State,
+  edit tx: Tx,
+  contest_id: Int,
+  call: Edit<TypedCall>,
+) -> TypedCall {
+  _ = access.open_contest(db, contest_id)
+  station = access.own_station(db, tx.user_id, contest_id)
+  free = free_callsign(db, tx, contest_id, call.over(callsign.as_typed(station.call)))
+  db.stations.put((contest_id, tx.user_id), SavedStation { call: free, status: station.status })
+  callsign.as_typed(free)
+}
+
+fn free_callsign(db: State, tx: Tx, contest_id: Int, typed: TypedCall) -> Callsign {
+  wanted = callsign.from_typed(typed)
   if db.operator_of(contest_id, wanted) is some(holder) and holder != tx.user_id {
     fail calls.invalid(
       "Someone else has entered as {wanted}. Ask a manager if that's wrong.",
@@ -44,12 +66,7 @@ export mutation enter(edit db: State, edit tx: Tx, contest_id: Int, call: TypedC
     )
   }
 
-  key = (contest_id, copy tx.user_id)
-  was_finished = db.stations.get(key)?.status == :finished
-  db.stations.put(key, SavedStation {
-    call: wanted,
-    status: if was_finished { :finished } else { :logging },
-  })
+  wanted
 }
 
 export mutation set_finished(edit db: State, edit tx: Tx, contest_id: Int, is_finished: Bool) {

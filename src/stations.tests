@@ -41,7 +41,11 @@ test "an operator has one station in a contest, whose callsign they can correct"
     (first, second) = (announced(), announced())
     ann = entered("ann", first, "W1AX")
     ann.send(Server.stations.set_finished(first, true))
-    ann.send(Server.stations.enter(first, "W1AW"))
+    expect ann.send(Server.stations.enter(first, "W1AW")) fails e
+      and e.message == "You've already entered, as W1AX."
+    expect ann.send(Server.stations.correct_call(first, Edit.of("W1AX", "w1aw"))) == "W1AW"
+    expect ann.send(Server.stations.correct_call(first, Edit.of("W1AX", "W1AY"))) fails e
+      and e.code == "changed_elsewhere"
     expect calls_in(first) == ["W1AW"] and ann.send(Server.stations.roster(first))[0].is_finished
     expect calls_in(second) == [] and ann.send(Server.stations.usual_call()) == "W1AW"
 
@@ -122,6 +126,9 @@ test "an operator enters, corrects their callsign, finishes and withdraws" with 
 
     tab.click("Station options")
     tab.click("Correct my callsign")
+    tab.type("Your callsign", "K2BO")
+    tab.click("Save")
+    expect tab.has_text(css("dialog"), "Someone else has entered as K2BO.")
     tab.type("Your callsign", "AA1W")
     tab.click("Save")
     tab.click("My log is finished")

@@ -14,7 +14,8 @@ import ./contest_parts { Briefing, ContestHeader }
 import ./entry_form { EntryForm }
 import ./layout { Shell }
 import ./log_table { LogTable }
-import ./roster { EnterCard, Roster, StationBar }
+import ./own_station { EnterCard, StationBar }
+import ./roster { Roster }
 import ./standings { Standings }
 
 view ContestScreen(id: Int) at "/contests/{id}" in Shell {

@@ -19,6 +19,7 @@ pub view EntryForm(contest: Contest, log: List<LoggedEntry>, other_calls: List<T
   live next_serial = min((log.map(it => Int(it.entry.sent)).max() else 0) + 1, entry.max_serial)
   live is_over = contest.phase(clock.now) is :logs_due
 
+  // allow(unchecked-edit): the next serial number is only a suggestion.
   <form
     class="entry-form dark"
     aria-label="Log a contact"
