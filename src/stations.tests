@@ -157,3 +157,16 @@ test "an operator sees at once that a manager has taken out their station" with 
     expect becomes_true(15s, () => anns.is_visible("Enter this contest"))
   })
 }
+
+test "the first admin gives their real name, which the roster then shows" with test_tabs {
+  play(() => {
+    (meg, id) = (manager(), announced())
+    meg.send(Server.stations.enter(id, "K1MEG"))
+    tab = meg.open_tab("/account")
+    tab.type("Name, as other operators see it", "Meg")
+    tab.click("Change name")
+    expect tab.is_visible("Your name has been changed.")
+    tab.visit("/contests/{id}")
+    expect tab.texts(css(".roster small")) == ["Meg"]
+  })
+}

@@ -1,5 +1,7 @@
 // A user's own account.
-import ../../src/account
+import editing { Draft }
+import widgets/toasts
+import ../../src/account { UserName }
 import ./layout { Field, Shell }
 
 view AccountScreen() at "/account" in Shell {
@@ -9,10 +11,11 @@ view AccountScreen() at "/account" in Shell {
   <title>"Your account"</title>
   <main class="flow narrow">
     <header>
-      <hgroup><h1>"Your account"</h1><p>{@me.name}</p></hgroup>
+      <h1>"Your account"</h1>
       // This waits for unfinished saves itself, and holds even if the tab is closed meanwhile.
       <button on.click={Server.sign_out("/")}>"Sign out"</button>
     </header>
+    <NameForm name={@me.name}/>
     <form
       class="card"
       on.submit={
@@ -42,4 +45,26 @@ view AccountScreen() at "/account" in Shell {
       </p>
     </form>
   </main>
+}
+
+view NameForm(name: UserName) {
+  var draft = Draft.of(name)
+
+  <form
+    class="card"
+    edits={edit @draft}
+    key={0}
+    on.submit={
+      await Server.account.rename(form)
+      toasts.show("Your name has been changed.", kind: :success)
+    }
+  >
+    <Field
+      label="Name, as other operators see it"
+      value={edit @draft}
+      required
+      autocomplete="name"
+    />
+    <button>"Change name"</button>
+  </form>
 }
