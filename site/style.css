@@ -97,17 +97,23 @@
 .badge[class*=verdict-] { background: var(--soft); color: var(--ink) }
 .scorecard dt { display: flex; align-items: center; gap: .3rem }
 .scorecard svg { color: var(--ink) }
-.tally-bar { display: flex; gap: 2px; width: 18rem; height: .6rem }
+.tally-bar { display: flex; gap: 2px; width: 16rem; height: .6rem }
 .tally-bar span { min-width: 2px; border-radius: 2px; background: var(--mark) }
-.place { display: inline-flex; align-items: center; gap: .35rem }
+.place { display: inline-flex; vertical-align: top; align-items: center; gap: .35rem }
 .place svg { color: var(--warning-mark) }
 .back { display: inline-flex; align-items: center; gap: .25rem; text-decoration: none }
 .standings .points { font-weight: 700 }
-.standings .operator { margin-inline-start: .35rem }
+.standings .operator { margin-inline-start: .35rem; white-space: normal; overflow-wrap: anywhere }
 .standings tr:has(.mine) { --row-background: var(--selected) }
 @media (width < 60rem) { .standings tr > :nth-child(3) { display: none } }
-@media (width < 40rem) { .standings tr > :nth-child(n + 5) { display: none } }
+@media (width < 40rem) {
+  .standings tr > :nth-child(n + 5) { display: none }
+  .scorecard { display: grid; grid-template-columns: repeat(6, 1fr); gap: .75rem }
+  .scorecard > div { grid-column: span 2 }
+  .scorecard > :nth-child(-n + 2) { grid-column: span 3 }
+}
 
+.legend { margin-block-start: .75rem }
 .contact-grid { overflow-x: auto }
 .contact-grid table { width: auto; margin: 0; border: 0; border-collapse: separate; border-spacing: 3px }
 .contact-grid :is(th, td) { height: 1.9rem; padding: 0; border: 0; font-size: .8rem; vertical-align: middle }

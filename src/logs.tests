@@ -186,9 +186,19 @@ test "an operator logs from the keyboard, and the next serial number is ready" w
       and tab.value(field("Callsign")) == ""
       and tab.value(field("Sent")) == "002"
 
+    expect tab.is_visible("Logged K2BO.")
+
     tab.type(field("Callsign"), "cy")
     tab.click(role(:option, "N3CY"))
     expect tab.value(field("Callsign")) == "N3CY" and tab.is_focused(field("Heard"))
+    tab.type(field("Heard"), "4")
+    tab.press("space")
+    expect tab.is_focused("Time (UTC)")
+
+    // The contact falls through.
+    tab.press("escape")
+    expect tab.value(field("Callsign")) == "" and tab.value(field("Heard")) == ""
+    expect tab.is_focused(field("Callsign")) and tab.value(field("Sent")) == "002"
   })
 }
 

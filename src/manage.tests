@@ -34,6 +34,8 @@ test "a manager announces a contest in their own time zone, and operators see it
     expect tab.address() == "/contests/1"
       and tab.has_text(css(".briefing"), "at most 3 minutes apart")
     expect tab.is_visible("Mar 1, 2027 · 23:30–01:00 UTC")
+    tab.click("Contests")
+    expect tab.has_text(css(".contest-cards"), "Starts Mar 1, 2027, 6:30")
   })
 }
 

@@ -8,7 +8,7 @@ pub view ContactGrid(contest_id: Int, station_count: Int) {
   live loaded = Server.results.grid(contest_id)
 
   if @loaded is some(grid) and grid.size > 1 {
-    <section>
+    <section class="wide">
       <h2>"Who worked whom"</h2>
       <p class="muted">
         "Each row is a station's log, and shows how its contact with each other station turned out."

@@ -39,8 +39,10 @@ view ContestScreen(id: Int) at "/contests/{id}" in Shell {
     </ContestHeader>
     if @phase is :closed {
       <Standings contest_id={id} ranking={@ranking}/>
-      <ContactGrid contest_id={id} station_count={@ranking.size}/>
-      <Briefing details={@contest.details}/>
+      <div class="columns">
+        <ContactGrid contest_id={id} station_count={@ranking.size}/>
+        <Briefing details={@contest.details}/>
+      </div>
     } else {
       <Desk
         contest={@contest}

@@ -1,5 +1,6 @@
 // The first screen, with the contests that are open and those that are over.
 import icons { Icon }
+import locale
 import ../../src/account
 import ../../src/contests { ListedContest }
 import ./contest_parts { PhaseBadge, schedule }
@@ -43,7 +44,12 @@ view ContestCard(listed: ListedContest) {
       <h2><a href="/contests/{@contest.id}">{@contest.details.title}</a></h2>
       <PhaseBadge contest={@contest}/>
     </div>
-    <p class="muted">{schedule(@contest.details)}</p>
+    <p class="muted">
+      {schedule(@contest.details)}
+      if locale.utc_offset(@contest.details.starts) != 0s {
+        <br/>"Starts {locale.date_time(@contest.details.starts)}, your time"
+      }
+    </p>
     <p class="row">
       <span>{listed.station_count.with_noun("station", "stations")}</span>
       if listed.my_call is some(call) {

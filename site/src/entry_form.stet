@@ -14,10 +14,16 @@ const max_suggestions = 6
 // `other_calls` are the callsigns of the other stations that have entered.
 pub view EntryForm(contest: Contest, log: List<LoggedEntry>, other_calls: List<Text>) {
   var typed_call = ""
+  var just_logged: Text? = none
   live call = callsign.tidy(@typed_call)
   live suggestions = suggested(other_calls, @call)
   live next_serial = min((log.map(it => Int(it.entry.sent)).max() else 0) + 1, entry.max_serial)
   live is_over = contest.phase(clock.now) is :logs_due
+
+  fn start_next() {
+    @typed_call = ""
+    Window.focus("worked")
+  }
 
   // allow(unchecked-edit): the next serial number is only a suggestion.
   <form
@@ -25,9 +31,14 @@ pub view EntryForm(contest: Contest, log: List<LoggedEntry>, other_calls: List<T
     aria-label="Log a contact"
     on.submit={
       await Server.logs.add(contest.id, form)
+      @just_logged = @call
       form.reset()
-      @typed_call = ""
-      Window.focus("worked")
+      start_next()
+    }
+    on.keydown.escape={
+      @just_logged = none
+      form.reset()
+      start_next()
     }
   >
     <div>
@@ -61,10 +72,19 @@ pub view EntryForm(contest: Contest, log: List<LoggedEntry>, other_calls: List<T
       required
       autocomplete="off"
     />
-    <Field label="Heard" name="heard" id="heard" inputmode="numeric" required autocomplete="off"/>
+    <Field
+      label="Heard"
+      name="heard"
+      id="heard"
+      on.keydown.space.prevent={Window.focus("time")}
+      inputmode="numeric"
+      required
+      autocomplete="off"
+    />
     <Field
       label="Time (UTC)"
       name="time"
+      id="time"
       inputmode="numeric"
       autocomplete="off"
       placeholder={if @is_over { "hhmm" } else { "now" }}
@@ -78,12 +98,14 @@ pub view EntryForm(contest: Contest, log: List<LoggedEntry>, other_calls: List<T
       } else if callsign.is_callsign(@call)
           and not other_calls.any(other => other.contains(@call)) {
         <span class="warning">"No other station has entered as {@call}. Check the callsign."</span>
+      } else if @call.is_empty() and @just_logged is some(logged) {
+        <span class="success">"Logged {logged}."</span>
       } else if contest.phase(clock.now) is :upcoming {
         "You can log contacts from {utc.clock(contest.details.starts)} UTC on the day."
       } else if @is_over {
         "The contest is over. Until the logs close, you can still add a contact with its time."
       } else {
-        "Type a callsign, Space, the number you heard, and Enter."
+        "Type a callsign, Space, the number you heard, and Enter. Escape starts over."
       }
     </p>
   </form>
