@@ -1,9 +1,11 @@
 import calls { Edit, Seen }
 import server/access_test { Customer }
+import server/request_search
 import server/scenarios { TestClient, anonymous }
 import server/two_worlds
 import ../share/entry { TypedEntry }
 import ./account { joined, signed_in }
+import ./closing { closing_of }
 import ./contests { sprint }
 import ./logs { logging }
 import ./main { play }
@@ -43,22 +45,33 @@ test "only staff can tell what a member's email address is" with scenarios {
 }
 
 // Bo is the station that Ann logs, and the admin is the contest's manager. Bo goes on logging after
-// she has, so that the test would notice if that told him anything.
+// she has, so that the test would notice if that told him anything. Closing the logs is meant to
+// tell.
 test "nobody can tell that an operator has logged a contact" with scenarios {
   set_time_limit(5m)
-  two_worlds.run(play, worlds => {
-    (admin, id) = (signed_in("admin"), announced())
-    (ann, bo) = (entered("ann", id, "W1AW"), entered("bo", id, "K2BO"))
-    _ = worlds.secretly(
-      owner: ann,
-      outsiders: [copy bo, copy admin, anonymous()],
-      () => ann.post_call(logging(id, "07:10", "K2BO", 1, 1)),
-    )
+  two_worlds.run(
+    play,
+    worlds => {
+      (admin, id) = (signed_in("admin"), announced())
+      (ann, bo) = (entered("ann", id, "W1AW"), entered("bo", id, "K2BO"))
+      _ = worlds.secretly(
+        owner: ann,
+        outsiders: [copy bo, copy admin, anonymous()],
+        () => ann.post_call(logging(id, "07:10", "K2BO", 1, 1)),
+      )
 
-    admin.send(Server.stations.enter(id, "N3CY"))
-    for outsider in [bo, copy admin] { use_log(outsider, id) }
-    _ = admin.send(Server.manage.announce(sprint))
-  })
+      admin.send(Server.stations.enter(id, "N3CY"))
+      for outsider in [bo, copy admin] { use_log(outsider, id) }
+      _ = admin.send(Server.manage.announce(sprint))
+    },
+    except: ["POST /_calls/closing/close"],
+  )
+}
+
+// This sends generated requests, and fails if one breaks a rule in `State.rules` or gets a 500.
+test "no request breaks a rule" (seed: request_search.Seed) with scenarios {
+  set_time_limit(5m)
+  request_search.run(play, seed, set_up_users)
 }
 
 // Logs two contacts, corrects one and deletes the other.
@@ -88,6 +101,7 @@ fn set_up_users(name: Str) -> Customer {
   user.send(Server.stations.enter(contest_id, "K4DX"))
   _ = user.send(Server.stations.correct_call(contest_id, Edit.of("K4DX", "K4DI")))
   use_log(user, contest_id)
+  admin.send(closing_of(admin.send(Server.manage.announce(sprint))))
   Customer {
     people: [user],
     staff: [copy admin, copy clerk],  // They may see every user's data.
