@@ -40,4 +40,4 @@ Scoring:
 - A station that's withdrawn isn't checked or ranked, and frees its callsign. Its log is kept, stays private even after closing, and comes back if the operator enters again.
 - A callsign has 3 to 12 letters, digits and slashes, with at least one letter and one digit. Case and surrounding spaces don't matter. An operator can correct theirs until the logs are closed.
 - Any callsign but your own can be logged, whether or not that station has entered.
-- Serial numbers go from 1 to 9999, and needn't be in order. A log holds up to 1,000 entries.
+- Serial numbers go from 1 to 9999, and needn't be in order. A log holds up to 1,000 entries, and up to 20 with any one callsign.

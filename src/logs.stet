@@ -9,8 +9,10 @@ import ../share/utc
 import ./access
 import ./state { State }
 
-// This bounds the work of checking the logs, and is far more than an evening's contacts.
+// These are far more than an evening needs, and they bound the work of the check, which compares
+// every two entries that a pair of stations have for each other.
 const max_entries = 1_000
+const max_entries_per_callsign = 20
 
 // How far ahead of the server's clock an operator's may be.
 const clock_allowance = 5m
@@ -25,14 +27,11 @@ export query mine(user: User, db: State, contest_id: Int) -> List<LoggedEntry> {
   logged.sorted_by(it => (it.entry.at, it.number)).reversed()
 }
 
-export mutation add(edit db: State, edit tx: Tx, contest_id: Int, typed: TypedEntry) {
+export mutation add(user: User, edit db: State, edit tx: Tx, contest_id: Int, typed: TypedEntry) {
   entry = accepted(db, tx, contest_id, typed)
-  numbers = db.entries.all().under((contest_id, tx.user_id)).keys().map(key => key.2)
-  if numbers.size >= max_entries {
-    fail calls.invalid("Your log is full, with {max_entries.with_commas()} entries.")
-  }
-
-  number = (numbers.last() else 0) + 1
+  log = access.own_log(db, user, contest_id)
+  number = (log.keys().max() else 0) + 1
+  check_room(log, number, entry)
   db.entries.insert((contest_id, tx.user_id, number), Private(tx.user_id, entry))
 }
 
@@ -48,6 +47,7 @@ export mutation correct(
   saved = access.own_entry(db, user, contest_id, number)
     else fail calls.not_found("That entry has been deleted.")
   entry = accepted(db, tx, contest_id, change.over(saved.typed()))
+  check_room(access.own_log(db, user, contest_id), number, entry)
   db.entries.put((contest_id, tx.user_id, number), Private(tx.user_id, entry))
   entry.typed()
 }
@@ -85,6 +85,21 @@ fn accepted(db: State, tx: Tx, contest_id: Int, typed: TypedEntry) -> Entry {
     worked,
     sent: typed.sent,
     heard: typed.heard,
+  }
+}
+
+// Fails unless the log can have `entry` under this number, in place of any that's there.
+fn check_room(log: Map<Int, Entry>, number: Int, entry: Entry) {
+  if not log.has(number) and log.size >= max_entries {
+    fail calls.invalid("Your log is full, with {max_entries.with_commas()} entries.")
+  }
+
+  if log.count((other, it) => other != number and it.worked == entry.worked)
+      >= max_entries_per_callsign {
+    fail calls.invalid(
+      "You've logged {entry.worked} {max_entries_per_callsign} times, which is the limit.",
+      field: "call",
+    )
   }
 }
 

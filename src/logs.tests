@@ -87,6 +87,23 @@ test "logging takes a station, a contest that has started, and someone else's ca
   })
 }
 
+test "one callsign can be logged 20 times, and no correction gets around that" {
+  play(() => {
+    id = announced()
+    ann = entered("ann", id, "W1AW")
+    for _ in 0..20 { ann.send(logging(id, "07:10", "K2BO", 1, 1)) }
+    expect ann.send(logging(id, "07:10", "K2BO", 1, 1)) fails e
+      and e.message == "You've logged K2BO 20 times, which is the limit."
+
+    ann.send(logging(id, "07:10", "N3CY", 1, 1))
+    with_bo = TypedEntry { call: "K2BO", sent: 1, heard: 1, time: "07:10" }
+    expect ann.send(
+      Server.logs.correct(id, 21, Edit.of(TypedEntry { ..with_bo, call: "N3CY" }, with_bo))
+    ) fails e and e.message.contains("20 times")
+    _ = ann.send(Server.logs.correct(id, 20, Edit.of(with_bo, TypedEntry { ..with_bo, heard: 2 })))
+  })
+}
+
 test "a withdrawn station can't log, and has its log back when it enters again" {
   play(() => {
     id = announced()
