@@ -55,6 +55,9 @@ pub type State {
 pub State is store.Tables
 
 pub fn State.is_open(self, contest_id: Int) -> Bool {
+  // The rules rest on this, so only this claim would notice if it let a closed contest through.
+  claim result == (@contests.row(contest_id) is some(saved) and saved.closed_at is none)
+
   @contests.get(contest_id) is some(contest) and contest.closed_at is none
 }
 
