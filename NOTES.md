@@ -3,7 +3,7 @@
 ## Open questions
 - **Can a second contact make up for a miscopy in the first?** The brief says that two stations score together only once, so only one contact between them gives points: the first in which either of them scores. If only one of them copied it correctly, the other can't win the point back later. If both miscopied it, nothing was scored, and their next contact can count.
 - **Who pays for a miscopied callsign?** The brief only spares the other operator from a miscopied *number*. With a wrong callsign the logs don't agree on who was there, so the contact is missing for both. Each is told what probably happened.
-- **Which entries pair, if one could pair with several?** Those whose numbers agree best, then those closest in time, then the earliest. If one choice blames one operator and the other choice blames the other, the logs can't say who was right, and the times decide.
+- **Which entries pair, if one could pair with several?** That happens when two stations log each other again within minutes. A choice comes last if it would blame an operator who heard a number that another choice has. Otherwise the best agreement in numbers comes first, then the closest times, and then the earliest. If a miscopy happens to equal the sender's other number, the logs can't always say who was wrong, and the other operator may be blamed.
 - **May managers see logs before closing?** No, since in a club they're usually competing too.
 
 ## Rules that always hold
@@ -35,9 +35,11 @@ Scoring:
 - An entry's time has to be within the contest's hours, including their last minute, and at most 5 minutes ahead of the server's clock. Entries can be added and corrected from the start until the logs are closed, so a paper log can be typed in afterward.
 - A contest lasts less than 24 hours. It may be announced after it has happened. Once it has begun and someone has entered, its hours can only be made longer.
 - A manager can close the logs at any time after the start, and is warned if the contest is still on or someone hasn't finished.
+- "Who worked whom" shows the first 30 stations in the standings.
 - Marking a log as finished only tells the manager. It can still be corrected until the logs are closed.
 - A contest can be deleted only if it's open and nobody has ever entered it.
 - A station that's withdrawn isn't checked or ranked, and frees its callsign. Its log is kept, stays private even after closing, and comes back if the operator enters again.
 - A callsign has 3 to 12 letters, digits and slashes, with at least one letter and one digit. Case and surrounding spaces don't matter. An operator can correct theirs until the logs are closed.
 - Any callsign but your own can be logged, whether or not that station has entered.
+- Anyone can change their own name, and old results then show the new one.
 - Serial numbers go from 1 to 9999, and needn't be in order. A log holds up to 1,000 entries, and up to 20 with any one callsign.
