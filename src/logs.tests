@@ -205,6 +205,8 @@ test "an operator logs from the keyboard, and the next serial number is ready" w
 
     expect tab.is_visible("Logged K2BO.")
 
+    tab.type(field("Callsign"), "w1")
+    expect not tab.is_visible(role(:option, "W1AW"))
     tab.type(field("Callsign"), "cy")
     tab.click(role(:option, "N3CY"))
     expect tab.value(field("Callsign")) == "N3CY" and tab.is_focused(field("Heard"))
@@ -226,6 +228,8 @@ test "an operator is warned of a repeat and of a station that hasn't entered" wi
     tab.type(field("Callsign"), "k2bo")
     expect tab.is_visible("You logged K2BO at 08:30. A station scores only once.")
     log_by_form(tab, "K2BO", "9")
+    tab.type(field("Callsign"), "K2BO")
+    expect tab.is_visible("You logged K2BO at 08:30. A station scores only once.")
     tab.type(field("Callsign"), "K9ZZ")
     expect tab.is_visible("No other station has entered as K9ZZ. Check the callsign.")
     log_by_form(tab, "K9ZZ", "2", time: "8:45")

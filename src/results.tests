@@ -2,8 +2,10 @@
 import test_tabs { css, role }
 import server/scenarios { TestClient, becomes_true, wait }
 import ../share/callsign { TypedCall }
+import ../share/contest { Details }
 import ../share/entry { Serial, TypedTime }
 import ./closing { closing_of }
+import ./contests { sprint }
 import ./logs { log_by_form, logging, rows_shown }
 import ./main { play }
 import ./manage { announced, manager }
@@ -26,7 +28,7 @@ fn station(
 
 // Plays contest 1 up to its closing, and returns Ann.
 fn evening() -> TestClient {
-  id = announced()
+  id = announced(Details { ..sprint, tolerance: 5 })
   _ = station("bo", id, "K2BO", [
     ("07:06", "W1AW", 1, 1),
     ("07:15", "N3CY", 2, 2),
@@ -75,6 +77,7 @@ test "a manager closes the logs, and an operator's screen turns into the standin
       == ["Place", "Points", "Missing", "Miscopied", "Repeated"]
     expect anns.texts(css(".scorecard dd")) == ["3 of 6", "1", "3", "1", "2"]
     expect anns.texts(css(".standings .mine")) == ["W1AW"]
+    expect anns.texts(css(".standings tr:has(.place svg) .call")) == ["K2BO"]
 
     // Each row has the place, the station, and its points, missing, miscopied and repeated.
     expect rows_shown(anns, ".standings") == [
@@ -127,7 +130,7 @@ test "an operator reads why each contact was lost, and follows one to the other 
       "N3CY 07:10 002 007 Miscopied N3CY sent 001, but you logged 007.",
       "VE3DI 07:20 003 001 Missing This was probably VE3DI/P, who logged you at 07:20 with the same numbers.",
       "K9ZZ 07:25 004 012 Missing No station took part as K9ZZ, so there's no log to compare.",
-      "K4ED 07:30 005 001 Missing K4ED logged you at 07:38. That's 8 minutes away, and the limit is 3.",
+      "K4ED 07:30 005 001 Missing K4ED logged you at 07:38. That's 8 minutes away, and the limit is 5.",
       "K2BO 07:40 006 003 Repeated Only one contact with K2BO counts, and that's the one at 07:05.",
       "K2BO 07:45 007 003 Repeated Only one contact with K2BO counts, and that's the one at 07:05.",
     ]
@@ -167,7 +170,9 @@ test "an entry whose partner is taken says so, and a log can be narrowed to one 
     expect tab.is_visible("The logs are private until a manager closes them.")
 
     manager().send(closing_of(id))
-    tab.visit("/contests/{id}/logs/W1AW")
+    tab.visit("/contests/{id}")
+    expect tab.is_visible(role(:img, "W1AW with K2BO: Scored"))
+    tab.click("See your checked log")
     tab.click(css(".row button", text: "Result"))
     tab.click(css("label", text: "Missing 1"))
     expect rows_shown(tab, ".report") == [

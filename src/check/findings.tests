@@ -34,6 +34,12 @@ test "a missing contact is explained by what the other log has" {
     == [:paired_elsewhere(late.entry), :confirmed(late.entry)]
 }
 
+test "a missing contact is explained by an answer that's left over, before one that's taken" {
+  left_over = line(50, bo, ann, 1, 1)
+  lines = [line(10, ann, bo, 1, 1), line(20, ann, bo, 2, 2), line(20, bo, ann, 2, 2), left_over]
+  expect findings(lines, ann)[0] == :too_far_apart(left_over.entry)
+}
+
 test "a miscopied callsign is pointed out to both operators" {
   (anns, bos) = (line(10, ann, each("K2BQ", cy), 3, 8), line(13, bo, ann, 8, 3))
   expect findings([anns, bos], ann) == [:wrong_call_here(bo, bos.entry)]

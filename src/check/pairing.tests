@@ -41,6 +41,11 @@ test "numbers that agree count for more than times that do" {
   expect pair_up(lines, 3m) == [2, 3, 0, 1]
 }
 
+test "one number that agrees counts for more than none" {
+  (nearer, further) = (line(10, bo, ann, 4, 88), line(12, bo, ann, 5, 1))
+  expect pair_up([line(10, ann, bo, 1, 99), nearer, further], 3m) == [2, none, 0]
+}
+
 test "a partner's mistyped entry isn't turned into a miscopy of mine by being logged again" {
   (mistyped, again) = (line(10, bo, ann, 5, 11), line(11, bo, ann, 6, 1))
   expect pair_up([mistyped, again, line(11, ann, bo, 1, 5)], 3m) == [2, none, 0]
