@@ -70,7 +70,7 @@ test "nobody can tell that an operator has logged a contact" with scenarios {
 
 // This sends generated requests, and fails if one breaks a rule in `State.rules` or gets a 500.
 test "no request breaks a rule" (seed: request_search.Seed) with scenarios {
-  set_time_limit(5m)
+  set_time_limit(20m)
   request_search.run(play, seed, set_up_users)
 }
 

@@ -48,6 +48,7 @@ pub fn pair_up(lines: [Line], tolerance: Duration) -> List<Int?> {
   var partners = List<Int?>.filled(lines.size, none)
   choices = likeliest_first(lines, candidates(lines, tolerance))
   for done, (i, j) in choices {
+    // The pairs so far are sound, and each choice that was passed over had a line that was taken.
     invariant is_pairing(lines, partners, tolerance)
     invariant every (a, b) in choices[..done] { partners[a] is not none or partners[b] is not none }
 
