@@ -10,6 +10,7 @@
 }
 
 /* The frame */
+main.narrow > header { max-width: 32rem }
 .account { display: flex; text-decoration: none }
 .utc-clock {
   padding: .2rem .65rem;

@@ -61,6 +61,7 @@ export mutation delete(
   seen: Seen<LoggedEntry>,
 ) {
   _ = access.open_contest(db, contest_id)
+  _ = access.own_station(db, tx.user_id, contest_id)
   number = seen.value.number
   entry = access.own_entry(db, user, contest_id, number) else return
   seen.check_unchanged(LoggedEntry { number, entry })

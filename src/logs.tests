@@ -104,12 +104,14 @@ test "one callsign can be logged 20 times, and no correction gets around that" {
   })
 }
 
-test "a withdrawn station can't log, and has its log back when it enters again" {
+test "a withdrawn station can't log or delete, and has its log back when it enters again" {
   play(() => {
     id = announced()
     ann = entered("ann", id, "W1AW")
     ann.send(logging(id, "07:10", "K2BO", 1, 1))
+    seen = Seen.of(ann.send(Server.logs.mine(id))[0])
     ann.send(Server.stations.withdraw(id))
+    expect ann.send(Server.logs.delete(id, seen)) fails e and e.kind is :forbidden
     expect ann.send(logging(id, "07:20", "N3CY", 2, 1)) fails e and e.kind is :forbidden
     ann.send(Server.stations.enter(id, "W1AW"))
     expect log_of(ann, id) == ["07:10 K2BO 1 1"]
@@ -125,6 +127,7 @@ test "only its operator corrects or deletes an entry, and not from a screen that
     typed = seen.entry.typed()
     correction =
       Server.logs.correct(id, seen.number, Edit.of(typed, TypedEntry { ..typed, heard: 7 }))
+    manager().send(Server.stations.enter(id, "K1MEG"))
     for other in [entered("bo", id, "K2BO"), manager()] {
       expect other.send(correction) fails e and e.kind is :not_found
       other.send(Server.logs.delete(id, Seen.of(seen)))
