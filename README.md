@@ -24,7 +24,7 @@ It proves these for any entries that the check is given:
 
 These are only tested, by `stet test --thorough --scripts`:
 - Which partner an entry gets when it has a choice, and which of several contacts is the one that counts. So it's only tested that one more miscopy never lowers another station's score, and NOTES.md has a case in which the logs can't tell.
-- Giving the check the right logs, saving its results, and the details of each reason.
+- Giving the check the right logs, gathering its verdicts into each station's log, saving them, and the details of each reason.
 - The limits on callsigns, times and logs. That no two stations share a callsign is checked by the store on every change.
 - Accounts, races, lost replies and crashes, and all of the page.
 

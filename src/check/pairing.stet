@@ -32,18 +32,21 @@ pub spec fn is_pairing(lines: [Line], partners: [Int?], tolerance: Duration) -> 
   }
 }
 
-// Returns the position of each line's partner.
-pub fn pair_up(lines: [Line], tolerance: Duration) -> List<Int?> {
-  claim is_pairing(lines, result, tolerance)
-
-  // No contact is overlooked.
-  claim every i in 0..lines.size {
+// No two lines that could pair are both left over.
+pub spec fn overlooks_nothing(lines: [Line], partners: [Int?], tolerance: Duration) -> Bool {
+  partners.size == lines.size and every i in 0..lines.size {
     every j in 0..lines.size {
       if could_pair(lines[i], lines[j], tolerance) {
-        result[i] is not none or result[j] is not none
+        partners[i] is not none or partners[j] is not none
       }
     }
   }
+}
+
+// Returns the position of each line's partner.
+pub fn pair_up(lines: [Line], tolerance: Duration) -> List<Int?> {
+  claim is_pairing(lines, result, tolerance)
+  claim overlooks_nothing(lines, result, tolerance)
 
   var partners = List<Int?>.filled(lines.size, none)
   choices = likeliest_first(lines, candidates(lines, tolerance))

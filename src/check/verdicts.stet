@@ -8,6 +8,7 @@ pub data Judgment { partners: List<Int?>, counted: Map<Route, Int>, verdicts: Li
 
 pub fn judge(lines: [Line], tolerance: Duration) -> Judgment {
   claim is_pairing(lines, result.partners, tolerance) and result.verdicts.size == lines.size
+  claim pairing.overlooks_nothing(lines, result.partners, tolerance)
   claim every i in 0..lines.size { is_deserved(lines, result, i) }
 
   // Two stations score together only once: if two of their lines score, they're one contact.
