@@ -10,6 +10,7 @@ pub fn judge(lines: [Line], tolerance: Duration) -> Judgment {
   claim is_pairing(lines, result.partners, tolerance) and result.verdicts.size == lines.size
   claim pairing.overlooks_nothing(lines, result.partners, tolerance)
   claim every i in 0..lines.size { is_deserved(lines, result, i) }
+  claim every i in 0..lines.size { is_in_turn(lines, result, i) }
 
   // Two stations score together only once: if two of their lines score, they're one contact.
   claim every i in 0..lines.size {
@@ -23,8 +24,8 @@ pub fn judge(lines: [Line], tolerance: Duration) -> Judgment {
   partners = pairing.pair_up(lines, tolerance)
   counted = counted_lines(lines, partners, tolerance)
   verdicts = List.filled_by(lines.size, i => {
-    is_right = partners[i].map(j => lines[i].has_copied(lines[j]))
-    verdict(turn(i, counted.get(lines[i].route())), is_right)
+    has_copied = partners[i].map(j => lines[i].has_copied(lines[j]))
+    verdict(turn(i, counted.get(lines[i].route())), has_copied)
   })
 
   Judgment { partners, counted, verdicts }
@@ -49,17 +50,51 @@ spec fn is_point_between(lines: [Line], judged: Judgment, i: Int, k: Int) -> Boo
     and (lines[k].route() == lines[i].route() or lines[k].route() == lines[i].return_route())
 }
 
+// Only the contact that counts can score, and whatever comes after it in either log is repeated. A
+// line before it is still missing or miscopied, unless nothing is wrong with it.
+spec fn is_in_turn(lines: [Line], judged: Judgment, i: Int) -> Bool {
+  match judged.verdicts[i] {
+    :scored => counts(lines, judged.partners, i)
+    :missing | :miscopied => every k in 0..i { not counts_instead(lines, judged.partners, k, i) }
+    :repeated => any k in 0..lines.size {
+      counts_instead(lines, judged.partners, k, i)
+        and (k < i or is_right(lines, judged.partners, i))
+    }
+  }
+}
+
+// Line k is another with the same station in line i's log, and its contact counts.
+spec fn counts_instead(lines: [Line], partners: [Int?], k: Int, i: Int) -> Bool {
+  k != i and lines[k].route() == lines[i].route() and counts(lines, partners, k)
+}
+
 // The contact that counts for two stations is the first in which either copied the other correctly.
-// The lines are in order of time.
+// The lines are in order of time, and a contact is as early as the earlier of its two.
+spec fn counts(lines: [Line], partners: [Int?], i: Int) -> Bool {
+  is_good(lines, partners, i) and partners[i] is some(j) and every k in 0..min(i, j) {
+    if lines[k].route() == lines[i].route() or lines[k].route() == lines[i].return_route() {
+      not is_good(lines, partners, k)
+    }
+  }
+}
+
+spec fn is_good(lines: [Line], partners: [Int?], i: Int) -> Bool {
+  partners[i] is some(j) and (is_right(lines, partners, i) or is_right(lines, partners, j))
+}
+
+spec fn is_right(lines: [Line], partners: [Int?], i: Int) -> Bool {
+  partners[i] is some(j) and lines[i].entry.heard == lines[j].entry.sent
+}
+
 fn counted_lines(lines: [Line], partners: [Int?], tolerance: Duration) -> Map<Route, Int> {
   proved require is_pairing(lines, partners, tolerance)
   claim are_scoring_contacts(lines, partners, result)
-  claim covers_right_lines(lines, partners, result, lines.size)
+  claim covers_good_lines(lines, partners, result, lines.size)
 
   var counted = Map<Route, Int>()
   for i, line in lines {
     invariant are_scoring_contacts(lines, partners, counted)
-    invariant covers_right_lines(lines, partners, counted, i)
+    invariant covers_good_lines(lines, partners, counted, i)
 
     j = partners[i] else continue
     if not counted.has(line.route()) and (line.has_copied(lines[j]) or lines[j].has_copied(line)) {
@@ -77,18 +112,18 @@ spec fn are_scoring_contacts(lines: [Line], partners: [Int?], counted: Map<Route
       and lines[i].route() == route
       and partners[i] is some(j)
       and counted.get(lines[i].return_route()) == j
-      and (lines[i].has_copied(lines[j]) or lines[j].has_copied(lines[i]))
+      and counts(lines, partners, i)
   }
 }
 
-spec fn covers_right_lines(
+spec fn covers_good_lines(
   lines: [Line],
   partners: [Int?],
   counted: Map<Route, Int>,
   count: Int,
 ) -> Bool {
   every i in 0..count {
-    if partners[i] is some(j) and lines[i].has_copied(lines[j]) { counted.has(lines[i].route()) }
+    if is_good(lines, partners, i) { counted.has(lines[i].route()) }
   }
 }
 
