@@ -9,6 +9,7 @@ pub data Judgment { partners: List<Int?>, counted: Map<Route, Int>, verdicts: Li
 pub fn judge(lines: [Line], tolerance: Duration) -> Judgment {
   claim is_pairing(lines, result.partners, tolerance) and result.verdicts.size == lines.size
   claim pairing.overlooks_nothing(lines, result.partners, tolerance)
+  claim pairing.takes_likeliest(lines, result.partners, tolerance)
   claim every i in 0..lines.size { is_deserved(lines, result, i) }
   claim every i in 0..lines.size { is_in_turn(lines, result, i) }
 
