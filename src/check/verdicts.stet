@@ -7,20 +7,7 @@ import ./pairing { Line, Route, is_pairing }
 pub data Judgment { partners: List<Int?>, counted: Map<Route, Int>, verdicts: List<Verdict> }
 
 pub fn judge(lines: [Line], tolerance: Duration) -> Judgment {
-  claim is_pairing(lines, result.partners, tolerance) and result.verdicts.size == lines.size
-  claim pairing.overlooks_nothing(lines, result.partners, tolerance)
-  claim pairing.takes_likeliest(lines, result.partners, tolerance)
-  claim every i in 0..lines.size { is_deserved(lines, result, i) }
-  claim every i in 0..lines.size { is_in_turn(lines, result, i) }
-
-  // Two stations score together only once: if two of their lines score, they're one contact.
-  claim every i in 0..lines.size {
-    every k in 0..lines.size {
-      if i != k and is_point_between(lines, result, i, k) and result.verdicts[i] is :scored {
-        result.partners[i] == k
-      }
-    }
-  }
+  claim is_fair(lines, result, tolerance)
 
   partners = pairing.pair_up(lines, tolerance)
   counted = counted_lines(lines, partners, tolerance)
@@ -30,6 +17,28 @@ pub fn judge(lines: [Line], tolerance: Duration) -> Judgment {
   })
 
   Judgment { partners, counted, verdicts }
+}
+
+// All the rules of pairing and scoring.
+pub spec fn is_fair(lines: [Line], judged: Judgment, tolerance: Duration) -> Bool {
+  is_pairing(lines, judged.partners, tolerance)
+    and pairing.overlooks_nothing(lines, judged.partners, tolerance)
+    and pairing.takes_likeliest(lines, judged.partners, tolerance)
+    and judged.verdicts.size == lines.size
+    and every i in 0..lines.size {
+      is_deserved(lines, judged, i)
+        and is_in_turn(lines, judged, i)
+        and scores_once(lines, judged, i)
+    }
+}
+
+// Two stations score together only once: if two of their lines score, they're one contact.
+spec fn scores_once(lines: [Line], judged: Judgment, i: Int) -> Bool {
+  every k in 0..lines.size {
+    if i != k and is_point_between(lines, judged, i, k) and judged.verdicts[i] is :scored {
+      judged.partners[i] == k
+    }
+  }
 }
 
 // What has to be true of a line that gets each verdict. The number that its partner heard doesn't
