@@ -68,7 +68,7 @@ fn logs_of(evening: [Exchange]) -> List<Line> {
   lines.sorted_by(it => it.entry.at)
 }
 
-fn points(lines: [Line], station: Str) -> Int {
+pub fn points(lines: [Line], station: Str) -> Int {
   var total = 0
   for i, found in verdicts_of(lines) {
     if found is :scored and lines[i].station == station { total += 1 }
