@@ -3,6 +3,7 @@ import /share/callsign { Callsign }
 import /share/entry { Entry }
 import /share/checked_log { CheckedEntry, Finding }
 import ./pairing { Line, Route }
+import ./true_reports { is_true_reason }
 import ./verdicts { Judgment }
 
 // Returns each station's checked log, in order of time. Entries that have the same time stay in the
@@ -35,11 +36,31 @@ type Evidence {
   routes: Map<Route, List<Int>>,
   unpaired: Map<(Int, Int), List<Int>>,  // by the numbers that were sent and heard
 }
+  claim verdicts.is_fair(@lines, @judged, @tolerance)
+  claim verdicts.are_scoring_contacts(@lines, @judged.partners, @judged.counted)
+  claim pairing.lists_routes(@routes, @lines, @lines.size)
+  claim are_unpaired(@unpaired, @lines, @judged.partners)
+
+spec fn are_unpaired(
+  unpaired: Map<(Int, Int), List<Int>>,
+  lines: [Line],
+  partners: [Int?],
+) -> Bool {
+  partners.size == lines.size and every numbers, listed in unpaired {
+    every j in listed {
+      0 <= j < lines.size
+        and partners[j] is none
+        and numbers == (lines[j].entry.sent, lines[j].entry.heard)
+    }
+  }
+}
 
 fn Evidence.new(lines: [Line], take stations: Set<Callsign>, tolerance: Duration) -> Evidence {
   judged = verdicts.judge(lines, tolerance)
   var unpaired = Map<(Int, Int), List<Int>>()
   for i, line in lines {
+    invariant are_unpaired(unpaired, lines, judged.partners)
+
     if judged.partners[i] is none {
       unpaired.get_or_insert((line.entry.sent, line.entry.heard), []).push(i)
     }
@@ -49,8 +70,12 @@ fn Evidence.new(lines: [Line], take stations: Set<Callsign>, tolerance: Duration
 }
 
 fn Evidence.explain(self, i: Int) -> Finding {
+  proved require 0 <= i < @lines.size
+
   // Explaining a verdict never changes it.
   claim result.verdict() == @judged.verdicts[i]
+  spec has_log = @stations.has(@lines[i].entry.worked)
+  claim is_true_reason(result, @lines, @judged, @tolerance, i, has_log)
 
   match @judged.verdicts[i] {
     :scored => :confirmed(@partner_of(i))

@@ -161,7 +161,7 @@ pub fn by_route(lines: [Line]) -> Map<Route, List<Int>> {
   routes
 }
 
-spec fn lists_routes(routes: Map<Route, List<Int>>, lines: [Line], count: Int) -> Bool {
+pub spec fn lists_routes(routes: Map<Route, List<Int>>, lines: [Line], count: Int) -> Bool {
   every route: Route {
     every i: Int {
       (routes.get(route) is some(listed) and listed.has(i))

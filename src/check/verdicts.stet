@@ -8,6 +8,7 @@ pub data Judgment { partners: List<Int?>, counted: Map<Route, Int>, verdicts: Li
 
 pub fn judge(lines: [Line], tolerance: Duration) -> Judgment {
   claim is_fair(lines, result, tolerance)
+  claim are_scoring_contacts(lines, result.partners, result.counted)
 
   partners = pairing.pair_up(lines, tolerance)
   counted = counted_lines(lines, partners, tolerance)
@@ -74,7 +75,7 @@ spec fn is_in_turn(lines: [Line], judged: Judgment, i: Int) -> Bool {
 }
 
 // Line k is another with the same station in line i's log, and its contact counts.
-spec fn counts_instead(lines: [Line], partners: [Int?], k: Int, i: Int) -> Bool {
+pub spec fn counts_instead(lines: [Line], partners: [Int?], k: Int, i: Int) -> Bool {
   k != i and lines[k].route() == lines[i].route() and counts(lines, partners, k)
 }
 
@@ -116,7 +117,11 @@ fn counted_lines(lines: [Line], partners: [Int?], tolerance: Duration) -> Map<Ro
   counted
 }
 
-spec fn are_scoring_contacts(lines: [Line], partners: [Int?], counted: Map<Route, Int>) -> Bool {
+pub spec fn are_scoring_contacts(
+  lines: [Line],
+  partners: [Int?],
+  counted: Map<Route, Int>,
+) -> Bool {
   every route, i in counted {
     0 <= i < lines.size
       and lines[i].route() == route
