@@ -3,29 +3,92 @@ import /share/callsign { Callsign }
 import /share/entry { Entry }
 import /share/checked_log { CheckedEntry, Finding }
 import ./pairing { Line, Route }
-import ./true_reports { is_true_reason }
+import ./true_reports { CheckedLogs, Logs, entries_of, is_true_reason, positions }
 import ./verdicts { Judgment }
 
 // Returns each station's checked log, in order of time. Entries that have the same time stay in the
 // order that they're given in.
-pub fn check_logs(
-  logs: Map<Callsign, List<Entry>>,
-  tolerance: Duration,
-) -> Map<Callsign, List<CheckedEntry>> {
-  var lines = List<Line>(), checked = Map<Callsign, List<CheckedEntry>>()
-  for station, log in logs {
-    checked[station] = []
-    for entry in log { lines.push(Line { station, entry }) }
+pub fn check_logs(logs: Logs, tolerance: Duration) -> CheckedLogs {
+  claim true_reports.is_check_of(result, logs, tolerance)
+
+  lines = merged(logs)
+  evidence = Evidence(lines, Set.of(logs.keys()), tolerance)
+  reported = List.filled_by(lines.size, i => CheckedEntry {
+    entry: lines[i].entry,
+    finding: evidence.explain(i),
+  })
+
+  prove every i in 0..lines.size {
+    true_reports.is_report_of(reported[i], logs, lines, evidence.judged, tolerance, i)
   }
 
-  lines.sort_by(line => (line.entry.at, line.station[..]))
-  evidence = Evidence(lines, Set.of(logs.keys()), tolerance)
-  for i, line in lines {
-    checked.get_or_insert(line.station, [])
-      .push(CheckedEntry { entry: line.entry, finding: evidence.explain(i) })
+  checked = by_station(logs, lines, reported)
+  prove true_reports.reports(checked, logs, lines, evidence.judged, tolerance)
+  checked
+}
+
+// Gives each station the reports of its own lines. One with no lines gets an empty log.
+fn by_station(logs: Logs, lines: [Line], reported: [CheckedEntry]) -> CheckedLogs {
+  proved require reported.size == lines.size and every line in lines { logs.has(line.station) }
+  claim every station: Callsign { result.has(station) == logs.has(station) }
+  claim every station, log in result {
+    log == positions(lines, station, lines.size).map(i => reported[i])
+  }
+
+  var checked = CheckedLogs()
+  for station, _ in logs {
+    invariant every call: Callsign {
+      checked.has(call) == (logs.has(call) and not _rest.has(call))
+    }
+
+    invariant every _, log in checked { log.is_empty() }
+
+    checked[station] = []
+  }
+
+  for done, line in lines {
+    invariant every station: Callsign { checked.has(station) == logs.has(station) }
+    invariant every station, log in checked {
+      log == positions(lines, station, done).map(i => reported[i])
+    }
+
+    proof adds_position(lines, done)
+    checked.get_or_insert(line.station, []).push(reported[done])
   }
 
   checked
+}
+
+proof fn adds_position(lines: [Line], i: Int) {
+  require 0 <= i < lines.size
+  claim positions(lines, lines[i].station, i + 1) == positions(lines, lines[i].station, i) + [i]
+  claim every station: Callsign {
+    station == lines[i].station or positions(lines, station, i + 1) == positions(lines, station, i)
+  }
+}
+
+fn merged(logs: Logs) -> List<Line> {
+  claim true_reports.is_merged(result, logs)
+
+  var lines = List<Line>()
+  for station, log in logs {
+    invariant every line in lines { logs.has(line.station) and not _rest.has(line.station) }
+    invariant every done, entries in logs { _rest.has(done) or entries_of(lines, done) == entries }
+
+    lines.append(log.map(entry => Line { station, entry }))
+  }
+
+  spec unsorted = lines
+  lines.sort_by(line => (line.entry.at, line.station[..]))
+  prove every station, log in logs { is_permutation(entries_of(lines, station), log) } by {
+    permutation_map(
+      lines.filter(it => it.station == station),
+      unsorted.filter(it => it.station == station),
+      it => it.entry,
+    )
+  }
+
+  lines
 }
 
 type Evidence {
