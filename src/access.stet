@@ -6,6 +6,7 @@ import server/private_rows { Private }
 import ../share/callsign { Callsign }
 import ../share/contest { Contest }
 import ../share/entry { Entry }
+import ./log_rows
 import ./roles { Role }
 import ./state { EntryKey, SavedStation, State }
 
@@ -50,10 +51,13 @@ pub fn own_station(db: State, user_id: Str, contest_id: Int) -> SavedStation {
 
 // The user's entries in a contest, by their numbers.
 pub fn own_log(db: State, user: User, contest_id: Int) -> Map<Int, Entry> {
+  open_own(user, log_rows.find(db.entries, contest_id, user.id))
+}
+
+fn open_own(user: User, rows: [log_rows.Row]) -> Map<Int, Entry> {
   var log = Map<Int, Entry>()
-  for row in db.entries.all().under((contest_id, user.id)) {
-    log[row.key().2] =
-      read_own(user, row.value()) else panic("a log has only its operator's entries")
+  for (key, stored) in rows {
+    log[key.2] = read_own(user, stored) else panic("a log has only its operator's entries")
   }
 
   log
@@ -71,18 +75,57 @@ pub fn read_own(user: User, stored: Private<Entry>) -> Entry? {
 
 // The log of each station that took part, in the order that its entries were made.
 pub fn closed_logs(db: State, contest_id: Int) -> Map<Callsign, List<Entry>> {
+  claim are_saved_logs(result, db, contest_id)
+
+  stations = db.stations_in(contest_id)
   var logs = Map<Callsign, List<Entry>>()
-  for operator_id, station in db.stations_in(contest_id) {
-    keys = db.entries.all().under((contest_id, operator_id)).keys()
-    logs[station.call] = keys.map(key => read_closed(db, key) else panic("the contest is closed"))
+  for operator_id, station in stations {
+    invariant every id, it in stations {
+      _rest.has(id) or logs.get(it.call) is some(log) and is_saved_log(log, db, contest_id, id)
+    }
+
+    invariant every call, _ in logs {
+      any _, it in stations { it.call == call }
+    }
+
+    if logs.has(station.call) { panic("the store lets no two stations share a callsign") }
+    logs[station.call] = closed_log(db, contest_id, operator_id)
   }
 
   logs
 }
 
+fn closed_log(db: State, contest_id: Int, operator_id: Str) -> List<Entry> {
+  claim is_saved_log(result, db, contest_id, operator_id)
+
+  rows = log_rows.find(db.entries, contest_id, operator_id)
+  rows.map(((key, _)) => read_closed(db, key) else panic("the contest is closed"))
+}
+
+// Each station that wasn't withdrawn has its own log under its callsign, and there are no others.
+pub spec fn are_saved_logs(logs: Map<Callsign, List<Entry>>, db: State, contest_id: Int) -> Bool {
+  (every id: Text {
+    if db.station_in(contest_id, id) is some(station) {
+      logs.get(station.call) is some(log) and is_saved_log(log, db, contest_id, id)
+    }
+  })
+    and every call, _ in logs {
+      any id: Text { db.station_in(contest_id, id)?.call == call }
+    }
+}
+
+spec fn is_saved_log(log: [Entry], db: State, contest_id: Int, operator_id: Str) -> Bool {
+  rows = log_rows.saved(db.entries, contest_id, operator_id)
+  log.size == rows.size and every i, (_, stored) in rows { stored == Private(stored.owner, log[i]) }
+}
+
 pub fn read_closed(db: State, key: EntryKey) -> Entry? {
   claim if result is not none {
     db.contests.row(key.0) is some(saved) and saved.closed_at is not none
+  }
+
+  claim if result is some(entry) {
+    db.entries.row(key) is some(stored) and stored == Private(stored.owner, entry)
   }
 
   if not db.is_closed(key.0) { return none }

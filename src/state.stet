@@ -62,13 +62,28 @@ pub fn State.is_open(self, contest_id: Int) -> Bool {
 }
 
 pub fn State.is_closed(self, contest_id: Int) -> Bool {
+  claim result == (@contests.row(contest_id) is some(saved) and saved.closed_at is not none)
+
   @contests.get(contest_id) is some(contest) and contest.closed_at is not none
+}
+
+// An operator's station, if it's taking part in this contest.
+pub spec fn State.station_in(self, contest_id: Int, operator_id: Text) -> SavedStation? {
+  station = try @stations.row((contest_id, operator_id))
+  if station.status is :withdrawn { none } else { station }
 }
 
 // The stations that are taking part in a contest, by their operators' ids.
 pub fn State.stations_in(self, contest_id: Int) -> Map<Text, SavedStation> {
+  claim every id: Text { result.get(id) == @station_in(contest_id, id) }
+
   var found = Map<Text, SavedStation>()
   for row in @stations.all().under(contest_id) {
+    invariant every id: Text {
+      found.get(id)
+        == if _rest.rows_left().has((contest_id, id)) { none } else { @station_in(contest_id, id) }
+    }
+
     station = row.value()
     if station.status is not :withdrawn { found[row.key().1] = station }
   }
