@@ -84,10 +84,6 @@ pub fn closed_logs(db: State, contest_id: Int) -> Map<Callsign, List<Entry>> {
       _rest.has(id) or logs.get(it.call) is some(log) and is_saved_log(log, db, contest_id, id)
     }
 
-    invariant every call, _ in logs {
-      any _, it in stations { it.call == call }
-    }
-
     if logs.has(station.call) { panic("the store lets no two stations share a callsign") }
     logs[station.call] = closed_log(db, contest_id, operator_id)
   }

@@ -7,6 +7,7 @@ import ../share/contest { Contest }
 import ./access
 import ./check/findings
 import ./check/standings
+import ./check/true_reports { CheckedLogs, Logs }
 import ./state { SavedContest, State }
 
 // What a manager's decision to close depends on. `unfinished` is in order of callsign.
@@ -26,10 +27,24 @@ export mutation close(_: Staff, edit db: State, edit tx: Tx, seen: Seen<Closing>
 }
 
 fn save_results(edit db: State, contest: Contest) {
-  checked = findings.check_logs(access.closed_logs(db, contest.id), contest.details.tolerance * 1m)
-  db.standings.insert(
-    contest.id,
-    standings.rank(checked.map((call, log) => (copy call, standings.tally(log)))),
-  )
+  proved require db.contests.row(contest.id)?.details == contest.details
+  claim has_true_results(db, contest.id)
+
+  logs = access.closed_logs(db, contest.id)
+  checked = findings.check_logs(logs, contest.details.tolerance * 1m)
+  db.standings.insert(contest.id, standings.of_logs(checked))
   for call, log in checked { db.checked_logs.insert((contest.id, call), log) }
+}
+
+// A contest's saved results are the check of its saved logs, with its own tolerance.
+pub spec fn has_true_results(db: State, contest_id: Int) -> Bool {
+  db.contests.row(contest_id) is some(contest) and any logs: Logs {
+    any checked: CheckedLogs {
+      access.are_saved_logs(logs, db, contest_id)
+        and true_reports.is_check_of(checked, logs, contest.details.tolerance * 1m)
+        and db.standings.row(contest_id) is some(ranked)
+        and standings.is_ranking(ranked, checked)
+        and every call, log in checked { db.checked_logs.row((contest_id, call)) == log }
+    }
+  }
 }

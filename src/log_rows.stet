@@ -37,14 +37,6 @@ pub proof fn ignores_other_rows(a: Entries, b: Entries, contest_id: Int, operato
   }
 
   claim identical(saved(a, contest_id, operator_id), saved(b, contest_id, operator_id))
-
-  whole_logs_agree(
-    saved(a, contest_id, operator_id),
-    saved(b, contest_id, operator_id),
-    a,
-    contest_id,
-    operator_id,
-  )
 }
 
 pub spec fn is_whole_log(rows: [Row], entries: Entries, contest_id: Int, operator_id: Str) -> Bool {

@@ -12,11 +12,23 @@ pub data Report { ranked: Ranked, log: List<CheckedEntry> }
 
 // This is empty while the contest is open.
 export query standings(user: User, db: State, contest_id: Int) -> List<Ranked> {
+  claim succeeds and result.map(it => it.standing) == (db.standings.row(contest_id) else [])
+
   saved = db.standings.get(contest_id) else return []
   saved.map(standing => ranked(db, user, contest_id, standing))
 }
 
 export query report(user: User, db: State, contest_id: Int, call: Text) -> Report {
+  // This is the saved standing and checked log of the station that was asked for, once the logs are
+  // closed.
+  claim if succeeds {
+    shown = result.ranked.standing
+    db.is_closed(contest_id)
+      and shown.call == callsign.tidy(call)
+      and db.standings.row(contest_id)?.has(shown) == true
+      and db.checked_logs.row((contest_id, shown.call)) == result.log
+  }
+
   _ = access.closed_contest(db, contest_id)
   all = db.standings.get(contest_id) else panic("closing saves the standings")
   standing = all.first_where(it => it.call == callsign.tidy(call))

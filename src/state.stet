@@ -8,6 +8,7 @@ import ../share/callsign { Callsign }
 import ../share/contest { Contest, Details }
 import ../share/entry { Entry }
 import ../share/checked_log { CheckedEntry, Standing }
+import ./closing
 import ./roles { Role }
 
 pub type UserName = Text
@@ -176,5 +177,13 @@ pub State is saved_state.Stored {
       )
     kept_results = tx.keeps_rule("results are written only as a contest closes", only_at_closing)
     proved require kept_results
+
+    // However a contest comes to be closed, its results are the check of its logs. This has no
+    // guard, which would have to run the check again.
+    if not tx.skips_proof {
+      proved require every id: Int {
+        if after.is_closed(id) and not before.is_closed(id) { closing.has_true_results(after, id) }
+      }
+    }
   }
 }

@@ -1,15 +1,57 @@
 // Ranks the stations by their checked logs.
 import /share/callsign { Callsign }
 import /share/checked_log { CheckedEntry, Standing, Tally, Verdict }
+import ./true_reports { CheckedLogs }
+
+pub fn of_logs(checked: CheckedLogs) -> List<Standing> {
+  claim is_ranking(result, checked)
+
+  tallies = checked.map((call, log) => (copy call, tally(log)))
+  prove tallies.map(it => it.0) == checked.keys()
+  prove every (call, counts) in tallies {
+    checked.get(call) is some(log) and is_tally_of(counts, log)
+  }
+
+  prove tallies.map(it => it.1.scored) == checked.values().map(points)
+  ranked = rank(tallies)
+  proof permutation_map(ranked.map(it => (it.call, it.tally)), tallies, it => it.0)
+  prove ranked.map(it => (it.call, it.tally)).map(it => it.0) == ranked.map(it => it.call)
+  prove every it in ranked { tallies.has((it.call, it.tally)) }
+  prove every it in ranked {
+    tallies.count(other => other.1.scored > it.tally.scored)
+      == checked.values().count(other => points(other) > it.tally.scored)
+  } by {
+    prove checked.values().count(other => points(other) > it.tally.scored)
+      == checked.values().map(points).count(n => n > it.tally.scored)
+  }
+
+  ranked
+}
+
+// Each station is listed once, best first, with the tally and the place that its checked log earns.
+pub spec fn is_ranking(standings: [Standing], checked: CheckedLogs) -> Bool {
+  is_permutation(standings.map(it => it.call), checked.keys())
+    and (every it in standings {
+      checked.get(it.call) is some(log)
+        and is_tally_of(it.tally, log)
+        and it.place == 1 + checked.values().count(other => points(other) > points(log))
+    })
+    and every i in 1..standings.size { standings[i - 1].place <= standings[i].place }
+}
+
+// There's one point for each entry that scored, and no penalty for any other.
+spec fn points(log: [CheckedEntry]) -> Int { log.count(it => it.finding is :confirmed(_)) }
+
+// An entry that's none of the other three is missing, so each is counted once.
+spec fn is_tally_of(counts: Tally, log: [CheckedEntry]) -> Bool {
+  counts.scored == points(log)
+    and counts.miscopied == log.count(it => it.finding is :misheard(_))
+    and counts.repeated == log.count(it => it.finding is :repeat_of(_))
+    and counts.scored + counts.missing + counts.miscopied + counts.repeated == log.size
+}
 
 pub fn tally(log: [CheckedEntry]) -> Tally {
-  // There's one point for each entry that scored, and no penalty for any other.
-  claim result.scored == log.count(it => it.finding is :confirmed(_))
-  claim result.miscopied == log.count(it => it.finding is :misheard(_))
-  claim result.repeated == log.count(it => it.finding is :repeat_of(_))
-
-  // Every other entry is missing, so each is counted once.
-  claim result.scored + result.missing + result.miscopied + result.repeated == log.size
+  claim is_tally_of(result, log)
 
   Tally {
     scored: count(log, :scored),
