@@ -16,6 +16,7 @@ import ./access
 import ./check/guarantees
 import ./check/miscopies
 import ./people
+import ./privacy
 import ./routes
 import ./state { database }
 
