@@ -1,15 +1,23 @@
 // Proves that nobody learns anything of another's log. Each function calls an export in two worlds
 // that differ only in one log, in any way at all, and compares the replies or the refusals. Nothing
 // calls this code. Add a case for each new export that takes the State.
-import server/backend { Staff, User }
+part privacy_of_changes
+
+import calls { Edit, Seen }
+import server/backend { Staff, Tx, User }
+import ../share/callsign { TypedCall }
+import ../share/contest { Contest, Details }
+import ../share/entry { TypedEntry }
 import ./account
 import ./contests
 import ./log_rows { Entries }
-import ./logs
+import ./logs { LoggedEntry }
 import ./manage
+import ./people
 import ./results
-import ./state { EntryKey, State }
-import ./stations
+import ./roles { Role }
+import ./state { EntryKey, State, UserName }
+import ./stations { Station }
 
 // The log that differs between the two worlds.
 pub data Secret { contest_id: Int, owner: Text }
