@@ -3,10 +3,10 @@
 import calls
 import server/backend { User }
 import server/private_rows { Private }
-import ../share/callsign { Callsign }
 import ../share/contest { Contest }
 import ../share/entry { Entry }
-import ./log_rows
+import ./check/true_reports { Logs }
+import ./log_rows { Entries }
 import ./roles { Role }
 import ./state { EntryKey, SavedStation, State }
 
@@ -74,35 +74,46 @@ pub fn read_own(user: User, stored: Private<Entry>) -> Entry? {
 }
 
 // The log of each station that took part, in the order that its entries were made.
-pub fn closed_logs(db: State, contest_id: Int) -> Map<Callsign, List<Entry>> {
+pub fn closed_logs(db: State, contest_id: Int) -> Logs {
   claim are_saved_logs(result, db, contest_id)
+  claim are_listed(result, db.stations_in(contest_id), db.entries, contest_id)
 
   stations = db.stations_in(contest_id)
-  var logs = Map<Callsign, List<Entry>>()
-  for operator_id, station in stations {
-    invariant every id, it in stations {
-      _rest.has(id) or logs.get(it.call) is some(log) and is_saved_log(log, db, contest_id, id)
-    }
+  listed = stations.entry_list()
+    .map(it => MapEntry { key: it.value.call, value: closed_log(db, contest_id, it.key) })
 
-    if logs.has(station.call) { panic("the store lets no two stations share a callsign") }
-    logs[station.call] = closed_log(db, contest_id, operator_id)
-  }
-
+  logs = Map.of(listed, it => (it.key, it.value))
+  if logs.size < listed.size { panic("the store lets no two stations share a callsign") }
   logs
 }
 
 fn closed_log(db: State, contest_id: Int, operator_id: Str) -> List<Entry> {
-  claim is_saved_log(result, db, contest_id, operator_id)
+  claim identical(result, saved_log(db.entries, contest_id, operator_id))
 
   rows = log_rows.find(db.entries, contest_id, operator_id)
   rows.map(((key, _)) => read_closed(db, key) else panic("the contest is closed"))
 }
 
+// The logs are in their stations' order too, so that privacy.stet knows the result exactly.
+pub spec fn are_listed(
+  logs: Logs,
+  stations: Map<Text, SavedStation>,
+  entries: Entries,
+  contest_id: Int,
+) -> Bool {
+  opaque
+
+  logs.size == stations.size and every i, it in stations.entry_list() {
+    found = logs.entry_list()[i]
+    found.key == it.value.call and identical(found.value, saved_log(entries, contest_id, it.key))
+  }
+}
+
 // Each station that wasn't withdrawn has its own log under its callsign, and there are no others.
-pub spec fn are_saved_logs(logs: Map<Callsign, List<Entry>>, db: State, contest_id: Int) -> Bool {
+pub spec fn are_saved_logs(logs: Logs, db: State, contest_id: Int) -> Bool {
   (every id: Text {
     if db.station_in(contest_id, id) is some(station) {
-      logs.get(station.call) is some(log) and is_saved_log(log, db, contest_id, id)
+      logs.get(station.call) is some(log) and log == saved_log(db.entries, contest_id, id)
     }
   })
     and every call, _ in logs {
@@ -110,9 +121,9 @@ pub spec fn are_saved_logs(logs: Map<Callsign, List<Entry>>, db: State, contest_
     }
 }
 
-spec fn is_saved_log(log: [Entry], db: State, contest_id: Int, operator_id: Str) -> Bool {
-  rows = log_rows.saved(db.entries, contest_id, operator_id)
-  log.size == rows.size and every i, (_, stored) in rows { stored == Private(stored.owner, log[i]) }
+pub spec fn saved_log(entries: Entries, contest_id: Int, operator_id: Str) -> [Entry] {
+  log_rows.saved(entries, contest_id, operator_id)
+    .filter_map(((_, stored)) => stored.read(private_rows.read_as(stored.owner)))
 }
 
 pub fn read_closed(db: State, key: EntryKey) -> Entry? {

@@ -2,7 +2,9 @@
 // entry can slip in between, and a later version of the check can't rewrite an old contest.
 import calls { Seen }
 import server/backend { Staff, Tx }
+import server/store
 import ../share/callsign { Callsign }
+import ../share/checked_log { CheckedEntry }
 import ../share/contest { Contest }
 import ./access
 import ./check/findings
@@ -33,7 +35,16 @@ fn save_results(edit db: State, contest: Contest) {
   logs = access.closed_logs(db, contest.id)
   checked = findings.check_logs(logs, contest.details.tolerance * 1m)
   db.standings.insert(contest.id, standings.of_logs(checked))
-  for call, log in checked { db.checked_logs.insert((contest.id, call), log) }
+  save_logs(edit db.checked_logs, contest.id, checked)
+}
+
+// This gets just its own table, so that privacy.stet needn't look inside the loop.
+fn save_logs(
+  edit saved: store.Table<(Int, Text), List<CheckedEntry>>,
+  contest_id: Int,
+  checked: CheckedLogs,
+) {
+  for call, log in checked { saved.insert((contest_id, call), log) }
 }
 
 // A contest's saved results are the check of its saved logs, with its own tolerance.

@@ -8,7 +8,10 @@ import server/backend { Staff, Tx, User }
 import ../share/callsign { TypedCall }
 import ../share/contest { Contest, Details }
 import ../share/entry { TypedEntry }
+import ./access
 import ./account
+import ./check/true_reports { Logs }
+import ./closing { Closing }
 import ./contests
 import ./log_rows { Entries }
 import ./logs { LoggedEntry }

@@ -132,8 +132,42 @@ pub fn Worlds.delete_entry(self, user: User, id: Int, seen: Seen<LoggedEntry>) -
   proved require @is_other_log(user, id)
   claim result
 
-  proof log_rows.ignores_other_rows(@db.entries, @entries, id, user.id)
   @change_alike((edit db, edit tx) => logs.delete(user, edit db, edit tx, id, seen))
+}
+
+// ## Closing
+
+// Closing a contest tells nothing of a log in another contest, or of a withdrawn station's log.
+pub fn Worlds.close(self, staff: Staff, seen: Seen<Closing>) -> Proved fails nothing {
+  proved require seen.value.contest.id != @secret.contest_id
+    or @db.station_in(@secret.contest_id, @secret.owner) is none
+  claim result
+
+  proof maps_go_by_entries()
+  id = seen.value.contest.id
+  taking_part = @db.stations_in(id)
+  prove every operator_id, _ in taking_part {
+    identical(
+      access.saved_log(@db.entries, id, operator_id),
+      access.saved_log(@entries, id, operator_id),
+    )
+  } by {
+    log_rows.ignores_other_rows(@db.entries, @entries, id, operator_id)
+  }
+
+  // So both worlds give the check the very same logs.
+  prove every a: Logs {
+    every b: Logs {
+      if access.are_listed(a, taking_part, @db.entries, id)
+          and access.are_listed(b, taking_part, @entries, id) {
+        identical(a, b)
+      }
+    }
+  } by {
+    prove identical(a.entry_list(), b.entry_list())
+  }
+
+  @change_alike((edit db, edit tx) => closing.close(staff, edit db, edit tx, seen))
 }
 
 // ## Changes to the secret log itself
