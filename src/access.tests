@@ -1,17 +1,19 @@
 import calls { Edit, Seen }
 import server/access_test { Customer }
 import server/request_search
-import server/scenarios { TestClient, anonymous }
+import server/scenarios { Reply, TestClient, anonymous }
 import server/two_worlds
+import ../share/callsign { TypedCall }
 import ../share/entry { TypedEntry }
 import ./account { joined, signed_in }
 import ./closing { closing_of }
 import ./contests { sprint }
-import ./logs { logging }
+import ./logs { LoggedEntry, logging }
 import ./main { play }
 import ./manage { announced }
 import ./people { invited }
-import ./stations { entered }
+import ./stations { Station, entered }
+import ./results
 
 // This fails if a user can see or change what's another's, or use what's only for staff. It finds
 // each export by itself, so only what the app is meant to share is listed here.
@@ -63,6 +65,110 @@ test "nobody can tell that an operator has logged a contact" with scenarios {
       admin.send(Server.stations.enter(id, "N3CY"))
       for outsider in [bo, copy admin] { use_log(outsider, id) }
       _ = admin.send(Server.manage.announce(sprint))
+    },
+    except: ["POST /_calls/closing/close"],
+  )
+}
+
+// Ann and Bo have each logged the other in a new contest. Returns its id, and Ann's entry.
+fn worked_each_other(ann: TestClient, bo: TestClient) -> (Int, LoggedEntry) {
+  id = announced()
+  for (operator, own, worked) in [(copy ann, anns_call, bos_call), (copy bo, bos_call, anns_call)] {
+    operator.send(Server.stations.enter(id, own))
+    operator.send(logging(id, "07:10", worked, 1, 1))
+  }
+
+  (id, copy ann.send(Server.logs.mine(id))[0])
+}
+
+const anns_call: TypedCall = "W1AW"
+const bos_call: TypedCall = "K2BO"
+
+type LogChange = addition | correction | deletion
+
+// Each of these would show in the results, if the log were checked.
+fn change_log(ann: TestClient, id: Int, logged: LoggedEntry, change: LogChange) -> Reply {
+  typed = logged.entry.typed()
+  match change {
+    :addition => ann.post_call(logging(id, "07:20", bos_call, 2, 2))
+    :correction => ann.post_call(Server.logs.correct(id, logged.number, Edit.of(typed, TypedEntry {
+      ..typed,
+      sent: 7,
+    })))
+    :deletion => ann.post_call(Server.logs.delete(id, Seen.of(logged)))
+  }
+}
+
+test "nobody can tell that an operator has corrected or deleted an entry" with scenarios {
+  set_time_limit(5m)
+  change = each(LogChange.correction, LogChange.deletion)
+  two_worlds.run(
+    play,
+    worlds => {
+      (admin, ann, bo) = (signed_in("admin"), joined("ann"), joined("bo"))
+      (id, logged) = worked_each_other(ann, bo)
+      _ = worlds.secretly(
+        owner: ann,
+        outsiders: [copy bo, copy admin, anonymous()],
+        () => change_log(ann, id, logged, change),
+      )
+
+      admin.send(Server.stations.enter(id, "N3CY"))
+      for outsider in [bo, copy admin] { use_log(outsider, id) }
+    },
+    except: ["POST /_calls/closing/close"],
+  )
+}
+
+test "a withdrawn station's log stays secret after closing, whoever took it out" with scenarios {
+  set_time_limit(5m)
+  (change, is_taken_out) = each((LogChange.correction, false), (LogChange.addition, true))
+  two_worlds.run(play, worlds => {
+    (admin, ann, bo) = (signed_in("admin"), joined("ann"), joined("bo"))
+    (id, logged) = worked_each_other(ann, bo)
+    _ = worlds.secretly(
+      owner: ann,
+      outsiders: [copy bo, copy admin, anonymous()],
+      () => change_log(ann, id, logged, change),
+    )
+
+    if is_taken_out {
+      admin.send(Server.manage.remove_station(id, Seen.of(Station {
+        call: "W1AW",
+        operator: "ann",
+      })))
+    } else {
+      ann.send(Server.stations.withdraw(id))
+    }
+
+    admin.send(closing_of(id))
+    expect bo.send(Server.results.report(id, "K2BO")).log.map(it => it.finding) == [:no_log]
+  })
+}
+
+// The open contest's id lies between the other two, and all three have the same hours and stations.
+test "an open log stays secret while other contests are closed" with scenarios {
+  set_time_limit(5m)
+  two_worlds.run(
+    play,
+    worlds => {
+      (admin, ann, bo) = (signed_in("admin"), joined("ann"), joined("bo"))
+      (earlier, _) = worked_each_other(ann, bo)
+      (id, logged) = worked_each_other(ann, bo)
+      (later, _) = worked_each_other(ann, bo)
+      _ = worlds.secretly(
+        owner: ann,
+        outsiders: [copy bo, copy admin, anonymous()],
+        () => change_log(ann, id, logged, :correction),
+      )
+
+      for closed in [earlier, later] {
+        admin.send(closing_of(closed))
+        expect bo.send(Server.results.report(closed, "W1AW")).log.map(it => it.entry)
+          == [copy logged.entry]
+      }
+
+      use_log(bo, id)
     },
     except: ["POST /_calls/closing/close"],
   )
