@@ -7,7 +7,7 @@ import ../share/contest { Details, Minute }
 import ../share/entry { Entry, TypedEntry }
 import ../share/utc
 import ./access
-import ./state { State }
+import ./state { EntryKey, State }
 
 // These are far more than an evening needs, and they bound the work of the check, which compares
 // every two entries that a pair of stations have for each other.
@@ -28,6 +28,14 @@ export query mine(user: User, db: State, contest_id: Int) -> List<LoggedEntry> {
 }
 
 export mutation add(user: User, edit db: State, edit tx: Tx, contest_id: Int, typed: TypedEntry) {
+  // It's saved as it was typed, and takes no other entry's place.
+  claim if succeeds {
+    any unused: Int {
+      key: EntryKey = (contest_id, tx.user_id, unused)
+      (old db).entries.row(key) is none and saves_only(db, old db, key, typed)
+    }
+  }
+
   entry = accepted(db, tx, contest_id, typed)
   log = access.own_log(db, user, contest_id)
   number = (log.keys().max() else 0) + 1
@@ -43,6 +51,11 @@ export mutation correct(
   number: Int,
   change: Edit<TypedEntry>,
 ) -> TypedEntry {
+  // The entry is saved as the reply shows it, and no other is touched.
+  claim if succeeds {
+    saves_only(db, old db, (contest_id, tx.user_id, number), result)
+  }
+
   _ = access.open_contest(db, contest_id)
   saved = access.own_entry(db, user, contest_id, number)
     else fail calls.not_found("That entry has been deleted.")
@@ -60,12 +73,31 @@ export mutation delete(
   contest_id: Int,
   seen: Seen<LoggedEntry>,
 ) {
+  // No other entry is touched.
+  claim every key: EntryKey {
+    key == (contest_id, tx.user_id, seen.value.number)
+      or db.entries.row(key) == (old db).entries.row(key)
+  }
+
   _ = access.open_contest(db, contest_id)
   _ = access.own_station(db, tx.user_id, contest_id)
   number = seen.value.number
   entry = access.own_entry(db, user, contest_id, number) else return
   seen.check_unchanged(LoggedEntry { number, entry })
   db.entries.remove((contest_id, tx.user_id, number))
+}
+
+// The row at `key` now has this callsign and these numbers, and a time within its contest's hours.
+// The others are as they were.
+spec fn saves_only(db: State, was: State, key: EntryKey, typed: TypedEntry) -> Bool {
+  db.entries.differs_only_at(was.entries, key)
+    and db.contests.row(key.0) is some(contest)
+    and db.entries.row(key) is some(stored)
+    and stored.read(private_rows.read_as(key.1)) is some(entry)
+    and entry.worked == callsign.tidy(typed.call)
+    and entry.sent == typed.sent
+    and entry.heard == typed.heard
+    and contest.details.starts <= entry.at <= contest.details.ends
 }
 
 // Returns the entry to save, or says why this operator can't log it.
