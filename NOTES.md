@@ -1,9 +1,9 @@
 # Notes
 
 ## Open questions
-- **May a miscopy ever cost the other operator?** The brief says no, but today it can in two cases. Both need two stations to have worked each other more than once within minutes, and something else to be wrong in their logs. It never costs a third station.
+- **May a miscopy ever cost the other operator?** The brief says no, but today it can in two cases. Both need one station to have logged the other more than once within minutes, and some other slip. It never costs a third station.
   - A miscopy, by either of them, equals another number that the sender logged for that station within the tolerance. The logs then can't always say who was wrong, so no check could always spare the right operator.
-  - One of them sent the other the same number twice. A miscopy can then change which entries pair, and so which contact is the first. Ruling that out would take a different rule for pairing, such as always counting the earliest two entries that share a number, which would blame an operator who mistyped an entry and logged it again.
+  - One of them sent the other the same number twice, or logged it twice. A miscopy can then change which entries pair, and so which contact is the first. Ruling that out would take a different rule for pairing, such as always counting the earliest two entries that share a number, which would blame an operator who mistyped an entry and logged it again.
 - **Can a second contact make up for a miscopy in the first?** The brief says that two stations score together only once, so only one contact between them gives points: the first in which either of them scores. If only one of them copied it correctly, the other can't win the point back later. If both miscopied it, nothing was scored, and their next contact can count.
 - **Who pays for a miscopied callsign?** The brief only spares the other operator from a miscopied *number*. With a wrong callsign the logs don't agree on who was there, so the contact is missing for both. Each is told what probably happened.
 - **Which entries pair, if one could pair with several?** That happens when two stations log each other again within minutes. A choice comes last if it would blame an operator who heard a number that another choice has. Otherwise the best agreement in numbers comes first, then the closest times, and then the earliest.
@@ -29,6 +29,7 @@ Scoring:
 - Two stations score together only once.
 - A miscopied number costs only the operator who copied it wrong, apart from the two cases in the first open question.
 - Every entry that doesn't score is called missing, miscopied or repeated, with the reason.
+- A closed contest's results are the check of just the logs of the stations that took part.
 
 ## Other rules
 - A contact is worth one point to each operator who copied it correctly. There are no penalties, and stations with equal points share a place.

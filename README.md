@@ -9,32 +9,50 @@ Open http://127.0.0.1:8081, sign in as that admin, and announce a contest. Other
 Admins make people managers on the People screen, and can demote or disable each other. To let in only those whom a manager invites, edit share/joining.stet. A station that a manager takes out can enter again, so disable the account of someone who shouldn't.
 
 ## What's proved, and what's tested
-`stet prove --thorough` proves these for every call to the server, taking Stet's store on trust:
+`stet prove --thorough` proves what follows, taking Stet's store on trust, and that it's told the real caller. A proof says nothing about a call that panics, so it's only tested that a valid call succeeds.
+
+**Who may change what,** for every route, including any that's added later (src/state.stet):
 - Only its operator changes a log, and nobody does once it's closed.
 - Only a manager announces, edits or closes a contest. A closed contest is never reopened, and its settings, stations and results never change.
 - Only its operator enters or changes a station, except that a manager can take one out.
-- A saved entry can be opened only for the user who owns it, or once its contest is closed. That each query passes the real caller, and that nothing else gives a log away, such as its length, is only tested.
 
-It proves these for any entries that the check is given:
-- Each entry pairs with at most one other. The two name each other's stations and are within the tolerance, and no two entries that could pair are both left over.
+**Logs are private** (src/privacy.stet):
+- Whatever my log holds, everyone else gets the same replies and the same refusals, and their changes have the same effects. Keeping my log changes nothing else in the app's data. The one exception is closing my contest while my station is in it. So a withdrawn station's log stays private after closing, and closing one contest tells nothing of another's logs.
+- That covers the exports that are listed there, which today are all that are handed the app's data. It's only tested for joining, signing in, passwords, invitations and the list of people. It says nothing of how long a reply takes.
+- In any route, a saved entry can be opened only for a user who owns it, or once its contest is closed.
+
+**The results come from the logs** (src/logs.stet, src/closing.stet and src/results.stet):
+- A new entry's callsign and numbers are saved as they were typed, and a corrected one's as the reply shows them. Either has a time within the contest as it's saved. No change to one entry touches another.
+- However a contest is closed, its saved results are the check of its saved logs, with its own tolerance. Every station that wasn't withdrawn is in them, and no other is ranked. Results that an earlier release saved aren't checked again.
+- Each checked log has each of its station's entries once, and unchanged.
+- The standings list each station once, best first. Its four counts are its checked log's, its points are the entries that scored, and its place is one more than the number of stations with more points.
+- The standings and checked logs that the server sends are those that were saved.
+
+**The check is fair,** for any logs (src/check/):
+- Each entry pairs with at most one other. The two name each other's stations and are within the tolerance. Two entries that could pair do, unless one has a likelier partner by the order in NOTES.md.
 - An entry scores only if it has a partner, and has the number that the partner sent.
-- Two stations score in at most one contact.
-- An entry is called miscopied only if its own number is wrong, and missing only if it has no partner. It's called repeated only if those two stations scored in another contact. So a paired entry with the right number scores or is such a repeat, whatever its partner heard.
-- A station's points are the number of its entries that scored, and its place is one more than the number of stations with more points.
+- Two stations score in at most one contact, which is the first in which either copied the other correctly.
+- An entry that follows that contact in its log is repeated. So is an earlier one that's paired and right. Any other that doesn't score is miscopied if it has a partner, and missing if it hasn't.
+- The reason that's given is true of the logs.
+- If I logged a station just once, and its log has my callsign and the number that I heard within the tolerance, I score, whatever else it has.
+- More miscopies never take away a point of mine, unless the numbers are ambiguous between me and that station: one entry shares a number with two that it could pair with, or a new miscopy equals the number in one. There they can, and NOTES.md asks about that.
 
-These are only tested, by `stet test --thorough --scripts`:
-- Which partner an entry gets when it has a choice, and which of several contacts is the one that counts. So it's only tested that one more miscopy never lowers another station's score, and NOTES.md has a case in which the logs can't tell.
-- Giving the check the right logs, gathering its verdicts into each station's log, saving them, and the details of each reason.
-- The limits on callsigns, times and logs. That no two stations share a callsign is checked by the store on every change.
+**Checked as the server runs,** and not proved: no two stations in a contest share a callsign, and only a manager sets someone else's name.
+
+**Only tested,** by `stet test --thorough --scripts`:
+- With ambiguous numbers, a miscopy costs someone else only in the two cases in NOTES.md, and never if it's the only slip.
+- Entries with the same minute in one log are checked in the order that they were made. Which reason is given, if several are true.
+- Reading a typed time, applying a correction, listing my own log, and the limits on callsigns, logs and changes to a contest's hours.
+- "Who worked whom", the winners in the list of contests, and which operator's name goes with a station.
 - Accounts, races, lost replies and crashes, and all of the page.
 
 test/large_contest.py, which needs Python 3, runs 18,400 entries from 31 stations through the built server.
 
 ## The code
-- src/ is the server. src/state.stet has the saved data and its rules, and src/access.stet says who may see what.
-- src/check/ is the log check, as plain functions. Read pairing, verdicts, findings and standings, in that order.
+- src/ is the server. src/state.stet has the saved data and its rules, and src/access.stet says who may see what. src/privacy.stet and its part are proofs, and never run.
+- src/check/ is the log check, as plain functions. Read pairing, verdicts, findings and standings, in that order. true_reports, guarantees and miscopies have only specifications and proofs.
 - site/ is the page, which starts in site/src/app.stet. share/ has the types that both sides use.
-- After changing a saved type, run `stet accept`, and commit saved/.
+- After changing a saved type, run `stet accept`, and commit saved/. Commit what `stet prove` saves in proofs/ too.
 
 The tables are extra/data_table's, apart from "Who worked whom". That's a square of marks whose rows and columns have to stay in the same order, so there's nothing to sort, filter or page. The log doesn't use data_table's editing grid, since a correction is one checked change to a whole entry. People is the starter's list.
 

@@ -1,6 +1,7 @@
 // Proves that nobody learns anything of another's log. Each function calls an export in two worlds
 // that differ only in one log, in any way at all, and compares the replies or the refusals. Nothing
-// calls this code. Add a case for each new export that takes the State.
+// calls this code. Add a case here for each new query that takes the State, and a function to
+// privacy_of_changes.stet for each such mutation.
 part privacy_of_changes
 
 import calls { Edit, Seen }
