@@ -1,3 +1,4 @@
+import tasks
 import /share/checked_log { Verdict }
 import ./pairing { ann, bo, cy, line }
 
@@ -94,5 +95,32 @@ test "whatever the logs hold, each entry is reported once, and each reason is tr
         :wrong_call_there(theirs) => expect theirs.worked != station
       }
     }
+  }
+}
+
+// ## The most work that logs can cause
+
+// A contest that can't be checked within a request's limits can't be closed.
+fn check_in_one_request(logs: Logs) -> CheckedLogs {
+  tasks.isolated(
+    limits: tasks.Limits { cpu: :total(10s), memory: 256 << 20 },
+    () => check_logs(logs, 3m),
+  )
+}
+
+fn call_of(prefix: Str, number: Int) -> Callsign {
+  Callsign.of("{prefix}{number}A") else panic("not a callsign")
+}
+
+test "a hundred full logs are checked in one request, even if every number is 001" {
+  set_time_limit(2m)
+  var logs = Logs()
+  for station in 0..100 {
+    own = call_of("K", station)
+    logs[own] = List.filled_by(1_000, n => line(0, own, call_of("N", n), 1, 1).entry)
+  }
+
+  for _, log in check_in_one_request(logs) {
+    expect log.size == 1_000 and log.all(it => it.finding is :no_log)
   }
 }
