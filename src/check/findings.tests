@@ -1,5 +1,6 @@
 import tasks
 import /share/checked_log { Verdict }
+import /share/entry { Serial }
 import ./pairing { ann, bo, cy, line }
 
 fn checked(lines: [Line]) -> Map<Callsign, List<CheckedEntry>> {
@@ -123,4 +124,41 @@ test "a hundred full logs are checked in one request, even if every number is 00
   for _, log in check_in_one_request(logs) {
     expect log.size == 1_000 and log.all(it => it.finding is :no_log)
   }
+}
+
+// Whom a crowd's full logs name: 1,000 stations that took no part, 50 that did and don't log them
+// back, or 50 that do. The last two are logged 20 times each, which is the limit.
+type Worked = absent | silent | answering
+
+// Whether a part of the entries is the same in them all, or changes from each to the next.
+type Spread = same | counting
+
+// The stations stand in a ring. Each is silent to the 50 before it, and answers the 50 opposite.
+fn crowd(worked: Worked, times: Spread, sent: Spread, heard: Spread) -> Logs {
+  size = 101
+  var logs = Logs()
+  for station in 0..size {
+    own = call_of("K", station)
+    logs[own] = List.filled_by(1_000, n => {
+      other = match worked {
+        :absent => call_of("N", n)
+        :silent => call_of("K", (station + 1 + n % 50) % size)
+        :answering => call_of("K", (station + 26 + n % 50) % size)
+      }
+
+      line(times.nth(n), own, other, sent.nth(n), heard.nth(n)).entry
+    })
+  }
+
+  logs
+}
+
+fn Spread.nth(self, n: Int) -> Serial {
+  Serial.of(if self is :same { 1 } else { n + 1 }) else panic("a log has 1,000 entries")
+}
+
+test "a crowd of full logs is checked in one request, whatever its entries have in common" {
+  set_time_limit(2m)
+  logs = crowd(each(Worked.all), each(Spread.all), each(Spread.all), each(Spread.all))
+  expect check_in_one_request(logs).count((_, log) => log.size == 1_000) == logs.size
 }
