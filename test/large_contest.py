@@ -2,7 +2,7 @@
 """Runs a large contest through the built server, and checks its standings after a restart.
 
 Every station logs every other as often as it may, all in one minute, which is the most work that
-they can give the check. One more fills its log with stations that took no part.
+they can give the pairing. One more fills its log with stations that took no part.
 """
 import http.client, itertools, json, os, re, subprocess, time
 

@@ -91,41 +91,46 @@ fn merged(logs: Logs) -> List<Line> {
   lines
 }
 
+// An unpaired line is filed under its numbers and each of its callsigns. By its numbers alone,
+// every log's lines could be in one list, which each missing line would then have to read through.
+data Clue { side: Side, call: Callsign, sent: Int, heard: Int }
+type Side = station | worked
+
 type Evidence {
   lines: [Line],
   stations: Set<Callsign>,
   tolerance: Duration,
   judged: Judgment,
   routes: Map<Route, List<Int>>,
-  unpaired: Map<(Int, Int), List<Int>>,  // by the numbers that were sent and heard
+  unpaired: Map<Clue, List<Int>>,
 }
   claim verdicts.is_fair(@lines, @judged, @tolerance)
   claim verdicts.are_scoring_contacts(@lines, @judged.partners, @judged.counted)
   claim pairing.lists_routes(@routes, @lines, @lines.size)
   claim are_unpaired(@unpaired, @lines, @judged.partners)
 
-spec fn are_unpaired(
-  unpaired: Map<(Int, Int), List<Int>>,
-  lines: [Line],
-  partners: [Int?],
-) -> Bool {
-  partners.size == lines.size and every numbers, listed in unpaired {
+spec fn are_unpaired(unpaired: Map<Clue, List<Int>>, lines: [Line], partners: [Int?]) -> Bool {
+  partners.size == lines.size and every clue, listed in unpaired {
     every j in listed {
-      0 <= j < lines.size
-        and partners[j] is none
-        and numbers == (lines[j].entry.sent, lines[j].entry.heard)
+      0 <= j < lines.size and partners[j] is none and clue == clue_to(lines[j], clue.side)
     }
   }
 }
 
+fn clue_to(line: Line, side: Side) -> Clue {
+  call = if side is :station { line.station } else { line.entry.worked }
+  Clue { side, call, sent: line.entry.sent, heard: line.entry.heard }
+}
+
 fn Evidence.new(lines: [Line], take stations: Set<Callsign>, tolerance: Duration) -> Evidence {
   judged = verdicts.judge(lines, tolerance)
-  var unpaired = Map<(Int, Int), List<Int>>()
+  var unpaired = Map<Clue, List<Int>>()
   for i, line in lines {
     invariant are_unpaired(unpaired, lines, judged.partners)
 
     if judged.partners[i] is none {
-      unpaired.get_or_insert((line.entry.sent, line.entry.heard), []).push(i)
+      unpaired.get_or_insert(clue_to(line, :station), []).push(i)
+      unpaired.get_or_insert(clue_to(line, :worked), []).push(i)
     }
   }
 
@@ -168,14 +173,19 @@ fn Evidence.why_missing(self, line: Line) -> Finding {
   if @judged.partners[nearest] is none { :too_far_apart(theirs) } else { :paired_elsewhere(theirs) }
 }
 
-// Looks for an unpaired line that would be a perfect partner, but for one callsign.
+// Looks for the first unpaired line that would be a perfect partner, but for one callsign.
 fn Evidence.wrong_call(self, line: Line) -> Finding? {
-  for j in try @unpaired.get((line.entry.heard, line.entry.sent)) {
-    other = @lines[j]
-    if other.station == line.station or line.gap(other) > @tolerance { continue }
-    if other.entry.worked == line.station { return :wrong_call_here(other.station, other.entry) }
-    if other.station == line.entry.worked { return :wrong_call_there(other.entry) }
+  here = @first_mirror(line, :worked, line.station)
+  there = @first_mirror(line, :station, line.entry.worked)
+  if here is some(j) and j <= (there else j) {
+    return :wrong_call_here(@lines[j].station, @lines[j].entry)
   }
 
-  none
+  :wrong_call_there(@lines[try there].entry)
+}
+
+// Another station's unpaired line that has this callsign, and agrees in both numbers and in time.
+fn Evidence.first_mirror(self, line: Line, side: Side, call: Callsign) -> Int? {
+  listed = try @unpaired.get(Clue { side, call, sent: line.entry.heard, heard: line.entry.sent })
+  listed.first_where(j => @lines[j].station != line.station and line.gap(@lines[j]) <= @tolerance)
 }
