@@ -280,6 +280,26 @@ test "an operator corrects one entry and deletes another" with test_tabs {
   })
 }
 
+test "a correction to an entry that's been deleted elsewhere doesn't pass to the next one"
+    with test_tabs {
+  play(() => {
+    id = announced(morning)
+    ann = entered("ann", id, "W1AW")
+    ann.send(logging(id, "08:30", "K2BO", 1, 4))
+    tab = ann.open_tab("/contests/{id}")
+    tab.click("Correct K2BO at 08:30")
+    tab.type("Number heard", "14")
+
+    // She does this on her phone.
+    ann.send(Server.logs.delete(id, Seen.of(ann.send(Server.logs.mine(id))[0])))
+    wait(each(0s, 15s))
+    ann.send(logging(id, "09:00", "N3CY", 1, 4))
+    wait(15s)
+    expect not tab.is_visible("Save")
+    expect rows_shown(tab, ".log") == ["09:00 N3CY 001 004 Unknown station"]
+  })
+}
+
 test "a contact is logged once, whatever the network does" with test_tabs {
   play(() => {
     tab = anns_desk()
