@@ -140,6 +140,38 @@ test "only its operator corrects or deletes an entry, and not from a screen that
   })
 }
 
+type LogStep = add | delete_newest | delete_oldest | restart
+type LogSteps = List<LogStep> where it.size <= 12
+
+// A screen knows an entry by its number, for as long as that screen stays open. These entries all
+// have the same time, so the log's order is the order that they were made in.
+test "a number only ever means one entry, and later entries have higher ones" (steps: LogSteps) {
+  play(() => {
+    id = announced()
+    ann = entered("ann", id, "W1AW")
+    var highest = 0
+    for step in steps {
+      log = ann.send(Server.logs.mine(id))
+      match step {
+        :add => {
+          ann.send(logging(id, "07:10", "K2BO", 1, 1))
+          added = ann.send(Server.logs.mine(id)).filter(it => not log.has(it))
+          expect added.size == 1 and added[0].number > highest
+          highest = added[0].number
+        }
+        :delete_newest | :delete_oldest => {
+          logged = (if step is :delete_newest { log.first() } else { log.last() }) else continue
+          ann.send(Server.logs.delete(id, Seen.of(logged)))
+        }
+        :restart => {
+          kill()
+          start([])
+        }
+      }
+    }
+  })
+}
+
 test "contacts that are logged from several devices at once are all kept" {
   play(() => {
     simulate(only: [], () => {
