@@ -17,8 +17,13 @@ const max_entries_per_callsign = 20
 // How far ahead of the server's clock an operator's may be.
 const clock_allowance = 5m
 
-// Each log numbers its own entries, since a shared counter would show how busy the others are.
 pub data LoggedEntry { key number: Int, entry: Entry }
+
+// A later entry has a higher number, even than one that's been deleted, since a screen may still
+// show that one. So it goes by the clock. A shared counter would show how busy the other logs are.
+fn next_number(log: Map<Int, Entry>, now: Moment) -> Int {
+  max(now.micros(), (log.keys().max() else 0) + 1)
+}
 
 // The newest entry comes first.
 export query mine(user: User, db: State, contest_id: Int) -> List<LoggedEntry> {
@@ -38,7 +43,7 @@ export mutation add(user: User, edit db: State, edit tx: Tx, contest_id: Int, ty
 
   entry = accepted(db, tx, contest_id, typed)
   log = access.own_log(db, user, contest_id)
-  number = (log.keys().max() else 0) + 1
+  number = next_number(log, tx.now)
   check_room(log, number, entry)
   db.entries.insert((contest_id, tx.user_id, number), Private(tx.user_id, entry))
 }

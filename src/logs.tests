@@ -96,11 +96,15 @@ test "one callsign can be logged 20 times, and no correction gets around that" {
       and e.message == "You've logged K2BO 20 times, which is the limit."
 
     ann.send(logging(id, "07:10", "N3CY", 1, 1))
+    numbers = ann.send(Server.logs.mine(id)).map(it => it.number)  // The newest is first.
     with_bo = TypedEntry { call: "K2BO", sent: 1, heard: 1, time: "07:10" }
     expect ann.send(
-      Server.logs.correct(id, 21, Edit.of(TypedEntry { ..with_bo, call: "N3CY" }, with_bo))
+      Server.logs.correct(id, numbers[0], Edit.of(TypedEntry { ..with_bo, call: "N3CY" }, with_bo))
     ) fails e and e.message.contains("20 times")
-    _ = ann.send(Server.logs.correct(id, 20, Edit.of(with_bo, TypedEntry { ..with_bo, heard: 2 })))
+    _ = ann.send(Server.logs.correct(id, numbers[1], Edit.of(with_bo, TypedEntry {
+      ..with_bo,
+      heard: 2,
+    })))
   })
 }
 
