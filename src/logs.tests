@@ -316,6 +316,18 @@ test "an operator corrects one entry and deletes another" with test_tabs {
   })
 }
 
+test "a correction whose time is blank is refused, and doesn't move the contact" with test_tabs {
+  play(() => {
+    tab = anns_desk()
+    log_by_form(tab, "K2BO", "4", time: "0830")
+    tab.click("Correct K2BO at 08:30")
+    tab.type("Time in UTC", " ")
+    tab.click("Save")
+    expect rows_shown(tab, ".log") == ["08:30 K2BO 001 004"]
+    expect tab.has_text(css("dialog"), "Enter a time in UTC, such as 19:32.")
+  })
+}
+
 test "a correction to an entry that's been deleted elsewhere doesn't pass to the next one"
     with test_tabs {
   play(() => {
