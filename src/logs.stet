@@ -33,11 +33,14 @@ export query mine(user: User, db: State, contest_id: Int) -> List<LoggedEntry> {
 }
 
 export mutation add(user: User, edit db: State, edit tx: Tx, contest_id: Int, typed: TypedEntry) {
-  // It's saved as it was typed, and takes no other entry's place.
+  // It's saved as it was typed, and takes no other entry's place. A blank time is this minute.
   claim if succeeds {
     any unused: Int {
       key: EntryKey = (contest_id, tx.user_id, unused)
-      (old db).entries.row(key) is none and saves_only(db, old db, key, typed)
+      (old db).entries.row(key) is none
+        and saves_only(db, old db, key, typed)
+        and entry_at(db, key)?.at is some(at)
+        and (is_time_of(at, typed.time) or (typed.time.is_blank() and at == tx.now.round_down(1m)))
     }
   }
 
@@ -56,9 +59,15 @@ export mutation correct(
   number: Int,
   change: Edit<TypedEntry>,
 ) -> TypedEntry {
-  // The entry is saved as the reply shows it, and no other is touched.
+  // The entry is saved as it was typed, and as the reply shows it. No other is touched.
+  spec key = (contest_id, (old tx).user_id, number)
+  claim if succeeds { saves_only(db, old db, key, result) }
   claim if succeeds {
-    saves_only(db, old db, (contest_id, tx.user_id, number), result)
+    entry_at(old db, (contest_id, user.id, number)) is some(before)
+      and typed_over(before, change) is some(typed)
+      and saves_only(db, old db, key, typed)
+      and entry_at(db, key) is some(after)
+      and is_time_of(after.at, typed.time)
   }
 
   _ = access.open_contest(db, contest_id)
@@ -97,12 +106,23 @@ export mutation delete(
 spec fn saves_only(db: State, was: State, key: EntryKey, typed: TypedEntry) -> Bool {
   db.entries.differs_only_at(was.entries, key)
     and db.contests.row(key.0) is some(contest)
-    and db.entries.row(key) is some(stored)
-    and stored.read(private_rows.read_as(key.1)) is some(entry)
+    and entry_at(db, key) is some(entry)
     and entry.worked == callsign.tidy(typed.call)
     and entry.sent == typed.sent
     and entry.heard == typed.heard
     and contest.details.starts <= entry.at <= contest.details.ends
+}
+
+spec fn entry_at(db: State, key: EntryKey) -> Entry? {
+  (try db.entries.row(key)).read(private_rows.read_as(key.1))
+}
+
+spec fn typed_over(entry: Entry, change: Edit<TypedEntry>) -> TypedEntry? {
+  change.over(entry.typed()) catch _ { return none }
+}
+
+spec fn is_time_of(at: Moment, typed: Str) -> Bool {
+  utc.read_clock(typed) == at - at.round_down(24h)
 }
 
 // Returns the entry to save, or says why this operator can't log it.
@@ -144,6 +164,10 @@ fn check_room(log: Map<Int, Entry>, number: Int, entry: Entry) {
 fn contact_time(details: Details, typed: Str, now: Moment) -> Minute {
   claim if succeeds {
     details.starts <= result <= details.ends and result <= now + clock_allowance
+  }
+
+  claim if succeeds {
+    is_time_of(result, typed) or (utc.read_clock(typed) is none and result == now.round_down(1m))
   }
 
   at = match utc.read_clock(typed) {
