@@ -73,9 +73,16 @@ export mutation correct(
   _ = access.open_contest(db, contest_id)
   saved = access.own_entry(db, user, contest_id, number)
     else fail calls.not_found("That entry has been deleted.")
-  entry = accepted(db, tx, contest_id, change.over(saved.typed()))
+  corrected = change.over(saved.typed())
+  if corrected.time.is_blank() {
+    fail calls.invalid("Enter a time in UTC, such as 19:32.", field: "time")
+  }
+
+  entry = accepted(db, tx, contest_id, corrected)
   check_room(access.own_log(db, user, contest_id), number, entry)
   db.entries.put((contest_id, tx.user_id, number), Private(tx.user_id, entry))
+  prove identical(typed_over(saved, change), some(corrected))
+  prove saves_only(db, old db, key, corrected) and is_time_of(entry.at, corrected.time)
   entry.typed()
 }
 
