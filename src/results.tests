@@ -1,5 +1,5 @@
 // These read back what the page shows of one evening, whose results were worked out by hand.
-import test_tabs { css, role }
+import test_tabs { BrowserTab, css, role }
 import server/scenarios { TestClient, becomes_true, wait }
 import ../share/callsign { TypedCall }
 import ../share/contest { Details }
@@ -178,6 +178,23 @@ test "an entry whose partner is taken says so, and a log can be narrowed to one 
     expect rows_shown(tab, ".report") == [
       "K2BO 07:10 001 001 Missing K2BO logged you at 07:30, but that pairs with another entry here.",
     ]
+  })
+}
+
+fn searched(tab: BrowserTab, words: Str) -> List<Text> {
+  tab.type("Search", words)
+  wait(1s)
+  rows_shown(tab, ".report")
+}
+
+test "a checked log is searched by a time or a number as it's shown" with test_tabs {
+  play(() => {
+    tab = closed_evening().open_tab("/contests/1/logs/W1AW")
+    expect searched(tab, each("07:25", "004", "012"))
+      == ["K9ZZ 07:25 004 012 Missing No station took part as K9ZZ, so there's no log to compare."]
+
+    // The year isn't shown.
+    expect searched(tab, "027") == []
   })
 }
 
