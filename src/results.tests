@@ -198,6 +198,20 @@ test "a checked log is searched by a time or a number as it's shown" with test_t
   })
 }
 
+test "a search of a checked log finds just the rows that show the word, whichever it is"
+    with test_tabs {
+  set_time_limit(2m)
+  play(() => {
+    tab = closed_evening().open_tab("/contests/1/logs/W1AW")
+    rows = rows_shown(tab, ".report")
+    shown = rows.flat_map(row => row.split(' ').list().map(word => Text(word)))
+    for word in Set.of(shown + List.filled_by(100, n => "{n}")) {
+      expected = rows.filter(row => row.lower_ascii().contains(word.lower_ascii()))
+      expect (word, searched(tab, word)) == (word, expected)
+    }
+  })
+}
+
 test "the grid shows how each station's contact with each other turned out" with test_tabs {
   play(() => {
     tab = closed_evening().open_tab("/contests/1")
