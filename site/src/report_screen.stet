@@ -4,7 +4,7 @@ import csv
 import fields
 import icons { Icon }
 import extra/data_table { FilterOption, column }
-import ../../share/entry { Entry }
+import ../../share/entry { Entry, serial_text }
 import ../../share/checked_log { Verdict }
 import ../../share/utc
 import ../../src/contests
@@ -14,7 +14,8 @@ import ./log_table { EntryCell }
 import ./reasons
 import ./verdict_parts { Scorecard, VerdictBadge, verdict_label }
 
-data ReportRow { position: Int, entry: Entry, verdict: Verdict, reason: Text }
+// The table sorts by the entry's time and numbers, but searches `figures`, which has them as shown.
+data ReportRow { position: Int, entry: Entry, figures: Text, verdict: Verdict, reason: Text }
 
 ReportRow is fields.Fields
 
@@ -22,10 +23,10 @@ const verdict_options =
   Verdict.all.map(it => FilterOption { value: it.name, label: verdict_label(it) })
 
 const columns = [
-  column("entry.worked", "Callsign"),
-  column("entry.at", "Time"),
-  column("entry.sent", "Sent"),
-  column("entry.heard", "Heard"),
+  column("entry.worked", "Callsign", also_shows: ["figures"]),
+  column("entry.at", "Time", searchable: false),
+  column("entry.sent", "Sent", searchable: false),
+  column("entry.heard", "Heard", searchable: false),
   column("verdict", "Result", options: verdict_options, cell_class: "card-top"),
   column("reason", "Why", sortable: false, cell_class: "wrap"),
 ]
@@ -90,9 +91,11 @@ fn rows_of(report: Report, tolerance: Int) -> List<ReportRow> {
   whom: Text = if report.ranked.is_mine { "you" } else { report.ranked.standing.call }
   List.filled_by(report.log.size, position => {
     checked = report.log[position]
+    Entry { at, worked: _, sent, heard } = checked.entry
     ReportRow {
       position,
       entry: checked.entry,
+      figures: "{utc.clock(at)} {serial_text(sent)} {serial_text(heard)}",
       verdict: checked.finding.verdict(),
       reason: reasons.reason(checked, whom, tolerance),
     }
