@@ -14,7 +14,7 @@ pub proof fn costs_only_the_copier(
   own: Int,
 ) {
   require is_fair(lines, judged, tolerance), is_fair(worse, rejudged, tolerance)
-  require 0 <= own < lines.size, has_more_miscopies(worse, lines, tolerance)
+  require 0 <= own < lines.size, has_more_miscopies(worse, lines, tolerance, own)
   require worse[own].entry.heard == lines[own].entry.heard
   require every i in 0..lines.size {
     if is_between_same_stations(lines, i, own) { is_unambiguous(lines, tolerance, i) }
@@ -25,7 +25,9 @@ pub proof fn costs_only_the_copier(
   if judged.verdicts[own] is :scored and judged.partners[own] is some(other) {
     prove every i in 0..lines.size {
       every j in 0..lines.size {
-        if could_agree(worse[i], worse[j], tolerance) { could_agree(lines[i], lines[j], tolerance) }
+        if is_between_same_stations(lines, i, own) and could_agree(worse[i], worse[j], tolerance) {
+          could_agree(lines[i], lines[j], tolerance)
+        }
       }
     }
 
@@ -47,9 +49,9 @@ pub proof fn costs_only_the_copier(
   }
 }
 
-// The two lists differ only in numbers that were heard, and none of the new ones was sent in a line
-// that it could pair with.
-spec fn has_more_miscopies(worse: [Line], lines: [Line], tolerance: Duration) -> Bool {
+// The two lists differ only in numbers that were heard. Between the two stations of line `own`,
+// none of the new ones was sent in a line that it could pair with.
+spec fn has_more_miscopies(worse: [Line], lines: [Line], tolerance: Duration, own: Int) -> Bool {
   worse.size == lines.size and every i in 0..lines.size {
     (now, was) = (worse[i].entry, lines[i].entry)
     worse[i].station == lines[i].station
@@ -57,7 +59,9 @@ spec fn has_more_miscopies(worse: [Line], lines: [Line], tolerance: Duration) ->
       and now.worked == was.worked
       and now.sent == was.sent
       and every j in 0..lines.size {
-        if now.heard != was.heard and could_pair(lines[i], lines[j], tolerance) {
+        if is_between_same_stations(lines, i, own)
+            and now.heard != was.heard
+            and could_pair(lines[i], lines[j], tolerance) {
           now.heard != lines[j].entry.sent
         }
       }
