@@ -22,7 +22,7 @@ Admins make people managers on the People screen, and can demote or disable each
 - In any route, a saved entry can be opened only for a user who owns it, or once its contest is closed.
 
 **The results come from the logs** (src/logs.stet, src/closing.stet and src/results.stet):
-- A new entry's callsign and numbers are saved as they were typed, and a corrected one's as the reply shows them. Either has a time within the contest as it's saved. No change to one entry touches another.
+- A new or corrected entry is saved as it was typed, with a time that's within the contest as it's saved. A new one with no time gets the server's. No change to one entry touches another.
 - However a contest is closed, its saved results are the check of its saved logs, with its own tolerance. Every station that wasn't withdrawn is in them, and no other is ranked. Results that an earlier release saved aren't checked again.
 - Each checked log has each of its station's entries once, and unchanged.
 - The standings list each station once, best first. Its four counts are its checked log's, its points are the entries that scored, and its place is one more than the number of stations with more points.
@@ -35,16 +35,17 @@ Admins make people managers on the People screen, and can demote or disable each
 - An entry that follows that contact in its log is repeated. So is an earlier one that's paired and right. Any other that doesn't score is miscopied if it has a partner, and missing if it hasn't.
 - The reason that's given is true of the logs.
 - If I logged a station just once, and its log has my callsign and the number that I heard within the tolerance, I score, whatever else it has.
-- More miscopies never take away a point of mine, unless the numbers are ambiguous between me and that station: one entry shares a number with two that it could pair with, or a new miscopy equals the number in one. There they can, and NOTES.md asks about that.
+- Other operators' miscopies never take away a point of mine, unless the numbers are ambiguous between me and that station: one entry shares a number with two that it could pair with, or a new miscopy equals the number in one. There they can, and NOTES.md asks about that.
 
 **Checked as the server runs,** and not proved: no two stations in a contest share a callsign, and only a manager sets someone else's name.
 
 **Only tested,** by `stet test --thorough --scripts`:
 - With ambiguous numbers, a miscopy costs someone else only in the two cases in NOTES.md, and never if it's the only slip.
 - Entries with the same minute in one log are checked in the order that they were made. Which reason is given, if several are true.
-- Reading a typed time, applying a correction, listing my own log, and the limits on callsigns, logs and changes to a contest's hours.
+- Reading a typed time or callsign, deleting an entry, never giving its number to another, listing my own log, and the limits on callsigns, logs and changes to a contest's hours.
+- A hundred full logs can be checked within one request's time and memory, whatever their times and numbers have in common.
 - "Who worked whom", the winners in the list of contests, and which operator's name goes with a station.
-- Accounts, races, lost replies and crashes, and all of the page.
+- Accounts, races, lost replies and crashes, and all of the page, including the words for each reason.
 
 test/large_contest.py, which needs Python 3, runs 18,400 entries from 31 stations through the built server.
 
