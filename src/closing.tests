@@ -34,7 +34,7 @@ fn one_contact() -> (Int, TestClient, TestClient) {
   (id, ann, bo)
 }
 
-fn scores(contest_id: Int) -> List<Text> {
+pub fn scores(contest_id: Int) -> List<Text> {
   manager()
     .send(Server.results.standings(contest_id))
     .map(it => "{it.standing.call} {it.standing.tally.scored}")

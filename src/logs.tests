@@ -29,7 +29,7 @@ pub const morning: Details = Details {
   ends: today_at("10:00"),
 }
 
-fn log_of(operator: TestClient, contest_id: Int) -> List<Text> {
+pub fn log_of(operator: TestClient, contest_id: Int) -> List<Text> {
   operator.send(Server.logs.mine(contest_id)).map(logged => {
     Entry { at, worked, sent, heard } = logged.entry
     "{utc.clock(at)} {worked} {sent} {heard}"
@@ -204,7 +204,7 @@ test "a contact is logged once, even if the server crashes or its disk fails" {
 // ## Through the page
 
 // Ann has entered as W1AW, and two other stations have too.
-fn anns_desk() -> BrowserTab {
+pub fn anns_desk() -> BrowserTab {
   id = announced(morning)
   _ = (entered("bo", id, "K2BO"), entered("cy", id, "N3CY"))
   entered("ann", id, "W1AW").open_tab("/contests/{id}")
