@@ -10,7 +10,6 @@
 - **May managers see logs before closing?** No, since in a club they're usually competing too.
 - **May a manager who is competing take out a rival?** Today they can, and can close the logs at once. That station is then out for good, everyone loses their contact with it, and the results don't say that it was taken out. Nor is a manager warned if a finished station has left just before they close. The results could list such stations, or closing could wait until they've had time to enter again.
 - **Should a contest limit its stations?** Today it doesn't, and anyone who joins may enter. So one person with several accounts can confirm their own contacts, or make more work than closing has memory for. 400 stations that all work each other once close in a moment. So do 100 that each log 50 others 20 times in one minute, but 150 of those can't be closed until a manager takes some out. Joining by invitation only would prevent both.
-- **What time does a contact get if it's sent late?** With no time typed, it gets the time that it reaches the server. So an operator who is offline for five minutes, and then presses "Log it" again, loses the contact for both stations unless they correct it. Using the device's time would mend that, but would trust its clock.
 - **Should a contest that was announced for the wrong day be movable?** If that day has passed and someone has entered, it can't be moved or deleted, only closed. Allowing it while the logs are empty would tell the manager whether they are.
 
 ## Rules that always hold
@@ -40,7 +39,9 @@ Scoring:
 - A contact is worth one point to each operator who copied it correctly. There are no penalties, and stations with equal points share a place.
 - The manager chooses how far apart two entries' times may be, from 1 to 15 minutes. It's 3 unless they change it, and a gap of exactly that much still pairs.
 - An entry that comes after the contact that counted with the same station is repeated, whatever else is wrong with it.
-- Logs are kept in UTC, to the minute. A new entry with no time gets the server's. A correction has to give one.
+- Logs are kept in UTC, to the minute. A typed time always wins, and a correction has to give one.
+- With no time typed, a contact gets the minute of its first press of "Log it", by the server's clock, even if that press failed or was refused. The time box then shows that minute, if it's known. Escape or another callsign starts a new contact, and so does a reload.
+- A device's clock may be wrong by any amount. But one that's put forward while a contact waits makes it that much too early, if the device had also slept or been reset between its last word from the server and the first press.
 - An entry's time has to be within the contest's hours, including their last minute, and at most 5 minutes ahead of the server's clock. Entries can be added and corrected from the start until the logs are closed, so a paper log can be typed in afterward.
 - A contest lasts less than 24 hours. It may be announced after it has happened. Once it has begun and someone has entered, its hours can only be made longer.
 - A manager can close the logs at any time after the start, and is warned if the contest is still on or someone hasn't finished.

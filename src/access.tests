@@ -182,7 +182,9 @@ test "no request breaks a rule" (seed: request_search.Seed) with scenarios {
 
 // Logs two contacts, corrects one and deletes the other.
 fn use_log(operator: TestClient, contest_id: Int) {
-  for _ in 0..2 { operator.send(logging(contest_id, "07:10", "W1AW", 1, 1)) }
+  operator.send(logging(contest_id, "07:10", "W1AW", 1, 1))
+  untimed = TypedEntry { call: "W1AW", sent: 1, heard: 1 }
+  operator.send(Server.logs.add(contest_id, untimed, first_press: sprint.starts + 10m))
   log = operator.send(Server.logs.mine(contest_id))
   typed = log[1].entry.typed()
   change = Edit.of(typed, TypedEntry { ..typed, heard: 2 })

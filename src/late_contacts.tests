@@ -3,7 +3,9 @@ import clock { FakeClock }
 import test_server { NetworkMode, every_time }
 import test_tabs { BrowserTab, css }
 import server/scenarios { TestClient, move_clock, wait }
+import ../share/entry { TypedEntry }
 import ./closing { closing_of, scores }
+import ./contests { today_at }
 import ./logs { field, log_by_form, log_of, logging, morning }
 import ./main { play }
 import ./manage { announced, manager }
@@ -14,6 +16,7 @@ with scenarios, test_tabs
 const try_again = "The server can't be reached. Please try again."
 
 test "a contact that's sent again keeps the time of its first press, and scores" {
+  set_time_limit(2m)
   play(() => {
     id = announced(morning)
     entered("bo", id, "K2BO").send(logging(id, "09:00", "W1AW", 4, 1))
@@ -63,6 +66,7 @@ test "a contact has the minute of its first press, whatever holds it up and for 
     if each(false, true) { tab.set_network(:offline) }
     wait(each(10s, 80s))
     reconnect_and_press(tab)
+    wait(10s)  // for the late request to arrive too
     expect log_of(ann, 1) == ["09:00 K2BO 1 4"]
   })
 }
@@ -89,6 +93,7 @@ test "a device's clock makes no difference, even if it's put right between two p
 
 // To a page, `move_clock` is like a sleep: the date moves on, and its steady clock doesn't.
 test "a device that sleeps before a press, or between two, still gives the first one's minute" {
+  set_time_limit(2m)
   (before, expected) = each((0m, "09:00 K2BO 1 4"), (20m, "09:20 K2BO 1 4"))
   play(() => {
     (ann, tab) = ann_at_her_desk()
@@ -101,5 +106,87 @@ test "a device that sleeps before a press, or between two, still gives the first
     wait(30s)
     reconnect_and_press(tab)
     expect log_of(ann, 1) == [Text(expected)]
+  })
+}
+
+type Retyping = other_call | call_and_back | escape | time | number
+
+test "Escape or another callsign starts a new contact, and a typed time wins" {
+  set_time_limit(2m)
+  (retyping, expected) = each(
+    (Retyping.other_call, "09:05 N3CY 1 4"),
+    (Retyping.call_and_back, "09:05 K2BO 1 4"),
+    (Retyping.escape, "09:05 K2BO 1 4"),
+    (Retyping.time, "08:58 K2BO 1 4"),
+    (Retyping.number, "09:00 K2BO 1 14"),
+  )
+  play(() => {
+    (ann, tab) = ann_at_her_desk()
+    tab.set_network(:offline)
+    log_by_form(tab, "K2BO", "4")
+    wait(5m)
+    tab.set_network(:ok)
+    match retyping {
+      :other_call => tab.type(field("Callsign"), "N3CY")
+      :call_and_back => for call in ["N3CY", "K2BO"] { tab.type(field("Callsign"), call) }
+      :escape => {
+        tab.press_in(field("Callsign"), "escape")
+        expect tab.value(field("Heard")) == ""
+        log_by_form(tab, "K2BO", "4")
+      }
+      :time => tab.type("Time (UTC)", "0858")
+      :number => tab.type(field("Heard"), "14")
+    }
+
+    tab.click("Log it")
+    expect log_of(ann, 1) == [Text(expected)]
+  })
+}
+
+test "a press that's stopped by a mistyped number is still the first" {
+  play(() => {
+    (ann, tab) = ann_at_her_desk()
+    log_by_form(tab, "K2BO", each("", "0"))
+    wait(1m)
+    tab.type(field("Heard"), "4")
+    tab.click("Log it")
+    expect log_of(ann, 1) == ["09:00 K2BO 1 4"]
+  })
+}
+
+test "a contact from the contest's last minutes can get through after its end" {
+  set_time_limit(2m)
+  play(() => {
+    move_clock(59m)
+    (ann, tab) = ann_at_her_desk()
+    tab.set_network(:offline)
+    log_by_form(tab, "K2BO", "4")
+    wait(5m)
+    expect tab.attribute("Time (UTC)", "placeholder") == "09:59"
+    reconnect_and_press(tab)
+    log_by_form(tab, "N3CY", "7")
+    expect tab.is_visible("Enter a time within the contest, 08:00–10:00 UTC.")
+    expect log_of(ann, 1) == ["09:59 K2BO 1 4"]
+  })
+}
+
+const with_bo = TypedEntry { call: "K2BO", sent: 1, heard: 4 }
+
+test "a first press gets around neither the contest's hours nor its closing" {
+  play(() => {
+    ann = entered("ann", announced(morning), "W1AW")
+    for (press, refusal) in [
+      (today_at("08:00") - 1s, "Enter a time within the contest, 08:00–10:00 UTC."),
+      (today_at("09:06") + 0s, "That time hasn't come yet. It's 09:00 UTC now."),
+    ] {
+      expect ann.send(Server.logs.add(1, with_bo, press)) fails e and e.message == refusal
+    }
+
+    move_clock(62m)
+    manager().send(closing_of(1))
+    move_clock(2m)
+    expect ann.send(Server.logs.add(1, with_bo, today_at("09:59"))) fails e
+      and e.message.starts_with("The logs have been closed")
+    expect log_of(ann, 1) == []
   })
 }

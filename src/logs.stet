@@ -1,6 +1,6 @@
 // An operator's own log. Nothing here reads anyone else's, so no answer can give one away.
 import calls { Edit, Seen }
-import server/backend { Tx, User }
+import server/backend { Now, Tx, User }
 import server/private_rows { Private }
 import ../share/callsign
 import ../share/contest { Details, Minute }
@@ -32,19 +32,34 @@ export query mine(user: User, db: State, contest_id: Int) -> List<LoggedEntry> {
   logged.sorted_by(it => (it.entry.at, it.number)).reversed()
 }
 
-export mutation add(user: User, edit db: State, edit tx: Tx, contest_id: Int, typed: TypedEntry) {
-  // It's saved as it was typed, and takes no other entry's place. A blank time is this minute.
+// A page works out a contact's `first_press` from this.
+export query time_now(_user: User, now: Now) -> Moment { now }
+
+// `first_press` is when the operator first tried to log this contact, by the server's clock. It can
+// do nothing to the entry's time that typing one couldn't. Without it, this call is the first
+// press.
+export mutation add(
+  user: User,
+  edit db: State,
+  edit tx: Tx,
+  contest_id: Int,
+  typed: TypedEntry,
+  first_press: Moment? = none,
+) {
+  // It's saved as it was typed, and takes no other entry's place. A blank time is the first
+  // press's.
+  spec minute_pressed = (first_press else (old tx).now).round_down(1m)
   claim if succeeds {
     any unused: Int {
       key: EntryKey = (contest_id, tx.user_id, unused)
       (old db).entries.row(key) is none
         and saves_only(db, old db, key, typed)
         and entry_at(db, key)?.at is some(at)
-        and (is_time_of(at, typed.time) or (typed.time.is_blank() and at == tx.now.round_down(1m)))
+        and (is_time_of(at, typed.time) or (typed.time.is_blank() and at == minute_pressed))
     }
   }
 
-  entry = accepted(db, tx, contest_id, typed)
+  entry = accepted(db, tx, contest_id, typed, first_press: first_press)
   log = access.own_log(db, user, contest_id)
   number = next_number(log, tx.now)
   check_room(log, number, entry)
@@ -133,7 +148,13 @@ spec fn is_time_of(at: Moment, typed: Str) -> Bool {
 }
 
 // Returns the entry to save, or says why this operator can't log it.
-fn accepted(db: State, tx: Tx, contest_id: Int, typed: TypedEntry) -> Entry {
+fn accepted(
+  db: State,
+  tx: Tx,
+  contest_id: Int,
+  typed: TypedEntry,
+  first_press: Moment? = none,
+) -> Entry {
   details = access.open_contest(db, contest_id).details
   station = access.own_station(db, tx.user_id, contest_id)
   if tx.now < details.starts {
@@ -146,7 +167,7 @@ fn accepted(db: State, tx: Tx, contest_id: Int, typed: TypedEntry) -> Entry {
   }
 
   Entry {
-    at: contact_time(details, typed.time, tx.now),
+    at: contact_time(details, typed.time, tx.now, first_press: first_press),
     worked,
     sent: typed.sent,
     heard: typed.heard,
@@ -168,18 +189,19 @@ fn check_room(log: Map<Int, Entry>, number: Int, entry: Entry) {
   }
 }
 
-fn contact_time(details: Details, typed: Str, now: Moment) -> Minute {
+fn contact_time(details: Details, typed: Str, now: Moment, first_press: Moment? = none) -> Minute {
   claim if succeeds {
     details.starts <= result <= details.ends and result <= now + clock_allowance
   }
 
   claim if succeeds {
-    is_time_of(result, typed) or (utc.read_clock(typed) is none and result == now.round_down(1m))
+    is_time_of(result, typed)
+      or (utc.read_clock(typed) is none and result == (first_press else now).round_down(1m))
   }
 
   at = match utc.read_clock(typed) {
     some(of_day) => utc.next(of_day, details.starts)
-    none => now.round_down(1m)
+    none => (first_press else now).round_down(1m)
   }
 
   if not (details.starts <= at <= details.ends) {

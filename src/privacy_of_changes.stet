@@ -105,12 +105,18 @@ spec fn Worlds.is_other_log(self, user: User, contest_id: Int) -> Bool {
   user.id == @tx.user_id and (contest_id != @secret.contest_id or user.id != @secret.owner)
 }
 
-pub fn Worlds.add_entry(self, user: User, id: Int, typed: TypedEntry) -> Proved fails nothing {
+pub fn Worlds.add_entry(
+  self,
+  user: User,
+  id: Int,
+  typed: TypedEntry,
+  first_press: Moment?,
+) -> Proved fails nothing {
   proved require @is_other_log(user, id)
   claim result
 
   proof log_rows.ignores_other_rows(@db.entries, @entries, id, user.id)
-  @change_alike((edit db, edit tx) => logs.add(user, edit db, edit tx, id, typed))
+  @change_alike((edit db, edit tx) => logs.add(user, edit db, edit tx, id, typed, first_press))
 }
 
 pub fn Worlds.correct_entry(
@@ -173,7 +179,7 @@ pub fn Worlds.close(self, staff: Staff, seen: Seen<Closing>) -> Proved fails not
 // ## Changes to the secret log itself
 
 pub type LogChange =
-  | add(typed: TypedEntry)
+  | add(typed: TypedEntry, first_press: Moment?)
   | correct(number: Int, change: Edit<TypedEntry>)
   | delete(seen: Seen<LoggedEntry>)
 
@@ -189,7 +195,8 @@ pub fn leaves_no_trace(
   claim result
 
   match change {
-    :add(typed) => _ = outcome(() => logs.add(user, edit db, edit tx, id, typed))
+    :add(typed, first_press) =>
+      _ = outcome(() => logs.add(user, edit db, edit tx, id, typed, first_press))
     :correct(number, edited) =>
       _ = outcome(() => logs.correct(user, edit db, edit tx, id, number, edited))
     :delete(seen) => _ = outcome(() => logs.delete(user, edit db, edit tx, id, seen))

@@ -3,34 +3,56 @@
 import widgets/combobox
 import ../../share/callsign
 import ../../share/contest { Contest }
-import ../../share/entry
+import ../../share/entry { TypedEntry }
 import ../../share/utc
 import ../../src/logs { LoggedEntry }
 import ./clock
 import ./layout { Field }
+import ./server_clock { Instant }
 
 const max_suggestions = 6
+
+// The first press of "Log it" for a contact. `at` is by the server's clock, once that's known.
+data FirstPress { instant: Instant, at: Moment? = none }
 
 // `other_calls` are the callsigns of the other stations that have entered.
 pub view EntryForm(contest: Contest, log: List<LoggedEntry>, other_calls: List<Text>) {
   var typed_call = ""
   var just_logged: Text? = none
+  var first_press: FirstPress? = none
   live call = callsign.tidy(@typed_call)
   live suggestions = suggested(other_calls, @call)
   live next_serial = min((log.map(it => Int(it.entry.sent)).max() else 0) + 1, entry.max_serial)
   live is_over = contest.phase(clock.now) is :logs_due
 
+  // Another callsign is another contact.
+  fn set_call(typed: Str) {
+    if callsign.tidy(typed) != @call { @first_press = none }
+    @typed_call = typed
+  }
+
+  fn send(press: FirstPress, typed: TypedEntry) {
+    at = press.at else await server_clock.time_of(press.instant)
+    if @first_press == press { @first_press = FirstPress { ..press, at } }
+    await Server.logs.add(contest.id, typed, first_press: at)
+  }
+
   fn start_next() {
     @typed_call = ""
+    @first_press = none
     Window.focus("worked")
   }
+
+  task read_server_clock { await server_clock.keep_reading() }
 
   // allow(unchecked-edit): the next serial number is only a suggestion.
   <form
     class="entry-form dark"
     aria-label="Log a contact"
     on.submit={
-      await Server.logs.add(contest.id, form)
+      press = @first_press else FirstPress { instant: server_clock.this_instant() }
+      @first_press = press
+      await send(press, form)
       @just_logged = @call
       form.reset()
       start_next()
@@ -55,9 +77,9 @@ pub view EntryForm(contest: Contest, log: List<LoggedEntry>, other_calls: List<T
         text={@typed_call}
         options={@suggestions}
         on.keydown.space.prevent={Window.focus("heard")}
-        on.input={@typed_call = value}
+        on.input={set_call(value)}
         on.pick={
-          @typed_call = value
+          set_call(value)
           Window.focus("heard")
         }
       >
@@ -87,7 +109,9 @@ pub view EntryForm(contest: Contest, log: List<LoggedEntry>, other_calls: List<T
       id="time"
       inputmode="numeric"
       autocomplete="off"
-      placeholder={if @is_over { "hhmm" } else { "now" }}
+      placeholder={
+        if @first_press?.at is some(at) { utc.clock(at) } else if @is_over { "hhmm" } else { "now" }
+      }
     />
     <button class="primary">"Log it"</button>
     <p class="advice" role="status">

@@ -1,0 +1,53 @@
+// Works out what the server's clock said when something happened here, even if the connection was
+// down then. This device's clocks only measure how long before or after a reading that was.
+import ../../src/logs
+
+// Neither clock is enough alone. The date jumps when it's set, and the other may stop in a sleep.
+pub type Instant { date: Moment, steady: MonotonicTime }
+
+pub fn this_instant() -> Instant { Instant { date: Clock.now(), steady: Clock.monotonic() } }
+
+// If the date has run ahead, that's taken for a sleep.
+fn Instant.since(self, earlier: Instant) -> Duration {
+  max(@date - earlier.date, @steady - earlier.steady)
+}
+
+// Whether the device neither slept nor had its clock set between the two.
+fn Instant.is_in_step_with(self, other: Instant) -> Bool {
+  ((@date - other.date) - (@steady - other.steady)).abs() <= accuracy
+}
+
+const accuracy = 2s
+
+data Reading { server: Moment, here: Instant }
+
+var latest: Reading? = none
+
+// This only needs the server if the latest reading can't be relied on.
+pub fn time_of(instant: Instant) -> Moment {
+  if @latest is some(reading) and instant.is_in_step_with(reading.here) {
+    return reading.server + (instant.steady - reading.here.steady)
+  }
+
+  fresh = await take_reading()
+  fresh.server - fresh.here.since(instant)
+}
+
+// This isn't a live query, which would run at each save, and so tell when other stations log.
+pub fn keep_reading() {
+  loop {
+    _ = await take_reading() catch _ {}  // The last reading will do until the next try.
+    await sleep(1m)
+  }
+}
+
+fn take_reading() -> Reading {
+  asked = this_instant()
+  var server = await Server.logs.time_now()
+
+  // A slow answer may be an old one, as when the device slept while it was on its way.
+  if this_instant().since(asked) > accuracy { server = await Server.logs.time_now() }
+  reading = Reading { server, here: this_instant() }
+  @latest = reading
+  reading
+}
