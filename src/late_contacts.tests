@@ -190,3 +190,31 @@ test "a first press gets around neither the contest's hours nor its closing" {
     expect log_of(ann, 1) == []
   })
 }
+
+// ## When the page can't tell whether a press was saved
+
+fn log_with_no_reply(tab: BrowserTab) {
+  tab.set_network(:lost_reply(every_time))
+  log_by_form(tab, "K2BO", "4")
+  wait(70s)
+  expect tab.is_visible("This may or may not have been saved. Please check.")
+}
+
+fn press_until_logged(tab: BrowserTab) {
+  tab.set_network(:ok)
+  for _ in 0..3 {
+    wait(5s)
+    if tab.value(field("Callsign")) != "" { tab.click("Log it") }
+  }
+
+  expect tab.is_visible("Logged K2BO.")
+}
+
+test "a contact whose replies are all lost is logged once, though it's pressed again" {
+  play(() => {
+    (ann, tab) = ann_at_her_desk()
+    log_with_no_reply(tab)
+    press_until_logged(tab)
+    expect log_of(ann, 1) == ["09:00 K2BO 1 4"]
+  })
+}
