@@ -218,3 +218,41 @@ test "a contact whose replies are all lost is logged once, though it's pressed a
     expect log_of(ann, 1) == ["09:00 K2BO 1 4"]
   })
 }
+
+test "one contact is one entry, as last typed, whichever tries were saved and whatever is retyped" {
+  set_time_limit(2m)
+  (label, text, expected) = each(
+    ("Heard", "4", "09:00 K2BO 1 4"),
+    ("Heard", "14", "09:00 K2BO 1 14"),
+    ("Sent", "7", "09:00 K2BO 7 4"),
+    ("Time (UTC)", "0858", "08:58 K2BO 1 4"),
+  )
+  play(() => {
+    (ann, tab) = ann_at_her_desk()
+    tab.set_network(each(NetworkMode.lost_reply(every_time), :lost_request(every_time)))
+    log_by_form(tab, "K2BO", "4")
+    wait(70s)
+    tab.type(field(label), text)
+    if each(false, true) {
+      tab.click("Log it")
+      wait(70s)
+    }
+
+    press_until_logged(tab)
+    expect log_of(ann, 1) == [Text(expected)]
+  })
+}
+
+test "a contact that's saved just before an outage is logged once" {
+  set_time_limit(2m)
+  play(() => {
+    (ann, tab) = ann_at_her_desk()
+    tab.set_network(:lost_reply(every_time))
+    log_by_form(tab, "K2BO", "4")
+    tab.set_network(:offline)
+    expect log_of(ann, 1) == ["09:00 K2BO 1 4"] and tab.value(field("Callsign")) == "K2BO"
+    wait(5m)
+    reconnect_and_press(tab)
+    expect log_of(ann, 1) == ["09:00 K2BO 1 4"]
+  })
+}
