@@ -22,6 +22,7 @@ Who may do what:
 Logs:
 - Until the logs are closed, nobody sees anything of my log but me, not even how long it is.
 - Nobody but me adds to my log, corrects it or deletes from it.
+- One contact is logged once, however often I press "Log it" and whatever the network does.
 - A correction or a deletion never reaches another entry than the one that it was begun on.
 - Once the logs are closed, nothing about that contest changes: no log, station, setting or result. It can't be reopened.
 - Only a manager announces, edits or closes a contest.
@@ -41,6 +42,7 @@ Scoring:
 - An entry that comes after the contact that counted with the same station is repeated, whatever else is wrong with it.
 - Logs are kept in UTC, to the minute. A typed time always wins, and a correction has to give one.
 - With no time typed, a contact gets the minute of its first press of "Log it", by the server's clock, even if that press failed or was refused. The time box then shows that minute, if it's known. Escape or another callsign starts a new contact, and so does a reload.
+- If a contact was saved with no reply, and is sent again with another number or time, its one entry gets those.
 - A device's clock may be wrong by any amount. But one that's put forward while a contact waits makes it that much too early, if the device had also slept or been reset between its last word from the server and the first press.
 - An entry's time has to be within the contest's hours, including their last minute, and at most 5 minutes ahead of the server's clock. Entries can be added and corrected from the start until the logs are closed, so a paper log can be typed in afterward.
 - A contest lasts less than 24 hours. It may be announced after it has happened. Once it has begun and someone has entered, its hours can only be made longer.

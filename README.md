@@ -23,6 +23,7 @@ Admins make people managers on the People screen, and can demote or disable each
 
 **The results come from the logs** (src/logs.stet, src/closing.stet and src/results.stet):
 - A new or corrected entry is saved as it was typed, with a time that's within the contest as it's saved. A new one with no time gets the minute that the page gives for its first press. No change to one entry touches another.
+- Tries that have the same first press and callsign make one entry, unless an entry with another callsign already has that press, to the microsecond.
 - However a contest is closed, its saved results are the check of its saved logs, with its own tolerance. Every station that wasn't withdrawn is in them, and no other is ranked. Results that an earlier release saved aren't checked again.
 - Each checked log has each of its station's entries once, and unchanged.
 - The standings list each station once, best first. Its four counts are its checked log's, its points are the entries that scored, and its place is one more than the number of stations with more points.
@@ -42,7 +43,7 @@ Admins make people managers on the People screen, and can demote or disable each
 **Only tested,** by `stet test --thorough --scripts`:
 - With ambiguous numbers, a miscopy costs someone else only in the two cases in NOTES.md, and never if it's the only slip.
 - Entries with the same minute in one log are checked in the order that they were made. Which reason is given, if several are true.
-- That the page gives the first press's time by the server's clock, through outages, sleeps and a wrong clock on the device.
+- That the page gives every try at a contact the same first press, and that it's right by the server's clock, through outages, sleeps and a wrong clock on the device.
 - Reading a typed time or callsign, deleting an entry, never giving its number to another, listing my own log, and the limits on callsigns, logs and changes to a contest's hours.
 - A hundred full logs can be checked within one request's time and memory, whatever their times and numbers have in common.
 - "Who worked whom", the winners in the list of contests, and which operator's name goes with a station.

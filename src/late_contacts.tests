@@ -1,5 +1,6 @@
 // A contact whose first press of "Log it" doesn't get through at once.
 import clock { FakeClock }
+import tasks
 import test_server { NetworkMode, every_time }
 import test_tabs { BrowserTab, css }
 import server/scenarios { TestClient, move_clock, wait }
@@ -254,5 +255,26 @@ test "a contact that's saved just before an outage is logged once" {
     wait(5m)
     reconnect_and_press(tab)
     expect log_of(ann, 1) == ["09:00 K2BO 1 4"]
+  })
+}
+
+test "tries that arrive at once make one entry, and another callsign's is never replaced" {
+  play(() => {
+    simulate(only: [], () => {
+      ann = entered("ann", announced(morning), "W1AW")
+      press = today_at("08:30")
+      _ = tasks.map_index(3, _ => ann.post_call(Server.logs.add(1, with_bo, press)))
+      ann.send(Server.logs.add(1, TypedEntry { ..with_bo, call: "N3CY" }, press))
+      expect log_of(ann, 1) == ["08:30 N3CY 1 4", "08:30 K2BO 1 4"]
+    })
+  })
+}
+
+test "a typed time wins over any first press, and the log can still be kept" (press: Moment) {
+  play(() => {
+    ann = entered("ann", announced(morning), "W1AW")
+    ann.send(Server.logs.add(1, TypedEntry { ..with_bo, time: "0830" }, press))
+    ann.send(logging(1, "0840", "N3CY", 2, 7))
+    expect log_of(ann, 1) == ["08:40 N3CY 2 7", "08:30 K2BO 1 4"]
   })
 }

@@ -46,22 +46,42 @@ export mutation add(
   typed: TypedEntry,
   first_press: Moment? = none,
 ) {
-  // It's saved as it was typed, and takes no other entry's place. A blank time is the first
-  // press's.
+  // It's saved as it was typed, and a blank time is the minute of the first press. It takes the
+  // place of no entry but an earlier try at the same contact.
   spec minute_pressed = (first_press else (old tx).now).round_down(1m)
   claim if succeeds {
-    any unused: Int {
-      key: EntryKey = (contest_id, tx.user_id, unused)
-      (old db).entries.row(key) is none
+    any chosen: Int {
+      key: EntryKey = (contest_id, tx.user_id, chosen)
+      is_same_contact =
+        chosen == first_press?.micros() and has_call(old db, (contest_id, user.id, chosen), typed)
+      ((old db).entries.row(key) is none or is_same_contact)
         and saves_only(db, old db, key, typed)
         and entry_at(db, key)?.at is some(at)
         and (is_time_of(at, typed.time) or (typed.time.is_blank() and at == minute_pressed))
     }
   }
 
+  // Every try at one contact is saved in the same place, so it's never in the log twice.
+  claim if succeeds and first_press is some(press) {
+    key: EntryKey = (contest_id, tx.user_id, press.micros())
+    if (old db).entries.row(key) is none or has_call(old db, (contest_id, user.id, key.2), typed) {
+      saves_only(db, old db, key, typed)
+    }
+  }
+
   entry = accepted(db, tx, contest_id, typed, first_press: first_press)
   log = access.own_log(db, user, contest_id)
-  number = next_number(log, tx.now)
+
+  // A contact is numbered by its first press, so that a later try finds an earlier one.
+  pressed = first_press?.micros() else next_number(log, tx.now)
+  if first_press is not none
+      and access.own_entry(db, user, contest_id, pressed)?.worked == entry.worked {
+    db.entries.put((contest_id, tx.user_id, pressed), Private(tx.user_id, entry))
+    return
+  }
+
+  is_taken = db.entries.has((contest_id, tx.user_id, pressed))
+  number = if is_taken { next_number(log, tx.now) } else { pressed }
   check_room(log, number, entry)
   db.entries.insert((contest_id, tx.user_id, number), Private(tx.user_id, entry))
 }
@@ -133,6 +153,10 @@ spec fn saves_only(db: State, was: State, key: EntryKey, typed: TypedEntry) -> B
     and entry.sent == typed.sent
     and entry.heard == typed.heard
     and contest.details.starts <= entry.at <= contest.details.ends
+}
+
+spec fn has_call(db: State, key: EntryKey, typed: TypedEntry) -> Bool {
+  entry_at(db, key) is some(entry) and entry.worked == callsign.tidy(typed.call)
 }
 
 spec fn entry_at(db: State, key: EntryKey) -> Entry? {

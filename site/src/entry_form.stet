@@ -13,7 +13,8 @@ import ./server_clock { Instant }
 const max_suggestions = 6
 
 // The first press of "Log it" for a contact. `at` is by the server's clock, once that's known.
-data FirstPress { instant: Instant, at: Moment? = none }
+// `serial` stays the suggestion, since a try whose reply was lost may already be in the log.
+data FirstPress { instant: Instant, serial: Int, at: Moment? = none }
 
 // `other_calls` are the callsigns of the other stations that have entered.
 pub view EntryForm(contest: Contest, log: List<LoggedEntry>, other_calls: List<Text>) {
@@ -50,7 +51,8 @@ pub view EntryForm(contest: Contest, log: List<LoggedEntry>, other_calls: List<T
     class="entry-form dark"
     aria-label="Log a contact"
     on.submit={
-      press = @first_press else FirstPress { instant: server_clock.this_instant() }
+      press = @first_press
+        else FirstPress { instant: server_clock.this_instant(), serial: @next_serial }
       @first_press = press
       await send(press, form)
       @just_logged = @call
@@ -89,7 +91,7 @@ pub view EntryForm(contest: Contest, log: List<LoggedEntry>, other_calls: List<T
     <Field
       label="Sent"
       name="sent"
-      value={@next_serial.zero_pad(3)}
+      value={(@first_press?.serial else @next_serial).zero_pad(3)}
       inputmode="numeric"
       required
       autocomplete="off"
