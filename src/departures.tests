@@ -1,12 +1,15 @@
 // Stations that have left a contest.
+import calls { Seen }
 import test_tabs { css }
 import server/scenarios { TestClient }
 import ../share/callsign { TypedCall }
+import ./account { joined }
+import ./closing { closing_of }
 import ./logs { logging, morning, rows_shown }
 import ./main { play }
-import ./manage { announced }
+import ./manage { announced, manager }
 import ./people { invited }
-import ./stations { entered }
+import ./stations { Station, entered }
 
 with scenarios, test_tabs
 
@@ -53,5 +56,65 @@ test "a station that a manager takes out is named in the results, and to its par
       "W1AW 08:30 001 001 Missing W1AW left the contest, so there's no log to compare.",
       "N0MO 08:30 001 001 Scored Both logs agree.",
     ]
+  })
+}
+
+type Person = cy | ann | bo
+
+// There are fewer callsigns than people, so that they're passed around.
+table Sign | call: TypedCall {
+  w1aw     | "W1AW"
+  k2bo     | "K2BO"
+}
+
+type Move = enter(Person, Sign) | withdraw(Person) | take_out(Person, by_mo: Bool)
+type Moves = List<Move> where it.size <= 12
+
+// `left` is how they last left, unless they're in.
+data Entrant { call: Text, left: Text? = none }
+
+test "everyone who entered is shown once, as they last were, whoever came and went" (moves: Moves) {
+  set_time_limit(2m)
+  play(() => {
+    (id, admin, mo) = (announced(), manager(), invited("mo", :manager).0)
+    people = Person.all.map(person => joined(person.name))
+    var entrants = Map<Text, Entrant>()
+    opening: List<Move> = [:enter(:cy, :k2bo), :enter(:ann, :w1aw)]
+    for move in opening + moves {
+      match move {
+        :enter(person, sign) => {
+          reply = people[Int(person)].post_call(Server.stations.enter(id, sign.call))
+          if reply.status() == 200 { entrants[person.name] = Entrant { call: sign.call } }
+        }
+        :withdraw(person) => {
+          Entrant { call, left: none } = entrants.get(person.name) else continue
+          people[Int(person)].send(Server.stations.withdraw(id))
+          entrants[person.name] = Entrant { call, left: "withdrew" }
+        }
+        :take_out(person, by_mo) => {
+          Entrant { call, left: none } = entrants.get(person.name) else continue
+          seen =
+            Seen.of(Station { call: callsign.Callsign.of(call) else never, operator: person.name })
+          (remover, name) = if by_mo { (copy mo, "mo") } else { (copy admin, "Admin") }
+          remover.send(Server.manage.remove_station(id, seen))
+          entrants[person.name] = Entrant { call, left: "taken out by {name}" }
+        }
+      }
+    }
+
+    var ranked = List<Text>(), listed = List<Text>()
+    for name, entrant in entrants {
+      match entrant.left {
+        some(how) => listed.push("{entrant.call}, {name}, {how}")
+        none => ranked.push("1 {entrant.call} {name} 0 0 0 0")
+      }
+    }
+
+    admin.send(closing_of(id))
+    tab = people[0].open_tab("/contests/{id}")
+    if ranked.is_empty() { ranked.push("No station took part.") }
+    expect rows_shown(tab, ".standings") == ranked.sorted()
+    expect tab.texts(css(".departures li")) == listed.sorted()
+    expect tab.is_visible("Stations that left") == not listed.is_empty()
   })
 }
