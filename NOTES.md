@@ -27,6 +27,7 @@ Logs:
 - Once the logs are closed, nothing about that contest changes: no log, station, setting or result. It can't be reopened.
 - Only a manager announces, edits or closes a contest.
 - Nobody enters a station in my name, and no two stations in a contest have the same callsign.
+- A station only leaves in the name of whoever withdrew it or took it out.
 
 Scoring:
 - A contact scores only if both stations logged each other, within the contest's few minutes.

@@ -15,6 +15,7 @@ Admins make people managers on the People screen, and can demote or disable each
 - Only its operator changes a log, and nobody does once it's closed.
 - Only a manager announces, edits or closes a contest. A closed contest is never reopened, and its settings, stations and results never change.
 - Only its operator enters or changes a station, except that a manager can take one out.
+- A station is never erased. One that leaves is saved with who withdrew it or took it out.
 
 **Logs are private** (src/privacy.stet):
 - Whatever my log holds, everyone else gets the same replies and the same refusals, and their changes have the same effects. Keeping my log changes nothing else in the app's data. The one exception is closing my contest while my station is in it. So a withdrawn station's log stays private after closing, and closing one contest tells nothing of another's logs.

@@ -1,9 +1,9 @@
 // What managers do to a contest. An export that takes `Staff` refuses everyone else.
 import calls { Edit, Seen }
-import server/backend { Now, Staff }
+import server/backend { Now, Staff, Tx }
 import ../share/contest { Contest, Details }
 import ./access
-import ./state { SavedContest, SavedStation, State }
+import ./state { Leaving, SavedContest, SavedStation, State }
 import ./stations { Station }
 
 // Returns the new contest's id.
@@ -48,7 +48,13 @@ export mutation delete(_: Staff, edit db: State, seen: Seen<Contest>) {
 }
 
 // For a station that was entered by mistake, or with someone else's callsign. Its log is kept.
-export mutation remove_station(_: Staff, edit db: State, contest_id: Int, seen: Seen<Station>) {
+export mutation remove_station(
+  _: Staff,
+  edit db: State,
+  edit tx: Tx,
+  contest_id: Int,
+  seen: Seen<Station>,
+) {
   _ = access.open_contest(db, contest_id)
   operator_id = db.operator_of(contest_id, seen.value.call) else return
   station = db.stations.get((contest_id, operator_id)) else panic("the index has just found it")
@@ -56,5 +62,6 @@ export mutation remove_station(_: Staff, edit db: State, contest_id: Int, seen: 
   db.stations.put((contest_id, operator_id), SavedStation {
     call: station.call,
     status: :withdrawn,
+    leaving: Leaving.taken_out(tx.user_id),
   })
 }

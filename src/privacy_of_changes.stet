@@ -53,7 +53,7 @@ pub fn Worlds.remove_station(self, staff: Staff, id: Int, seen: Seen<Station>) -
     fails nothing {
   claim result
 
-  @change_alike((edit db, edit _) => manage.remove_station(staff, edit db, id, seen))
+  @change_alike((edit db, edit tx) => manage.remove_station(staff, edit db, edit tx, id, seen))
 }
 
 pub fn Worlds.enter(self, id: Int, call: TypedCall) -> Proved fails nothing {

@@ -20,10 +20,13 @@ pub fn SavedContest.shown(self, id: Int) -> Contest {
   Contest { id, details: @details, closed_at: @closed_at }
 }
 
-// A withdrawn station keeps its row, so that its log still belongs to something.
+// A withdrawn station keeps its row, so that it can be listed and its log belongs to something.
 pub type StationStatus = logging | finished | withdrawn
 
-pub data SavedStation { call: Callsign, status: StationStatus }
+pub type Leaving = withdrew | taken_out(manager_id: Text)
+
+// `leaving` says how a withdrawn station left, unless it did so before that was recorded.
+pub data SavedStation { call: Callsign, status: StationStatus, leaving: Leaving? = none }
 
 // A contest's id, and an operator's user id.
 pub type StationKey = (Int, Text)
@@ -139,7 +142,12 @@ pub State is saved_state.Stored {
 
     only_own_station = stations.all_changes(before.stations, (key, was, now) => {
       is_taken_out = was is some(station)
-        and now == SavedStation { call: station.call, status: :withdrawn }
+        and now == SavedStation {
+          call: station.call,
+          status: :withdrawn,
+          leaving: Leaving.taken_out(tx.user_id),
+        }
+
       key.1 == tx.user_id or (is_manager and is_taken_out)
     })
 
@@ -148,6 +156,18 @@ pub State is saved_state.Stored {
       only_own_station,
     )
     proved require kept_own_station
+
+    leaves_openly = stations.all_changes(before.stations, (key, _, now) => {
+      station = now else return false
+      match station.leaving {
+        none => station.status is not :withdrawn
+        some(:withdrew) => key.1 == tx.user_id
+        some(:taken_out(manager_id)) => is_manager and manager_id == tx.user_id
+      }
+    })
+
+    kept_open = tx.keeps_rule("a station only leaves in the name of whoever did it", leaves_openly)
+    proved require kept_open
 
     none_entered = contests.all_changes(before.contests, (id, _, now) => {
       now is not none or stations.count_under(id) == 0

@@ -61,14 +61,28 @@ test "no station changes after closing" {
   expect broken_rule("ann", db => db.stations.remove((closed, "ann"))) == rule
 }
 
+fn broken_by_leaving(user_id: Str, leaving: Leaving?) -> Text? {
+  withdrawn = SavedStation { ..anns_station, status: :withdrawn, leaving }
+  broken_rule(user_id, db => db.stations.put((open, "ann"), withdrawn))
+}
+
 test "only its operator changes a station, but a manager can take it out" {
   rule = "only its operator changes a station, but a manager can take it out"
-  withdrawn = SavedStation { ..anns_station, status: :withdrawn }
-  expect broken_rule(each("ann", "meg"), db => db.stations.put((open, "ann"), withdrawn)) is none
-  expect broken_rule("bo", db => db.stations.put((open, "ann"), withdrawn)) == rule
+  expect broken_by_leaving("ann", Leaving.withdrew) is none
+  expect broken_by_leaving("meg", Leaving.taken_out("meg")) is none
+  expect broken_by_leaving("bo", Leaving.taken_out("bo")) == rule
+  expect broken_by_leaving("meg", each(Leaving.withdrew, Leaving.taken_out("mo"))) == rule
+  expect broken_by_leaving("meg", none) == rule
 
   renamed = SavedStation { call: "W1AX", status: :logging }
   expect broken_rule("meg", db => db.stations.put((open, each("ann", "bo")), renamed)) == rule
+}
+
+test "a station only leaves in the name of whoever did it" {
+  rule = "a station only leaves in the name of whoever did it"
+  expect broken_by_leaving("ann", none) == rule
+  expect broken_by_leaving("ann", Leaving.taken_out(each("ann", "meg"))) == rule
+  expect broken_rule("ann", db => db.stations.remove((open, "ann"))) == rule
 }
 
 test "a contest that someone has entered isn't deleted" {

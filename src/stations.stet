@@ -4,7 +4,7 @@ import server/backend { Tx, User }
 import ../share/callsign { Callsign, TypedCall }
 import ./access
 import ./account
-import ./state { SavedStation, State }
+import ./state { Leaving, SavedStation, State }
 
 pub data Station { key call: Callsign, operator: Text }
 pub data ListedStation { station: Station, is_finished: Bool, is_mine: Bool }
@@ -53,7 +53,7 @@ export mutation correct_call(
   _ = access.open_contest(db, contest_id)
   station = access.own_station(db, tx.user_id, contest_id)
   free = free_callsign(db, tx, contest_id, call.over(callsign.as_typed(station.call)))
-  db.stations.put((contest_id, tx.user_id), SavedStation { call: free, status: station.status })
+  db.stations.put((contest_id, tx.user_id), SavedStation { ..station, call: free })
   callsign.as_typed(free)
 }
 
@@ -74,11 +74,17 @@ export mutation set_finished(edit db: State, edit tx: Tx, contest_id: Int, is_fi
 }
 
 export mutation withdraw(edit db: State, edit tx: Tx, contest_id: Int) {
-  set_status(edit db, tx, contest_id, :withdrawn)
+  set_status(edit db, tx, contest_id, :withdrawn, leaving: Leaving.withdrew)
 }
 
-fn set_status(edit db: State, tx: Tx, contest_id: Int, status: state.StationStatus) {
+fn set_status(
+  edit db: State,
+  tx: Tx,
+  contest_id: Int,
+  status: state.StationStatus,
+  leaving: Leaving? = none,
+) {
   _ = access.open_contest(db, contest_id)
   station = access.own_station(db, tx.user_id, contest_id)
-  db.stations.put((contest_id, tx.user_id), SavedStation { call: station.call, status })
+  db.stations.put((contest_id, tx.user_id), SavedStation { call: station.call, status, leaving })
 }
