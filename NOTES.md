@@ -8,14 +8,13 @@
 - **Who pays for a miscopied callsign?** The brief only spares the other operator from a miscopied *number*. With a wrong callsign the logs don't agree on who was there, so the contact is missing for both. Each is told what probably happened.
 - **Which entries pair, if one could pair with several?** That happens when two stations log each other again within minutes. A choice comes last if it would blame an operator who heard a number that another choice has. Otherwise the best agreement in numbers comes first, then the closest times, and then the earliest.
 - **May managers see logs before closing?** No, since in a club they're usually competing too.
-- **May a manager who is competing take out a rival?** Today they can, and can close the logs at once. That station is then out for good, everyone loses their contact with it, and the results don't say that it was taken out. Nor is a manager warned if a finished station has left just before they close. The results could list such stations, or closing could wait until they've had time to enter again.
 - **Should a contest limit its stations?** Today it doesn't, and anyone who joins may enter. So one person with several accounts can confirm their own contacts, or make more work than closing has memory for. 400 stations that all work each other once close in a moment. So do 100 that each log 50 others 20 times in one minute, but 150 of those can't be closed until a manager takes some out. Joining by invitation only would prevent both.
 - **Should a contest that was announced for the wrong day be movable?** If that day has passed and someone has entered, it can't be moved or deleted, only closed. Allowing it while the logs are empty would tell the manager whether they are.
 
 ## Rules that always hold
 Who may do what:
 - A visitor can only join, sign in or reset a password.
-- An operator is anyone who is signed in. They see every contest and who has entered it, enter one station in each, and keep its log. Once a contest is closed, they see its standings and every station's checked log.
+- An operator is anyone who is signed in. They see every contest and who has entered it, enter one station in each, and keep its log. Once a contest is closed, they see its standings, who left it and every station's checked log.
 - A manager is an operator who also announces, edits and closes contests, takes a station out of one, and invites or disables operators.
 - An admin is a manager who also gives out roles.
 
@@ -28,6 +27,8 @@ Logs:
 - Only a manager announces, edits or closes a contest.
 - Nobody enters a station in my name, and no two stations in a contest have the same callsign.
 - A station only leaves in the name of whoever withdrew it or took it out.
+- Everyone who entered a closed contest is shown just once: in its standings, or among those who left.
+- Nobody else learns anything of the log of a station that left, not even its length.
 
 Scoring:
 - A contact scores only if both stations logged each other, within the contest's few minutes.
@@ -52,6 +53,9 @@ Scoring:
 - Marking a log as finished only tells the manager. It can still be corrected until the logs are closed.
 - A contest can be deleted only if it's open and nobody has ever entered it.
 - A station that's withdrawn isn't checked or ranked, and frees its callsign. Its log is kept, stays private even after closing, and comes back if the operator enters again.
+- A manager may take out any station, even a rival's, and may close the logs at once.
+- Below its standings, a closed contest lists the stations that had left, if any, by callsign and then by operator's name, whatever its case or accents. Each "withdrew" or was "taken out by" a manager, going by its last leaving. One that left before that was recorded just "left". Until closing, only its operator and the managers can learn how a station left.
+- A checked log says that a listed callsign's station left the contest, where it would otherwise say that none took part.
 - A callsign has 3 to 12 letters, digits and slashes, with at least one letter and one digit. Case and surrounding spaces don't matter. An operator can correct theirs until the logs are closed.
 - Any callsign but your own can be logged, whether or not that station has entered.
 - Anyone can change their own name, and old results then show the new one.

@@ -46,6 +46,11 @@ pub fn own_station(db: State, user_id: Str, contest_id: Int) -> SavedStation {
   fail calls.forbidden("You haven't entered this contest, or your station has been withdrawn.")
 }
 
+// Anyone else is only told how their own station left.
+pub fn sees_all_departures(db: State, user: User, contest_id: Int) -> Bool {
+  is_manager(user) or db.is_closed(contest_id)
+}
+
 // ## Logs
 // Managers get no more than anyone else here, since they may be competing too.
 

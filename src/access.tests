@@ -14,6 +14,7 @@ import ./manage { announced }
 import ./people { invited }
 import ./stations { Station, entered }
 import ./results
+import ./departures
 
 // This fails if a user can see or change what's another's, or use what's only for staff. It finds
 // each export by itself, so only what the app is meant to share is listed here.
@@ -23,6 +24,7 @@ test "each route keeps users apart" with scenarios {
     :shared("/_calls/account/join"),
     :shared("/_calls/reset/*"),
     :shared("/_calls/contests/*"),
+    :shared("/_calls/departures/list"),
     :shared("/_calls/results/*"),
     :shared("/_calls/stations/roster"),
     // A contest is everyone's. These routes act on the caller's own station or log in it.
@@ -143,6 +145,7 @@ test "a withdrawn station's log stays secret after closing, whoever took it out"
 
     admin.send(closing_of(id))
     expect bo.send(Server.results.report(id, "K2BO")).log.map(it => it.finding) == [:no_log]
+    expect bo.send(Server.departures.list(id)).map(it => it.station.call) == ["W1AW"]
   })
 }
 

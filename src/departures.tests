@@ -1,8 +1,8 @@
 // Stations that have left a contest.
-import calls { Seen }
+import calls { Edit, Seen }
 import test_tabs { css }
-import server/scenarios { TestClient }
-import ../share/callsign { TypedCall }
+import server/scenarios { TestClient, kill, start }
+import ../share/callsign { Callsign, TypedCall }
 import ./account { joined }
 import ./closing { closing_of }
 import ./logs { logging, morning, rows_shown }
@@ -10,6 +10,7 @@ import ./main { play }
 import ./manage { announced, manager }
 import ./people { invited }
 import ./stations { Station, entered }
+import ./results
 
 with scenarios, test_tabs
 
@@ -47,6 +48,12 @@ test "a station that a manager takes out is named in the results, and to its par
     mos.click("Close the logs")
     mos.click("Close and score")
 
+    if each(false, true) {
+      mos.close()
+      kill()
+      start([])
+    }
+
     bos = club.bo.open_tab("/contests/1")
     expect rows_shown(bos, ".standings")
       == ["1 K2BO bo 1 1 0 0", "1 N0MO mo 1 1 0 0", "3 N3CY cy 0 1 0 0"]
@@ -56,6 +63,62 @@ test "a station that a manager takes out is named in the results, and to its par
       "W1AW 08:30 001 001 Missing W1AW left the contest, so there's no log to compare.",
       "N0MO 08:30 001 001 Scored Both logs agree.",
     ]
+    expect bos.texts(css(".report a")) == ["N0MO"]
+    expect club.bo.send(Server.results.report(1, "W1AW")) fails e and e.kind is :not_found
+  })
+}
+
+fn take_out(mo: TestClient, call: Callsign, operator: Str) {
+  mo.send(Server.manage.remove_station(1, Seen.of(Station { call, operator })))
+}
+
+test "only a station's last leaving counts, and one that came back isn't listed" {
+  play(() => {
+    Club { ann, bo: _, cy, mo } = ann_is_winning()
+    take_out(mo, "W1AW", "ann")
+    ann.send(Server.stations.enter(1, "W1AW"))
+    cy.send(Server.stations.withdraw(1))
+    dee = entered("dee", 1, "K4DI")
+    take_out(mo, "K4DI", "dee")
+    dee.send(Server.stations.enter(1, "K4DI"))
+    dee.send(Server.stations.withdraw(1))
+    mo.send(closing_of(1))
+
+    tab = cy.open_tab("/contests/1")
+    expect tab.texts(css(".standings .call")) == ["K2BO", "N0MO", "W1AW"]
+    expect tab.texts(css(".departures li")) == ["K4DI, dee, withdrew", "N3CY, cy, withdrew"]
+  })
+}
+
+test "a callsign can be in the standings and, with other operators, among those that left" {
+  play(() => {
+    (id, mo) = (announced(morning), invited("mo", :manager).0)
+    zed = entered("zed", id, "K2BO")
+    zed.send(Server.stations.withdraw(id))
+    _ = entered("dee", id, "K2BO")
+    take_out(mo, "K2BO", "dee")
+    work(entered("bo", id, "K2BO"), "K2BO", entered("ann", id, "W1AW"), "W1AW")
+    mo.send(closing_of(id))
+    _ = zed.send(Server.account.rename(Edit.of("zed", "Zed")))
+    _ = mo.send(Server.account.rename(Edit.of("mo", "Mo")))
+
+    tab = mo.open_tab("/contests/1")
+    expect rows_shown(tab, ".standings") == ["1 K2BO bo 1 0 0 0", "1 W1AW ann 1 0 0 0"]
+    expect tab.texts(css(".departures li")) == ["K2BO, dee, taken out by Mo", "K2BO, Zed, withdrew"]
+  })
+}
+
+test "nobody knows how a station left, if that was before it was recorded" {
+  var db = State {}
+  db.stations.insert((1, "ann"), SavedStation { call: "W1AW", status: :withdrawn })
+  expect in_order(db, 1, "bo").map(it => it.how) == [:unknown] and in_order(db, 2, "bo") == []
+}
+
+test "while the logs are open, only its operator and the managers are told how a station left" {
+  play(() => {
+    Club { ann, bo, cy: _, mo } = ann_is_winning()
+    take_out(mo, "W1AW", "ann")
+    expect [ann, mo, bo].map(it => it.send(Server.departures.list(1)).size) == [1, 1, 0]
   })
 }
 
@@ -71,7 +134,7 @@ type Move = enter(Person, Sign) | withdraw(Person) | take_out(Person, by_mo: Boo
 type Moves = List<Move> where it.size <= 12
 
 // `left` is how they last left, unless they're in.
-data Entrant { call: Text, left: Text? = none }
+data Entrant { call: Callsign, left: Text? = none }
 
 test "everyone who entered is shown once, as they last were, whoever came and went" (moves: Moves) {
   set_time_limit(2m)
@@ -84,7 +147,9 @@ test "everyone who entered is shown once, as they last were, whoever came and we
       match move {
         :enter(person, sign) => {
           reply = people[Int(person)].post_call(Server.stations.enter(id, sign.call))
-          if reply.status() == 200 { entrants[person.name] = Entrant { call: sign.call } }
+          if reply.status() == 200 {
+            entrants[person.name] = Entrant { call: callsign.from_typed(sign.call) }
+          }
         }
         :withdraw(person) => {
           Entrant { call, left: none } = entrants.get(person.name) else continue
@@ -93,10 +158,8 @@ test "everyone who entered is shown once, as they last were, whoever came and we
         }
         :take_out(person, by_mo) => {
           Entrant { call, left: none } = entrants.get(person.name) else continue
-          seen =
-            Seen.of(Station { call: callsign.Callsign.of(call) else never, operator: person.name })
           (remover, name) = if by_mo { (copy mo, "mo") } else { (copy admin, "Admin") }
-          remover.send(Server.manage.remove_station(id, seen))
+          take_out(remover, call, person.name)
           entrants[person.name] = Entrant { call, left: "taken out by {name}" }
         }
       }

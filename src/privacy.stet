@@ -14,6 +14,7 @@ import ./account
 import ./check/true_reports { Logs }
 import ./closing { Closing }
 import ./contests
+import ./departures
 import ./log_rows { Entries }
 import ./logs { LoggedEntry }
 import ./manage
@@ -32,6 +33,7 @@ pub type Query =
   | one_contest(id: Int)
   | editable_contest(staff: Staff, id: Int)
   | roster(id: Int)
+  | departures(id: Int)
   | usual_call
   | my_log(id: Int)
   | standings(id: Int)
@@ -57,6 +59,7 @@ pub fn no_query_tells(
     :one_contest(id) => same_reply(db, other, it => contests.one(user, it, id))
     :editable_contest(staff, id) => same_reply(db, other, it => manage.editable(staff, it, id))
     :roster(id) => same_reply(db, other, it => stations.roster(user, it, id))
+    :departures(id) => same_reply(db, other, it => departures.list(user, it, id))
     :usual_call => same_reply(db, other, it => stations.usual_call(user, it))
     :my_log(id) => {
       if id == secret.contest_id and user.id == secret.owner { return proof_only(true) }

@@ -5,6 +5,7 @@ import ./account
 import ./account_mail
 import ./closing
 import ./contests
+import ./departures
 import ./logs
 import ./manage
 import ./people
@@ -25,6 +26,7 @@ pub fn add(edit router: backend.Router) {
   account.add_routes(edit router)
   closing.add_routes(edit router)
   contests.add_routes(edit router)
+  departures.add_routes(edit router)
   logs.add_routes(edit router)
   manage.add_routes(edit router)
   people.add_routes(edit router)

@@ -95,6 +95,34 @@ pub fn State.stations_in(self, contest_id: Int) -> Map<Text, SavedStation> {
   found
 }
 
+// The stations that entered a contest and aren't taking part, by their operators' ids.
+pub fn State.stations_that_left(self, contest_id: Int) -> Map<Text, SavedStation> {
+  claim every id: Text { result.get(id) == @station_that_left(contest_id, id) }
+
+  var found = Map<Text, SavedStation>()
+  for row in @stations.all().under(contest_id) {
+    invariant every id: Text {
+      found.get(id)
+        == if _rest.rows_left().has((contest_id, id)) {
+          none
+        } else {
+          @station_that_left(contest_id, id)
+        }
+    }
+
+    station = row.value()
+    if station.status is :withdrawn { found[row.key().1] = station }
+  }
+
+  found
+}
+
+// So everyone who entered has either this or a `station_in`, and never both.
+spec fn State.station_that_left(self, contest_id: Int, operator_id: Text) -> SavedStation? {
+  if @station_in(contest_id, operator_id) is not none { return none }
+  @stations.row((contest_id, operator_id))
+}
+
 pub fn State.operator_of(self, contest_id: Int, call: Str) -> Text? {
   (key, _) = try @stations.find(it => it.call, (contest_id, call))
   key.1

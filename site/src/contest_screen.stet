@@ -4,6 +4,7 @@ import icons { Icon }
 import ../../share/contest { Contest }
 import ../../src/account
 import ../../src/contests
+import ../../src/departures
 import ../../src/logs { LoggedEntry }
 import ../../src/results
 import ../../src/stations { ListedStation }
@@ -11,6 +12,7 @@ import ./clock
 import ./close_button { CloseButton }
 import ./contact_grid { ContactGrid }
 import ./contest_parts { Briefing, ContestHeader }
+import ./departure_list { DepartureList }
 import ./entry_form { EntryForm }
 import ./layout { Shell }
 import ./log_table { LogTable }
@@ -22,6 +24,7 @@ view ContestScreen(id: Int) at "/contests/{id}" in Shell {
   live me = await Server.account.me()
   live contest = await Server.contests.one(id)
   live entered = await Server.stations.roster(id)
+  live left = await Server.departures.list(id)
   live usual_call = await Server.stations.usual_call()
   live log = await Server.logs.mine(id)
   live ranking = await Server.results.standings(id)
@@ -39,6 +42,7 @@ view ContestScreen(id: Int) at "/contests/{id}" in Shell {
     </ContestHeader>
     if @phase is :closed {
       <Standings contest_id={id} ranking={@ranking}/>
+      <DepartureList left={@left}/>
       <div class="columns">
         <ContactGrid contest_id={id} station_count={@ranking.size}/>
         <Briefing details={@contest.details}/>

@@ -1,10 +1,12 @@
 // Puts each of the check's findings into words.
+import ../../share/callsign { Callsign }
 import ../../share/entry { serial_text }
 import ../../share/checked_log { CheckedEntry }
 import ../../share/utc
 
 // `whom` is the log's own station: "you" for its operator, and otherwise its callsign.
-pub fn reason(checked: CheckedEntry, whom: Str, tolerance: Int) -> Text {
+// `left` has the callsigns of the stations that left the contest.
+pub fn reason(checked: CheckedEntry, whom: Str, tolerance: Int, left: Set<Callsign>) -> Text {
   ours = checked.entry
   them = ours.worked
   match checked.finding {
@@ -13,6 +15,7 @@ pub fn reason(checked: CheckedEntry, whom: Str, tolerance: Int) -> Text {
     :misheard(theirs) =>
       "{them} sent {serial_text(theirs.sent)}, but {whom} logged {serial_text(ours.heard)}."
     :repeat_of(at) => "Only one contact with {them} counts, and that's the one at {utc.clock(at)}."
+    :no_log if left.has(them) => "{them} left the contest, so there's no log to compare."
     :no_log => "No station took part as {them}, so there's no log to compare."
     :not_in_log => "{them} didn't log {whom}."
     :too_far_apart(theirs) => {

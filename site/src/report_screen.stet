@@ -8,6 +8,7 @@ import ../../share/entry { Entry, serial_text }
 import ../../share/checked_log { Verdict }
 import ../../share/utc
 import ../../src/contests
+import ../../src/departures { Departure }
 import ../../src/results { Report }
 import ./layout { Shell }
 import ./log_table { EntryCell }
@@ -35,8 +36,9 @@ view ReportScreen(id: Int, call: Text) at "/contests/{id}/logs/{call}" in Shell 
   live contest = await Server.contests.one(id)
   live report = await Server.results.report(id, call)
   live ranking = await Server.results.standings(id)
+  live left = await Server.departures.list(id)
   live standing = @report.ranked.standing
-  live rows = rows_of(@report, @contest.details.tolerance)
+  live rows = rows_of(@report, @contest.details.tolerance, @left)
   live table = data_table.table(@rows, row => "{row.position}", columns)
 
   <title>"{@standing.call} in {@contest.details.title}"</title>
@@ -87,8 +89,9 @@ view ReportScreen(id: Int, call: Text) at "/contests/{id}/logs/{call}" in Shell 
   </main>
 }
 
-fn rows_of(report: Report, tolerance: Int) -> List<ReportRow> {
+fn rows_of(report: Report, tolerance: Int, left: [Departure]) -> List<ReportRow> {
   whom: Text = if report.ranked.is_mine { "you" } else { report.ranked.standing.call }
+  left_calls = Set.of(left.map(it => it.station.call))
   List.filled_by(report.log.size, position => {
     checked = report.log[position]
     Entry { at, worked: _, sent, heard } = checked.entry
@@ -97,7 +100,7 @@ fn rows_of(report: Report, tolerance: Int) -> List<ReportRow> {
       entry: checked.entry,
       figures: "{utc.clock(at)} {serial_text(sent)} {serial_text(heard)}",
       verdict: checked.finding.verdict(),
-      reason: reasons.reason(checked, whom, tolerance),
+      reason: reasons.reason(checked, whom, tolerance, left_calls),
     }
   })
 }
