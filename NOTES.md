@@ -53,7 +53,7 @@ Scoring:
 - Marking a log as finished only tells the manager. It can still be corrected until the logs are closed.
 - A contest can be deleted only if it's open and nobody has ever entered it.
 - A station that's withdrawn isn't checked or ranked, and frees its callsign. Its log is kept, stays private even after closing, and comes back if the operator enters again.
-- A manager may take out any station, even a rival's, and may close the logs at once.
+- A manager may take out any station, even a rival's, and may close the logs at once. Until then, its operator is told who took it out, beside the form to enter again.
 - Below its standings, a closed contest lists the stations that had left, if any, by callsign and then by operator's name, whatever its case or accents. Each "withdrew" or was "taken out by" a manager, going by its last leaving. One that left before that was recorded just "left". Until closing, only its operator and the managers can learn how a station left.
 - A checked log says that a listed callsign's station left the contest, where it would otherwise say that none took part.
 - A callsign has 3 to 12 letters, digits and slashes, with at least one letter and one digit. Case and surrounding spaces don't matter. An operator can correct theirs until the logs are closed.

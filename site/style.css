@@ -114,7 +114,7 @@ main.narrow > header { max-width: 32rem }
   .scorecard > :nth-child(-n + 2) { grid-column: span 3 }
 }
 
-.departures li { overflow-wrap: anywhere }
+.departures li, .enter .alert { overflow-wrap: anywhere }
 .legend { margin-block-start: .75rem }
 .contact-grid { overflow-x: auto }
 .contact-grid table { width: auto; margin: 0; border: 0; border-collapse: separate; border-spacing: 3px }

@@ -1,7 +1,7 @@
 // Stations that have left a contest.
 import calls { Edit, Seen }
 import test_tabs { css }
-import server/scenarios { TestClient, kill, start }
+import server/scenarios { TestClient, becomes_true, kill, start, wait }
 import ../share/callsign { Callsign, TypedCall }
 import ./account { joined }
 import ./closing { closing_of }
@@ -179,5 +179,27 @@ test "everyone who entered is shown once, as they last were, whoever came and we
     expect rows_shown(tab, ".standings") == ranked.sorted()
     expect tab.texts(css(".departures li")) == listed.sorted()
     expect tab.is_visible("Stations that left") == not listed.is_empty()
+  })
+}
+
+test "an operator is told who took them out, and isn't once they've entered again and withdrawn" {
+  play(() => {
+    club = ann_is_winning()
+    tab = club.ann.open_tab("/contests/1")
+    take_out(club.mo, "W1AW", "ann")
+    told: Text =
+      "Your station W1AW was taken out by mo. Your log is kept, and comes back if you enter again."
+    expect becomes_true(15s, () => tab.texts(css(".enter .alert")) == [told])
+
+    // A manager who hasn't entered has the same form.
+    admins = manager().open_tab("/contests/1")
+    expect admins.is_visible("Enter the contest") and admins.count(css(".enter .alert")) == 0
+
+    wait(1s)
+    tab.click("Enter the contest")
+    expect tab.is_visible("3 entries with 3 stations")
+    club.ann.send(Server.stations.withdraw(1))
+    expect becomes_true(15s, () => tab.is_visible("Enter the contest"))
+    expect tab.count(css(".enter .alert")) == 0
   })
 }

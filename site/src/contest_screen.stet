@@ -4,7 +4,7 @@ import icons { Icon }
 import ../../share/contest { Contest }
 import ../../src/account
 import ../../src/contests
-import ../../src/departures
+import ../../src/departures { Departure }
 import ../../src/logs { LoggedEntry }
 import ../../src/results
 import ../../src/stations { ListedStation }
@@ -51,6 +51,7 @@ view ContestScreen(id: Int) at "/contests/{id}" in Shell {
       <Desk
         contest={@contest}
         entered={@entered}
+        left={@left}
         log={@log}
         usual_call={@usual_call}
         is_manager={@me.is_manager}
@@ -62,6 +63,7 @@ view ContestScreen(id: Int) at "/contests/{id}" in Shell {
 view Desk(
   contest: Contest,
   entered: List<ListedStation>,
+  left: List<Departure>,
   log: List<LoggedEntry>,
   usual_call: Text,
   is_manager: Bool,
@@ -76,7 +78,7 @@ view Desk(
         <EntryForm contest={contest} log={log} other_calls={@other_calls}/>
         <LogTable contest_id={contest.id} log={log} other_calls={@other_calls}/>
       } else {
-        <EnterCard contest_id={contest.id} usual_call={usual_call}/>
+        <EnterCard contest_id={contest.id} usual_call={usual_call} left={left}/>
       }
     </div>
     <aside class="stack">

@@ -4,12 +4,18 @@ import icons { Icon }
 import widgets/dialog
 import widgets/menus
 import ../../share/callsign { Callsign }
+import ../../src/departures { Departure }
 import ../../src/stations { ListedStation }
 import ./layout { Field }
 
-pub view EnterCard(contest_id: Int, usual_call: Text) {
+pub view EnterCard(contest_id: Int, usual_call: Text, left: List<Departure>) {
   <div class="card stack enter">
     <h2>"Enter this contest"</h2>
+    if left.first_where(it => it.is_mine) is some(mine) and mine.how is :taken_out(manager) {
+      <p class="alert warning" role="alert">
+        "Your station {mine.station.call} was taken out by {manager}. Your log is kept, and comes back if you enter again."
+      </p>
+    }
     <p class="muted">
       "Give the callsign that you'll use on the air. The other stations have to log exactly that."
     </p>
