@@ -48,7 +48,7 @@ Scoring:
 - A device's clock may be wrong by any amount. But one that's put forward while a contact waits makes it that much too early, if the device had also slept or been reset between its last word from the server and the first press.
 - An entry's time has to be within the contest's hours, including their last minute, and at most 5 minutes ahead of the server's clock. Entries can be added and corrected from the start until the logs are closed, so a paper log can be typed in afterward.
 - A contest lasts less than 24 hours. It may be announced after it has happened. Once it has begun and someone has entered, its hours can only be made longer.
-- A manager can close the logs at any time after the start, and is warned if the contest is still on or someone hasn't finished.
+- A manager can close the logs at any time after the start, and is warned if the contest is still on or someone hasn't finished. The question also names the stations that have left. Closing is refused if those, or the unfinished ones, change while it's being asked.
 - "Who worked whom" shows the first 30 stations in the standings.
 - Marking a log as finished only tells the manager. It can still be corrected until the logs are closed.
 - A contest can be deleted only if it's open and nobody has ever entered it.

@@ -10,10 +10,12 @@ import ./access
 import ./check/findings
 import ./check/standings
 import ./check/true_reports { CheckedLogs, Logs }
+import ./departures
 import ./state { SavedContest, State }
+import ./stations { Station }
 
-// What a manager's decision to close depends on. `unfinished` is in order of callsign.
-pub data Closing { contest: Contest, unfinished: List<Callsign> }
+// What a manager's decision to close depends on. Both lists are in the order that they're shown.
+pub data Closing { contest: Contest, unfinished: List<Callsign>, left: List<Station> = [] }
 
 export mutation close(_: Staff, edit db: State, edit tx: Tx, seen: Seen<Closing>) {
   contest = access.open_contest(db, seen.value.contest.id)
@@ -22,7 +24,11 @@ export mutation close(_: Staff, edit db: State, edit tx: Tx, seen: Seen<Closing>
   }
 
   still_logging = db.stations_in(contest.id).values().filter(station => station.status is :logging)
-  seen.check_unchanged(Closing { contest, unfinished: still_logging.map(it => it.call).sorted() })
+  seen.check_unchanged(Closing {
+    contest,
+    unfinished: still_logging.map(it => it.call).sorted(),
+    left: departures.in_order(db, contest.id, tx.user_id).map(it => it.station),
+  })
 
   db.contests.put(contest.id, SavedContest { details: contest.details, closed_at: tx.now })
   save_results(edit db, contest)

@@ -22,6 +22,7 @@ pub fn closing_of(contest_id: Int) -> ExportCall<()> {
   Server.closing.close(Seen.of(Closing {
     contest: meg.send(Server.contests.one(contest_id)),
     unfinished,
+    left: meg.send(Server.departures.list(contest_id)).map(it => it.station),
   }))
 }
 

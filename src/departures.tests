@@ -11,6 +11,7 @@ import ./manage { announced, manager }
 import ./people { invited }
 import ./stations { Station, entered }
 import ./results
+import ./contests
 
 with scenarios, test_tabs
 
@@ -201,5 +202,54 @@ test "an operator is told who took them out, and isn't once they've entered agai
     club.ann.send(Server.stations.withdraw(1))
     expect becomes_true(15s, () => tab.is_visible("Enter the contest"))
     expect tab.count(css(".enter .alert")) == 0
+  })
+}
+
+// Every log is finished, so it's only who has left that changes.
+test "the question before closing names who has left, and is refused if that changes" {
+  (is_back, then_named) =
+    each((false, "N3CY (cy) and W1AW (ann) left the contest"), (true, "on the air. Everyone"))
+  play(() => {
+    Club { ann, bo, cy, mo } = ann_is_winning()
+    for operator in [copy ann, bo, copy cy, copy mo] {
+      operator.send(Server.stations.set_finished(1, true))
+    }
+
+    take_out(mo, "W1AW", "ann")
+    tab = mo.open_tab("/contests/1")
+    tab.click("Close the logs")
+    expect tab.has_text(
+      css("dialog"),
+      "on the air. W1AW (ann) left the contest, and won't be ranked.",
+    )
+
+    if is_back {
+      ann.send(Server.stations.enter(1, "W1AW"))
+      ann.send(Server.stations.set_finished(1, true))
+    } else {
+      cy.send(Server.stations.withdraw(1))
+    }
+
+    wait(3s)
+    tab.click("Close and score")
+    expect mo.send(Server.contests.one(1)).closed_at is none
+
+    wait(1s)
+    tab.click("Close the logs")
+    expect tab.has_text(css("dialog"), then_named)
+    tab.click("Close and score")
+    expect tab.is_visible("Standings")
+  })
+}
+
+test "closing is refused if another operator has left in one's place, under the same callsign" {
+  play(() => {
+    ann = entered("ann", announced(), "W1AW")
+    ann.send(Server.stations.withdraw(1))
+    bo = entered("bo", 1, "W1AW")
+    as_it_was = closing_of(1)
+    bo.send(Server.stations.withdraw(1))
+    ann.send(Server.stations.enter(1, "W1AW"))
+    expect manager().send(as_it_was) fails e and e.code == "changed_elsewhere"
   })
 }

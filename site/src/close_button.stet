@@ -5,12 +5,17 @@ import locale
 import widgets/dialog
 import ../../share/contest { Contest }
 import ../../src/closing { Closing }
+import ../../src/departures { Departure }
 import ../../src/stations { ListedStation }
 import ./clock
 
-pub view CloseButton(contest: Contest, roster: List<ListedStation>) {
+pub view CloseButton(contest: Contest, roster: List<ListedStation>, left: List<Departure>) {
   live unfinished = roster.filter(it => not it.is_finished).map(it => it.station.call)
-  live decision = calls.deciding_on(Closing { contest, unfinished: @unfinished })
+  live decision = calls.deciding_on(Closing {
+    contest,
+    unfinished: @unfinished,
+    left: left.map(it => it.station),
+  })
 
   <button
     on.click={
@@ -34,6 +39,11 @@ fn warning(closing: Closing, now: Moment) -> Text {
   if closing.contest.phase(now) is :on_air { text += "The contest is still on the air. " }
   if not closing.unfinished.is_empty() {
     text += "{locale.list(closing.unfinished.map(call => Text(call)))} may still be logging. "
+  }
+
+  if not closing.left.is_empty() {
+    named = locale.list(closing.left.map(it => "{it.call} ({it.operator})"))
+    text += "{named} left the contest, and won't be ranked. "
   }
 
   text + "Everyone will see the standings and every log, and no log can be changed again."

@@ -37,7 +37,9 @@ view ContestScreen(id: Int) at "/contests/{id}" in Shell {
         <a class="button ghost" href="/contests/{id}/edit">
           <Icon name={icons.pencil}/>"Edit contest"
         </a>
-        if @phase is not :upcoming { <CloseButton contest={@contest} roster={@entered}/> }
+        if @phase is not :upcoming {
+          <CloseButton contest={@contest} roster={@entered} left={@left}/>
+        }
       }
     </ContestHeader>
     if @phase is :closed {
