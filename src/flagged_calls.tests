@@ -44,3 +44,55 @@ test "a phone's log marks an unknown station and a repeat" {
     expect tab.texts(css(".log .badge")) == ["Repeat", "Unknown station"]
   })
 }
+
+type Exit = space | tab_key | tap
+
+test "however its box is left, the form warns of just the callsigns that no other station has" {
+  set_time_limit(2m)
+  play(() => {
+    tab = anns_screen(["VE3DI/P", "K2BO", "K2BOB"])
+    exit = each(Exit.space, Exit.tab_key, Exit.tap)
+    right: List<Text> = ["VE3DI/P", "ve3di/p", "K2BO", "K2BOB"]
+    wrong: List<Text> = ["VE3DI", "3DI/P", "E3D", "k2b", "K2BO/P", "K9ZZ", "W1AW"]
+
+    // The second time, they're in the log already.
+    for _ in 0..2 {
+      for typed in right + wrong {
+        tab.type(field("Callsign"), typed)
+        match exit {
+          :space => tab.press("space")
+          :tab_key => tab.press("tab")
+          :tap => tab.click(field("Heard"))
+        }
+
+        expect (typed, warns_of(tab, typed.upper_ascii())) == (typed, wrong.has(typed))
+        tab.type(field("Heard"), "4")
+        tab.click("Log it")
+      }
+    }
+
+    expect tab.is_visible("20 entries with 9 stations")  // That's all but her own.
+  })
+}
+
+test "on any screen, the widest entries and their marks show with no sideways scrolling" {
+  set_time_limit(2m)
+  play(() => {
+    tab = anns_screen(["VP2E/W2WW/MM"])
+    for call in ["VP2E/W3WW/MM", "VP2E/W2WW/MM", "VP2E/W2WW/MM"] {
+      tab.type(field("Sent"), "9999")
+      log_by_form(tab, call, "9999")
+    }
+
+    for width in [390, 639, 640, 960, 1280] {
+      tab.resize(width, 800)
+      expect tab.texts(css(".log .badge")) == ["Repeat", "Unknown station"]
+      expect not tab.overflows_horizontally(
+        css("html, .log, .log :has(table), .log tbody :is(th, td)")
+      )
+      for mark in tab.bounding_boxes(css(".log :is(.badge, tbody button)")) {
+        expect 0.0 <= mark.x and mark.x + mark.width <= F64(width)
+      }
+    }
+  })
+}
