@@ -57,6 +57,6 @@ Scoring:
 - Below its standings, a closed contest lists the stations that had left, if any, by callsign and then by operator's name, whatever its case or accents. Each "withdrew" or was "taken out by" a manager, going by its last leaving. One that left before that was recorded just "left". Until closing, only its operator and the managers can learn how a station left.
 - A checked log says that a listed callsign's station left the contest, where it would otherwise say that none took part.
 - A callsign has 3 to 12 letters, digits and slashes, with at least one letter and one digit. Case and surrounding spaces don't matter. An operator can correct theirs until the logs are closed.
-- Any callsign but your own can be logged, whether or not that station has entered.
+- Any callsign but your own can be logged. Once you've left its box, the form warns of one that no other station has entered under exactly. On a screen of any width, your log marks such an entry "Unknown station", and any other whose callsign you'd logged before "Repeat".
 - Anyone can change their own name, and old results then show the new one.
 - Serial numbers go from 1 to 9999, and needn't be in order. A log holds up to 1,000 entries, and up to 20 with any one callsign.

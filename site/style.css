@@ -54,7 +54,10 @@ main.narrow > header { max-width: 32rem }
 .correction { --column-width: 8rem }
 .log-summary, .log-summary span { display: flex; flex-wrap: wrap; align-items: center; gap: .35rem }
 .log-summary { justify-content: space-between; max-width: none; font-size: .875rem }
-@media (width < 40rem) {
+/* The log is narrow on a phone, and again where the side column first fits beside it. */
+.narrow-note { display: none }
+@media (width < 40rem), (60rem <= width < 64rem) {
+  .narrow-note { display: block }
   .log :is(th, td) { padding-inline: .25rem }
   .log tr > :nth-child(5) { display: none }
 }
@@ -83,6 +86,7 @@ main.narrow > header { max-width: 32rem }
 .entry-form input::placeholder { font-weight: 400 }
 .entry-form > button { height: 3rem; margin-block-start: 1.375rem; padding-inline: 1.25rem }
 .entry-form :is(.advice, .form-error) { grid-column: 1 / -1 }
+.entry-form .advice > span { display: block }
 .entry-form .advice { color: var(--muted-foreground); font-size: .875rem }
 @media (width < 40rem) {
   .entry-form { grid-template-columns: repeat(3, 1fr); padding: 1rem }

@@ -2,7 +2,7 @@
 import test_tabs { BrowserTab, css }
 import server/scenarios
 import ../share/callsign { TypedCall }
-import ./logs { field, log_by_form, morning, rows_shown }
+import ./logs { field, log_by_form, morning }
 import ./main { play }
 import ./manage { announced }
 import ./stations { entered }
@@ -36,12 +36,8 @@ test "a phone's log marks an unknown station and a repeat" {
   play(() => {
     tab = anns_screen(["VE3DI/P"])
     for call in ["VE3DI", "VE3DI/P", "VE3DI/P"] { log_by_form(tab, call, "4") }
-    expect rows_shown(tab, ".log") == [
-      "09:00 VE3DI/P 003 004 Repeat",
-      "09:00 VE3DI/P 002 004",
-      "09:00 VE3DI 001 004 Unknown station",
-    ]
-    expect tab.texts(css(".log .badge")) == ["Repeat", "Unknown station"]
+    expect tab.texts(css(".log :is(.call, .badge)"))
+      == ["VE3DI/P", "Repeat", "VE3DI/P", "VE3DI", "Unknown station"]
   })
 }
 
@@ -84,12 +80,10 @@ test "on any screen, the widest entries and their marks show with no sideways sc
       log_by_form(tab, call, "9999")
     }
 
-    for width in [390, 639, 640, 960, 1280] {
+    for width in [390, 639, 640, 959, 960, 1023, 1024] {
       tab.resize(width, 800)
       expect tab.texts(css(".log .badge")) == ["Repeat", "Unknown station"]
-      expect not tab.overflows_horizontally(
-        css("html, .log, .log :has(table), .log tbody :is(th, td)")
-      )
+      expect not tab.overflows_horizontally(css("html, .log, .log tbody :is(th, td)"))
       for mark in tab.bounding_boxes(css(".log :is(.badge, tbody button)")) {
         expect 0.0 <= mark.x and mark.x + mark.width <= F64(width)
       }

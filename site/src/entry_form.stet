@@ -19,12 +19,18 @@ data FirstPress { instant: Instant, serial: Int, at: Moment? = none }
 // `other_calls` are the callsigns of the other stations that have entered.
 pub view EntryForm(contest: Contest, log: List<LoggedEntry>, other_calls: List<Text>) {
   var typed_call = ""
+  var is_typing_call = false
   var just_logged: Text? = none
   var first_press: FirstPress? = none
   live call = callsign.tidy(@typed_call)
   live suggestions = suggested(other_calls, @call)
   live next_serial = min((log.map(it => Int(it.entry.sent)).max() else 0) + 1, entry.max_serial)
   live is_over = contest.phase(clock.now) is :logs_due
+  live earlier = log.last_where(it => it.entry.worked == @call)?.entry.at
+
+  // Part of an entered callsign may only be unfinished, until its box has been left.
+  live is_unknown = callsign.is_callsign(@call)
+    and not other_calls.any(other => other == @call or (@is_typing_call and other.contains(@call)))
 
   // Another callsign is another contact.
   fn set_call(typed: Str) {
@@ -79,7 +85,11 @@ pub view EntryForm(contest: Contest, log: List<LoggedEntry>, other_calls: List<T
         text={@typed_call}
         options={@suggestions}
         on.keydown.space.prevent={Window.focus("heard")}
-        on.input={set_call(value)}
+        on.input={
+          set_call(value)
+          @is_typing_call = true
+        }
+        on.blur={@is_typing_call = false}
         on.pick={
           set_call(value)
           Window.focus("heard")
@@ -117,13 +127,17 @@ pub view EntryForm(contest: Contest, log: List<LoggedEntry>, other_calls: List<T
     />
     <button class="primary">"Log it"</button>
     <p class="advice" role="status">
-      if log.last_where(it => it.entry.worked == @call) is some(earlier) {
-        <span class="warning">
-          "You logged {@call} at {utc.clock(earlier.entry.at)}. A station scores only once."
-        </span>
-      } else if callsign.is_callsign(@call)
-          and not other_calls.any(other => other.contains(@call)) {
-        <span class="warning">"No other station has entered as {@call}. Check the callsign."</span>
+      if @is_unknown or @earlier is not none {
+        if @is_unknown {
+          <span class="warning">
+            "No other station has entered as {@call}. Check the callsign."
+          </span>
+        }
+        if @earlier is some(at) {
+          <span class="warning">
+            "You logged {@call} at {utc.clock(at)}. A station scores only once."
+          </span>
+        }
       } else if @call.is_empty() and @just_logged is some(logged) {
         <span class="success">"Logged {logged}."</span>
       } else if contest.phase(clock.now) is :upcoming {

@@ -61,6 +61,11 @@ pub view LogTable(contest_id: Int, log: List<LoggedEntry>, other_calls: List<Tex
   >
     view cell(row, field) {
       match field {
+        "entry.worked" => {
+          <EntryCell entry={row.entry} field={field}/>
+          // A narrow log has no room for the column of notes.
+          <div class="narrow-note"><Note row={row}/></div>
+        }
         "note" => <Note row={row}/>
         "actions" => <RowButtons
           contest_id={contest_id}
