@@ -1,15 +1,7 @@
 # Notes
 
 ## Open questions
-- **May a miscopy ever cost the other operator?** The brief says no, but today it can in two cases. Both need one station to have logged the other more than once within minutes, and some other slip. It never costs a third station.
-  - A miscopy, by either of them, equals another number that the sender logged for that station within the tolerance. The logs then can't always say who was wrong, so no check could always spare the right operator. Say that Ann logs Bo at 07:10 (sent 1, heard 5) and at 07:11 (sent 2, heard 6). Bo logs only the first, and writes 2 for her 1. He scores, and she doesn't, though she made no mistake. Sparing both would mean letting his one entry confirm hers and be confirmed by another, which the brief also forbids.
-  - One of them sent the other the same number twice, or logged it twice. A miscopy can then change which entries pair, and so which contact is the first. Ruling that out would take a different rule for pairing, such as always counting the earliest two entries that share a number, which would blame an operator who mistyped an entry and logged it again.
-- **Can a second contact make up for a miscopy in the first?** The brief says that two stations score together only once, so only one contact between them gives points: the first in which either of them scores. If only one of them copied it correctly, the other can't win the point back later. If both miscopied it, nothing was scored, and their next contact can count.
-- **Who pays for a miscopied callsign?** The brief only spares the other operator from a miscopied *number*. With a wrong callsign the logs don't agree on who was there, so the contact is missing for both. Each is told what probably happened.
-- **Which entries pair, if one could pair with several?** That happens when two stations log each other again within minutes. A choice comes last if it would blame an operator who heard a number that another choice has. Otherwise the best agreement in numbers comes first, then the closest times, and then the earliest.
-- **May managers see logs before closing?** No, since in a club they're usually competing too.
-- **Should a contest limit its stations?** Today it doesn't, and anyone who joins may enter. So one person with several accounts can confirm their own contacts, or make more work than closing has memory for. 400 stations that all work each other once close in a moment. So do 100 that each log 50 others 20 times in one minute, but 150 of those can't be closed until a manager takes some out. Joining by invitation only would prevent both.
-- **Should a contest that was announced for the wrong day be movable?** If that day has passed and someone has entered, it can't be moved or deleted, only closed. Allowing it while the logs are empty would tell the manager whether they are.
+None.
 
 ## Rules that always hold
 Who may do what:
@@ -19,7 +11,7 @@ Who may do what:
 - An admin is a manager who also gives out roles.
 
 Logs:
-- Until the logs are closed, nobody sees anything of my log but me, not even how long it is.
+- Until the logs are closed, nobody sees anything of my log but me, not even how long it is. That goes for managers too, who are usually competing.
 - Nobody but me adds to my log, corrects it or deletes from it.
 - One contact is logged once, however often I press "Log it" and whatever the network does.
 - A correction or a deletion never reaches another entry than the one that it was begun on.
@@ -34,13 +26,16 @@ Scoring:
 - A contact scores only if both stations logged each other, within the contest's few minutes.
 - Each entry pairs with at most one other.
 - Two stations score together only once.
-- A miscopied number costs only the operator who copied it wrong, apart from the two cases in the first open question.
+- A miscopied number costs only the operator who copied it wrong, apart from the two cases among README.md's limits.
 - Every entry that doesn't score is called missing, miscopied or repeated, with the reason.
 - A closed contest's results are the check of just the logs of the stations that took part.
 
 ## Other rules
 - A contact is worth one point to each operator who copied it correctly. There are no penalties, and stations with equal points share a place.
 - The manager chooses how far apart two entries' times may be, from 1 to 15 minutes. It's 3 unless they change it, and a gap of exactly that much still pairs.
+- If an entry could pair with several, a choice comes last if it would blame an operator who heard a number that another choice has. Otherwise the best agreement in numbers comes first, then the closest times, and then the earliest.
+- The one contact that counts between two stations is the first in which either scores. So a second contact doesn't make up for a miscopy, unless both miscopied the first.
+- A miscopied callsign loses the contact for both operators. Each is told what probably happened.
 - An entry that comes after the contact that counted with the same station is repeated, whatever else is wrong with it.
 - Logs are kept in UTC, to the minute. A typed time always wins, and a correction has to give one.
 - With no time typed, a contact gets the minute of its first press of "Log it", by the server's clock, even if that press failed or was refused. The time box then shows that minute, if it's known. Escape or another callsign starts a new contact, and so does a reload.
@@ -48,6 +43,8 @@ Scoring:
 - A device's clock may be wrong by any amount. But one that's put forward while a contact waits makes it that much too early, if the device had also slept or been reset between its last word from the server and the first press.
 - An entry's time has to be within the contest's hours, including their last minute, and at most 5 minutes ahead of the server's clock. Entries can be added and corrected from the start until the logs are closed, so a paper log can be typed in afterward.
 - A contest lasts less than 24 hours. It may be announced after it has happened. Once it has begun and someone has entered, its hours can only be made longer.
+- A contest that was announced for a wrong, past day, and that someone has entered, is closed and announced again.
+- A contest can have any number of stations.
 - A manager can close the logs at any time after the start, and is warned if the contest is still on or someone hasn't finished. The question also names the stations that have left. Closing is refused if those, or the unfinished ones, change while it's being asked.
 - "Who worked whom" shows the first 30 stations in the standings.
 - Marking a log as finished only tells the manager. It can still be corrected until the logs are closed.

@@ -1,12 +1,21 @@
 # Log Check
 
-A web app for an amateur radio club's contests. Operators work each other for an evening, and each keeps a private log. When a manager closes the logs, the app pairs their entries and scores the ones that were copied correctly. Everyone then sees the standings, and why each lost contact was missing, miscopied or repeated. NOTES.md has the rules, and the questions that the brief left open.
+A web app for an amateur radio club's contests. Operators work each other for an evening, and each keeps a private log. When a manager closes the logs, the app pairs their entries and scores the ones that were copied correctly. Everyone then sees the standings, which stations left, and why each lost contact was missing, miscopied or repeated. NOTES.md has the rules.
 
     ADMIN_EMAIL=you@example.com ADMIN_PASSWORD=a-long-password stet run --watch
 
 Open http://127.0.0.1:8081, sign in as that admin, and announce a contest. Others create their own accounts, with a code that `stet run` prints in place of mailing it. It needs Node 22.15 or later. With no settings it still starts, but has no admin.
 
 Admins make people managers on the People screen, and can demote or disable each other. To let in only those whom a manager invites, edit share/joining.stet. A station that a manager takes out can enter again, so disable the account of someone who shouldn't.
+
+## Limits
+**A miscopy can cost the other operator in two cases.** Both need one station to have logged the other more than once within minutes, and some other slip. It never costs a third station.
+- A miscopy, by either of them, equals another number that the sender logged for that station within the tolerance. Say that Ann logs Bo at 07:10 (sent 1, heard 5) and at 07:11 (sent 2, heard 6). Bo logs only the first, and writes 2 for her 1. He scores, and she doesn't, though she made no mistake, since his one entry pairs only once.
+- One of them sent the other the same number twice, or logged it twice. A miscopy can then change which entries pair, and so which contact is the first.
+
+**Stations aren't limited, but closing's memory is.** 400 stations that all work each other once are known to close in a moment. So are 100 that each log 50 others 20 times in one minute, but 150 of those can't be closed until a manager takes some out.
+
+**Anyone who joins may enter,** so one person with several accounts can confirm their own contacts, or crowd a contest. Joining by invitation guards against such extra accounts.
 
 ## What's proved, and what's tested
 `stet prove --thorough` proves what follows, taking Stet's store on trust, and that it's told the real caller. A proof says nothing about a call that panics, so it's only tested that a valid call succeeds.
@@ -22,13 +31,14 @@ Admins make people managers on the People screen, and can demote or disable each
 - That covers the exports that are listed there, which today are all that are handed the app's data. It's only tested for joining, signing in, passwords, invitations and the list of people. It says nothing of how long a reply takes.
 - In any route, a saved entry can be opened only for a user who owns it, or once its contest is closed.
 
-**The results come from the logs** (src/logs.stet, src/closing.stet and src/results.stet):
+**The results come from the logs** (src/logs.stet, src/closing.stet, src/results.stet and src/departures.stet):
 - A new or corrected entry is saved as it was typed, with a time that's within the contest as it's saved. A new one with no time gets the minute that the page gives for its first press. No change to one entry touches another.
 - Tries that have the same first press and callsign make one entry, unless an entry with another callsign already has that press, to the microsecond.
 - However a contest is closed, its saved results are the check of its saved logs, with its own tolerance. Every station that wasn't withdrawn is in them, and no other is ranked. Results that an earlier release saved aren't checked again.
 - Each checked log has each of its station's entries once, and unchanged.
 - The standings list each station once, best first. Its four counts are its checked log's, its points are the entries that scored, and its place is one more than the number of stations with more points.
 - The standings and checked logs that the server sends are those that were saved.
+- Once a contest is closed, everyone is sent the same stations as having left: each that entered and isn't taking part, once. So every entrant is either ranked or in that list.
 
 **The check is fair,** for any logs (src/check/):
 - Each entry pairs with at most one other. The two name each other's stations and are within the tolerance. Two entries that could pair do, unless one has a likelier partner by the order in NOTES.md.
@@ -37,16 +47,17 @@ Admins make people managers on the People screen, and can demote or disable each
 - An entry that follows that contact in its log is repeated. So is an earlier one that's paired and right. Any other that doesn't score is miscopied if it has a partner, and missing if it hasn't.
 - The reason that's given is true of the logs.
 - If I logged a station just once, and its log has my callsign and the number that I heard within the tolerance, I score, whatever else it has.
-- Other operators' miscopies never take away a point of mine, unless the numbers are ambiguous between me and that station: one entry shares a number with two that it could pair with, or a new miscopy equals the number in one. There they can, and NOTES.md asks about that.
+- Other operators' miscopies never take away a point of mine, unless the numbers are ambiguous between me and that station: one entry shares a number with two that it could pair with, or a new miscopy equals the number in one. There they can, as Limits says.
 
 **Checked as the server runs,** and not proved: no two stations in a contest share a callsign, and only a manager sets someone else's name.
 
 **Only tested,** by `stet test --thorough --scripts`:
-- With ambiguous numbers, a miscopy costs someone else only in the two cases in NOTES.md, and never if it's the only slip.
+- With ambiguous numbers, a miscopy costs someone else only in the two cases under Limits, and never if it's the only slip.
 - Entries with the same minute in one log are checked in the order that they were made. Which reason is given, if several are true.
 - That the page gives every try at a contact the same first press, and that it's right by the server's clock, through outages, sleeps and a wrong clock on the device.
 - Reading a typed time or callsign, deleting an entry, never giving its number to another, listing my own log, and the limits on callsigns, logs and changes to a contest's hours.
 - A hundred full logs can be checked within one request's time and memory, whatever their times and numbers have in common.
+- The order of the stations that left, what's shown of how each did, who is told before closing, and that closing is refused if they've changed.
 - "Who worked whom", the winners in the list of contests, and which operator's name goes with a station.
 - Accounts, races, lost replies and crashes, and all of the page, including the words for each reason.
 
@@ -58,7 +69,7 @@ test/large_contest.py, which needs Python 3, runs 18,400 entries from 31 station
 - site/ is the page, which starts in site/src/app.stet. share/ has the types that both sides use.
 - After changing a saved type, run `stet accept`, and commit saved/. Commit what `stet prove` saves in proofs/ too.
 
-The tables are extra/data_table's, apart from "Who worked whom". That's a square of marks whose rows and columns have to stay in the same order, so there's nothing to sort, filter or page. The log doesn't use data_table's editing grid, since a correction is one checked change to a whole entry. People is the starter's list.
+The tables are extra/data_table's, apart from "Who worked whom". That's a square of marks whose rows and columns have to stay in the same order, so there's nothing to sort, filter or page. The log doesn't use data_table's editing grid, since a correction is one checked change to a whole entry. People, and the stations that left, are the starter's lists.
 
 ## Putting it online
 Stet's pages are experimental, and `stet doc KNOWN.pages` lists their known bugs.

@@ -4,7 +4,7 @@ import ./pairing { Line, could_pair }
 import ./verdicts { Judgment, is_fair }
 
 // A line that scored still does, however many others are miscopied. This leaves out two stations
-// whose numbers are ambiguous, where it can be false (NOTES.md). `judge` claims `is_fair`.
+// whose numbers are ambiguous, where it can be false (README.md). `judge` claims `is_fair`.
 pub proof fn costs_only_the_copier(
   lines: [Line],
   judged: Judgment,

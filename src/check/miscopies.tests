@@ -86,7 +86,7 @@ fn harms(facts: [Fact]) -> List<Harm> {
 
 data Harm { miscopied: Line, victim: Callsign, facts: List<Fact> }
 
-// The first exception in NOTES.md: a miscopy equals another number that the sender logged for that
+// The first exception in README.md: a miscopy equals another number that the sender logged for that
 // station, within the tolerance.
 fn has_coincidence(facts: [Fact]) -> Bool {
   logged = facts.filter(it => it.is_logged)
@@ -112,7 +112,7 @@ fn has_resent_number(facts: [Fact]) -> Bool {
   )
 }
 
-test "a miscopy costs another station only in the two cases that NOTES.md gives" (
+test "a miscopy costs another station only in the two cases that README.md gives" (
   evening: Evening,
 ) {
   for Harm { miscopied, victim, facts } in harms(facts_of(evening)) {
