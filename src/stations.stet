@@ -53,7 +53,7 @@ export mutation correct_call(
   _ = access.open_contest(db, contest_id)
   station = access.own_station(db, tx.user_id, contest_id)
   free = free_callsign(db, tx, contest_id, call.over(callsign.as_typed(station.call)))
-  db.stations.put((contest_id, tx.user_id), SavedStation { ..station, call: free })
+  db.stations.put((contest_id, tx.user_id), SavedStation { call: free, status: station.status })
   callsign.as_typed(free)
 }
 
