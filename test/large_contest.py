@@ -2,12 +2,14 @@
 """Runs a large contest through the built server, and checks its standings after a restart.
 
 Every station logs every other as often as it may, all in one minute, which is the most work that
-they can give the pairing. One more fills its log with stations that took no part.
+they can give the pairing. One more fills its log with stations that took no part, and another
+does the same and withdraws.
 """
 import http.client, itertools, json, os, re, subprocess, time
 
 STATIONS, REPEATS, MAX_ENTRIES = 30, 20, 1000
 PASSWORD = "a-long-password"
+LEFT = [{"call": "W2GO", "operator": "W2GO"}]
 
 
 def start_server():
@@ -48,9 +50,9 @@ class Client:
             self.headers["cookie"] = cookie.split(";")[0]
         return json.loads(body)
 
-    def log(self, call, sent, heard, expected_status=200):
+    def log(self, call, sent, heard, expected_status=200, **more):
         typed = {"call": call, "sent": sent, "heard": heard, "time": "19:30"}
-        return self.send("logs/add", expected_status, contest_id=1, typed=typed)
+        return self.send("logs/add", expected_status, contest_id=1, typed=typed, **more)
 
 
 def signed_in(email):
@@ -75,6 +77,15 @@ def entered(admin, call):
     return operator
 
 
+def fill_log(operator):
+    for serial in range(1, MAX_ENTRIES):
+        operator.log(f"N{serial}X", sent=serial, heard=1)
+    for _ in range(2):  # The second try finds the log full, and still succeeds.
+        operator.log("N1Z", sent=MAX_ENTRIES, heard=1, first_press="2020-01-01T19:30:00Z")
+    refusal = operator.log("N0X", sent=1, heard=1, expected_status=400)
+    assert refusal["message"] == "Your log is full, with 1,000 entries.", refusal
+
+
 def play_contest():
     admin = signed_in("admin@example.com")
     hours = {"starts": "2020-01-01T19:00:00Z", "ends": "2020-01-01T21:00:00Z"}
@@ -86,14 +97,14 @@ def play_contest():
         for j, repeat in itertools.product(others, range(REPEATS)):
             operator.log(f"K{j}A", sent=j * REPEATS + repeat + 1, heard=i * REPEATS + repeat + 1)
 
-    operator = entered(admin, "W1AW")
-    for serial in range(1, MAX_ENTRIES + 1):
-        operator.log(f"N{serial}X", sent=serial, heard=1)
-    refusal = operator.log("N0X", sent=1, heard=1, expected_status=400)
-    assert refusal["message"] == "Your log is full, with 1,000 entries.", refusal
+    fill_log(entered(admin, "W1AW"))
+    leaver = entered(admin, "W2GO")
+    fill_log(leaver)
+    leaver.send("stations/withdraw", contest_id=1)
 
     admin, began = signed_in("admin@example.com"), time.monotonic()
-    admin.send("closing/close", seen={"contest": admin.send("contests/one", id=1), "unfinished": []})
+    contest = admin.send("contests/one", id=1)
+    admin.send("closing/close", seen={"contest": contest, "unfinished": [], "left": LEFT})
     print(f"Closing took {time.monotonic() - began:.2f} s.")
 
 
@@ -105,6 +116,7 @@ def check_results():
     assert found == [winner] * STATIONS + [(STATIONS + 1, 0, 0)], found
     assert len(admin.send("results/report", contest_id=1, call="W1AW")["log"]) == MAX_ENTRIES
     assert len(admin.send("results/grid", contest_id=1)) == 30
+    assert [it["station"] for it in admin.send("departures/list", contest_id=1)] == LEFT
 
 
 for step in [play_contest, check_results]:
