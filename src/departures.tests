@@ -176,7 +176,7 @@ test "everyone who entered is shown once, as they last were, whoever came and we
 
     admin.send(closing_of(id))
     tab = people[0].open_tab("/contests/{id}")
-    if ranked.is_empty() { ranked.push("No station took part.") }
+    expect tab.is_visible("No station took part.") == ranked.is_empty()
     expect rows_shown(tab, ".standings") == ranked.sorted()
     expect tab.texts(css(".departures li")) == listed.sorted()
     expect tab.is_visible("Stations that left") == not listed.is_empty()
