@@ -15,6 +15,9 @@ Logs:
 - Nobody but me adds to my log, corrects it or deletes from it.
 - One contact is logged once, however often I press "Log it" and whatever the network does.
 - A correction or a deletion never reaches another entry than the one that it was begun on.
+- An upload does exactly what its preview showed, or nothing at all, whatever the network or my other devices do.
+- Every contact in a file is counted just once: as already there, left out or new.
+- Uploading a file again never logs a contact twice, and uploading a fresh download of my log changes nothing, whether I add or replace.
 - Once the logs are closed, nothing about that contest changes: no log, station, setting or result. It can't be reopened.
 - Only a manager announces, edits or closes a contest.
 - Nobody enters a station in my name, and no two stations in a contest have the same callsign.
@@ -57,3 +60,11 @@ Scoring:
 - Any callsign but your own can be logged. Once you've left its box, the form warns of one that no other station has entered under exactly. On a screen of any width, your log marks such an entry "Unknown station", and any other whose callsign you'd logged before "Repeat".
 - Anyone can change their own name, and old results then show the new one.
 - Serial numbers go from 1 to 9999, and needn't be in order. A log holds up to 1,000 entries, and up to 20 with any one callsign.
+- From the contest's start, by the server's clock, until the logs close, an operator whose station is in it can upload a file to their log. README.md says which files are read. Nothing is saved until they confirm its preview.
+- The preview counts a contact as already there if an entry has its date, minute, callsign and numbers. Otherwise it's left out if it can't be read, was made under another callsign, or has a date, time, callsign or number that the form would refuse. The rest are new. Those left out are listed with a reason and a line or record number, and the new ones with "Unknown station" where the log would have it.
+- One entry stands for one contact. Of equal contacts, those made under my callsign are matched first, or else a second upload could log one again. Of equal entries, the earliest made are.
+- "Add to my log" is the default. "Replace my log" also removes the entries that no contact stands for, and lists them first.
+- An upload is refused whole if no contact is new or already there, or if the log would end up over either of its limits.
+- If my log or my callsign isn't as it was at the preview, confirming saves nothing, and gives a fresh preview with the same choice of adding or replacing. A change that was undone doesn't count. A contact that the preview left out stays out, even if its time has come or the hours have grown since.
+- Uploaded entries are ordinary ones. Within a minute, they come after those already there, in the file's order. Uploading doesn't change whether the log is marked as finished.
+- While the logs are open and my station is in the contest, I can download my log as Cabrillo, as the server has it then, oldest entry first. It has 0 for the frequency, XX for the mode, and no signal reports.
