@@ -13,6 +13,9 @@ pub data Entry { at: Minute, worked: Callsign, sent: Serial, heard: Serial }
 // Whoever may see an entry may see all of it.
 pub Entry is Json
 
+// An entry in its operator's own log, where its number identifies it.
+pub data LoggedEntry { key number: Int, entry: Entry }
+
 // A blank time means now.
 pub type TypedTime = Text
   where it.is_blank() or utc.read_clock(it) is not none, "Enter a time in UTC, such as 19:32."

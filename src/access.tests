@@ -4,11 +4,11 @@ import server/request_search
 import server/scenarios { Reply, TestClient, anonymous }
 import server/two_worlds
 import ../share/callsign { TypedCall }
-import ../share/entry { TypedEntry }
+import ../share/entry { LoggedEntry, TypedEntry }
 import ./account { joined, signed_in }
 import ./closing { closing_of }
 import ./contests { sprint }
-import ./logs { LoggedEntry, logging }
+import ./logs { logging }
 import ./main { play }
 import ./manage { announced }
 import ./people { invited }

@@ -4,20 +4,11 @@ import server/backend { Now, Tx, User }
 import server/private_rows { Private }
 import ../share/callsign
 import ../share/contest { Details, Minute }
-import ../share/entry { Entry, TypedEntry }
+import ../share/entry { Entry, LoggedEntry, TypedEntry }
+import ../share/log_rules { clock_allowance, max_entries, max_entries_per_callsign }
 import ../share/utc
 import ./access
 import ./state { EntryKey, State }
-
-// These are far more than an evening needs, and they bound the work of the check, which compares
-// every two entries that a pair of stations have for each other.
-const max_entries = 1_000
-const max_entries_per_callsign = 20
-
-// How far ahead of the server's clock an operator's may be.
-const clock_allowance = 5m
-
-pub data LoggedEntry { key number: Int, entry: Entry }
 
 // A later entry has a higher number, even than one that's been deleted, since a screen may still
 // show that one. So it goes by the clock. A shared counter would show how busy the other logs are.
@@ -181,9 +172,7 @@ fn accepted(
 ) -> Entry {
   details = access.open_contest(db, contest_id).details
   station = access.own_station(db, tx.user_id, contest_id)
-  if tx.now < details.starts {
-    fail calls.invalid("The contest hasn't started yet. It runs {details.hours()}.")
-  }
+  if tx.now < details.starts { fail calls.invalid(log_rules.not_started(details)) }
 
   worked = callsign.from_typed(typed.call)
   if worked == station.call {
@@ -228,12 +217,13 @@ fn contact_time(details: Details, typed: Str, now: Moment, first_press: Moment? 
     none => (first_press else now).round_down(1m)
   }
 
-  if not (details.starts <= at <= details.ends) {
-    fail calls.invalid("Enter a time within the contest, {details.hours()}.", field: "time")
-  }
+  if log_rules.time_fault(details, at, now) is some(fault) {
+    message = match fault {
+      :outside_contest => "Enter a time within the contest, {details.hours()}."
+      :yet_to_come => "That time hasn't come yet. It's {utc.clock(now)} UTC now."
+    }
 
-  if at > now + clock_allowance {
-    fail calls.invalid("That time hasn't come yet. It's {utc.clock(now)} UTC now.", field: "time")
+    fail calls.invalid(message, field: "time")
   }
 
   Minute.of(at) else panic("it's a whole minute within the contest")

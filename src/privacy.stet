@@ -8,7 +8,7 @@ import calls { Edit, Seen }
 import server/backend { Staff, Tx, User }
 import ../share/callsign { TypedCall }
 import ../share/contest { Contest, Details }
-import ../share/entry { TypedEntry }
+import ../share/entry { LoggedEntry, TypedEntry }
 import ./access
 import ./account
 import ./check/true_reports { Logs }
@@ -16,7 +16,7 @@ import ./closing { Closing }
 import ./contests
 import ./departures
 import ./log_rows { Entries }
-import ./logs { LoggedEntry }
+import ./logs
 import ./manage
 import ./people
 import ./results

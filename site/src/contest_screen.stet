@@ -2,10 +2,11 @@
 // has the results.
 import icons { Icon }
 import ../../share/contest { Contest }
+import ../../share/entry { LoggedEntry }
 import ../../src/account
 import ../../src/contests
 import ../../src/departures { Departure }
-import ../../src/logs { LoggedEntry }
+import ../../src/logs
 import ../../src/results
 import ../../src/stations { ListedStation }
 import ./clock

@@ -3,9 +3,9 @@
 import widgets/combobox
 import ../../share/callsign
 import ../../share/contest { Contest }
-import ../../share/entry { TypedEntry }
+import ../../share/entry { LoggedEntry, TypedEntry }
 import ../../share/utc
-import ../../src/logs { LoggedEntry }
+import ../../src/logs
 import ./clock
 import ./layout { Field }
 import ./server_clock { Instant }

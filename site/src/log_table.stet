@@ -5,9 +5,9 @@ import fields
 import icons { Icon }
 import extra/data_table { actions_column, column }
 import widgets/dialog
-import ../../share/entry { Entry, serial_text }
+import ../../share/entry { Entry, LoggedEntry, serial_text }
 import ../../share/utc
-import ../../src/logs { LoggedEntry }
+import ../../src/logs
 import ./layout { Field }
 
 data LogRow { number: Int, entry: Entry, is_repeat: Bool, has_entered: Bool }
