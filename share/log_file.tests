@@ -1,0 +1,45 @@
+import time
+import ./utc
+
+// A contact as a test writes it: its place, and then what was read or why nothing was.
+pub fn summary(contact: Contact) -> Text {
+  Contact { place, reading: found } = contact
+  match found {
+    :read(Entry { at, worked, sent, heard }, made_under) =>
+      "{place}: {time.date(at)} {utc.clock(at)} {made_under else "-"} {worked} {sent} {heard}"
+    :faulty(:lacks(part)) => "{place}: no {part.label}"
+    :faulty(:bad_number(part)) => "{place}: bad {part.label}"
+    :faulty(:bad_call) => "{place}: bad callsign"
+    :faulty(:bad_time(_)) => "{place}: bad time"
+    :faulty(_) => "{place}: unreadable"
+  }
+}
+
+// The ticket's file A, which is in Latin-1 and has Windows line ends.
+pub fn file_a() -> List<u8> {
+  text = """
+    START-OF-LOG: 3.0
+    CALLSIGN: W1AW
+    NAME: Ann Müller
+    QSO:  7030 CW 2027-03-01 0830 W1AW 599 001 K2BO 599 004
+    QSO: 14030 CW 2027-03-01 0841 W1AW 599 002 n3cy 599 017 0
+    X-QSO: 7030 CW 2027-03-01 0845 W1AW 599 003 K4DI 599 001
+    QSO:  7030 CW 2027-03-01 1000 W1AW 004 K9ZZ 009
+    END-OF-LOG:
+
+    """
+  text.bytes.replace("ü", [0xFC]).replace("\n", "\r\n")
+}
+
+// The file of its case 2, which has one good contact and six that are left out.
+pub const faulty_file = """
+  START-OF-LOG: 3.0
+  QSO: 7030 CW 2027-03-01 0800 W1AW 599 001 K2BO 599 004
+  QSO: 7030 CW 2027-02-28 0830 W1AW 599 002 N3CY 599 005
+  QSO: 7030 CW 2027-03-01 1001 W1AW 599 003 N3CY 599 006
+  QSO: 7030 CW 2027-03-01 0840 W1AW/P 599 004 N3CY 599 007
+  QSO: 7030 CW 2027-03-01 0841 W1AW 599 005 W1AW 599 008
+  QSO: 7030 CW 2027-03-01 0842 W1AW 599 006 N3CY 599 000
+  QSO: 7030 CW 2027-03-01 0843 W1AW 599 007 N3CY 599
+  END-OF-LOG:
+  """
