@@ -43,3 +43,13 @@ pub const faulty_file = """
   QSO: 7030 CW 2027-03-01 0843 W1AW 599 007 N3CY 599
   END-OF-LOG:
   """
+
+// The file of its case 3, for a contest that runs past midnight.
+pub const overnight_file = """
+  Exported log <ADIF_VER:5>3.1.4 <EOH>
+  <CALL:4>K2BO <COMMENT:9>see <EOR> <QSO_DATE:8>20270228 <TIME_ON:6>235959
+  <STX:1:N>1 <SRX:3>004 <EOR>
+  <call:4>N3CY <qso_date:8>20270301 <time_on:4>0005 <stx_string:3>002
+  <srx_string:2>17 <station_callsign:4>W1AW <eor>
+  <CALL:4>K4DI <QSO_DATE:8>20270301 <TIME_ON:4>0010 <STX:1>3 <EOR>
+  """
