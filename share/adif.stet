@@ -76,8 +76,8 @@ fn Record.reading(self) -> Reading {
   sent = @values.get(:stx) else @values.get(:stx_string) else return :faulty(:lacks(:sent))
   heard = @values.get(:srx) else @values.get(:srx_string) else return :faulty(:lacks(:heard))
   at = read_minute(date, clock) else return :faulty(:unreadable)
-  made_under = @values.get(:station_callsign)
-  log_file.reading(at, if made_under is some(it) { it[..] } else { none }, call, sent, heard)
+  made_under = if @values.get(:station_callsign) is some(given) { some(given[..]) } else { none }
+  log_file.reading(at, made_under, call, sent, heard)
 }
 
 // Reads YYYYMMDD, and HHMM or HHMMSS.

@@ -1,0 +1,167 @@
+import time
+import ./cabrillo
+import ./contest { Minute }
+import ./entry { Serial }
+import ./log_file { faulty_file, file_a }
+import ./utc
+
+fn today_at(clock: Str) -> Minute {
+  Minute.of(time.parse("2027-03-01T{clock}:00Z") else never) else never
+}
+
+// Reads an entry as the ticket writes it, such as "08:30 K2BO 1 4".
+pub fn entry_of(text: Str) -> Entry {
+  [clock, call, sent, heard] = text.words().list() else panic("not an entry")
+  Entry {
+    at: today_at(clock),
+    worked: Callsign.of(Text(call)) else never,
+    sent: Serial.of(sent.to_int() else never) else never,
+    heard: Serial.of(heard.to_int() else never) else never,
+  }
+}
+
+// Ann's log, whose entries are numbered from 0 in the order that they're given.
+fn anns(entries: [Entry], now: Str = "10:30") -> Snapshot {
+  logged = List.filled_by(entries.size, number => LoggedEntry { number, entry: entries[number] })
+  Snapshot {
+    log: OwnLog { call: "W1AW", entries: logged.sorted_by(it => it.entry.at).reversed() },
+    details: Details { title: "Sprint", starts: today_at("08:00"), ends: today_at("10:00") },
+    now: today_at(now),
+  }
+}
+
+fn contacts_in(file: [u8]) -> List<Contact> { cabrillo.contacts(file) else never }
+
+fn as_contacts(entries: [Entry]) -> List<Contact> {
+  List.filled_by(entries.size, i => Contact { place: i + 1, reading: :read(entries[i], none) })
+}
+
+const with_bo = entry_of("08:30 K2BO 1 4")
+const with_cy = entry_of("08:41 N3CY 2 17")
+const with_stranger = entry_of("10:00 K9ZZ 4 9")
+
+test "a file's contacts are new the first time, and already there the second" {
+  all: List<Entry> = [with_bo, with_cy, with_stranger]
+  expect preview(contacts_in(file_a()), anns([])) == Preview { new: all }
+  expect preview(contacts_in(file_a()), anns(all)) == Preview { already_there: 3 }
+}
+
+test "a contact is left out until its time is within five minutes" {
+  early = [LeftOut { place: 7, reason: :bad_time(:yet_to_come) }]
+  expect preview(contacts_in(file_a()), anns([], now: each("09:00", "09:54"))).left_out == early
+  expect preview(contacts_in(file_a()), anns([], now: "09:55")).left_out == []
+}
+
+test "each contact that's left out has its reason, and a file of only those is refused" {
+  contacts = contacts_in(faulty_file)
+  found = preview(contacts, anns([]))
+  expect found.new == [entry_of("08:00 K2BO 1 4")] and found.already_there == 0
+  expect found.left_out.map(it => (it.place, it.reason)) == [
+    (3, Reason.bad_time(:outside_contest)),
+    (4, :bad_time(:outside_contest)),
+    (5, :other_station("W1AW/P")),
+    (6, :own_call),
+    (7, :bad_number(:heard)),
+    (8, :unreadable),
+  ]
+
+  kept = anns([with_bo])
+  expect preview(contacts[1..], kept).refusal(kept.log, each(Mode.add, Mode.replace))
+    == nothing_usable
+}
+
+test "a contact that would be left out is already there if an entry stands for it" {
+  log = [entry_of("08:40 N3CY 4 7"), entry_of("08:41 W1AW 5 8")]
+  found = preview(contacts_in(faulty_file), anns(log))
+  expect found.already_there == 2 and found.unmatched == []
+  expect found.left_out.map(it => it.place) == [3, 4, 7, 8]
+}
+
+test "a copy that was made under another callsign doesn't get a contact logged again" {
+  contacts = [Contact { place: 9, reading: :read(with_bo, "W1AW/P") }] + as_contacts([with_bo])
+  left_out: List<LeftOut> = [LeftOut { place: 9, reason: :other_station("W1AW/P") }]
+  expect preview(contacts, anns([])) == Preview { new: [with_bo], left_out }
+  expect preview(contacts, anns([with_bo])) == Preview { already_there: 1, left_out }
+}
+
+test "one entry stands for one contact, and replacing removes the later of two equal ones" {
+  expect preview(as_contacts([with_bo, with_bo]), anns([with_bo]))
+    == Preview { already_there: 1, new: [with_bo] }
+
+  found = preview(as_contacts([with_bo]), anns([with_bo, with_bo]))
+  expect found.change(:add) == Change { added: [], removed: [] }
+  expect found.change(:replace) == Change { added: [], removed: [1] }
+}
+
+// Twenty entries with each of as many callsigns as it takes.
+pub fn many_entries(count: Int) -> List<Entry> {
+  List.filled_by(count, i => entry_of("09:{(i % 60).zero_pad(2)} K{i / 20}AA {i + 1} {i % 7 + 1}"))
+}
+
+fn refusal_of(entries: [Entry], log: [Entry], mode: Mode) -> Text? {
+  preview(as_contacts(entries), anns(log)).refusal(anns(log).log, mode)
+}
+
+test "the limits are on the log that would result" {
+  three = [with_bo, with_cy, with_stranger]
+  expect refusal_of(three, many_entries(998), :add)
+    == "Your log would have 1,001 entries, and the limit is 1,000."
+  expect refusal_of(three, many_entries(998), :replace) is none
+  expect refusal_of(three, many_entries(997), :add) is none
+  expect refusal_of(many_entries(1_000), many_entries(each(0, 1_000)), :add) is none
+
+  too_many = "Your log would have 21 entries with K2BO, and the limit is 20."
+  twenty = List.filled(20, entry_of("08:00 K2BO 1 1"))
+  expect refusal_of(List.filled(21, with_bo), [], :replace) == too_many
+  expect refusal_of([with_bo], twenty, :add) == too_many
+  expect refusal_of([with_bo], twenty, :replace) is none
+}
+
+// ## Against the ticket's words, with few enough kinds of contact that they often meet
+
+type Kind = bo | bo_misheard | cy | herself | too_late
+type Written = mine(Kind) | unsigned(Kind) | portable(Kind) | garbled
+
+table entry_for(kind: Kind) -> Entry {
+  :bo          => with_bo
+  :bo_misheard => entry_of("08:30 K2BO 1 5")
+  :cy          => with_cy
+  :herself     => entry_of("08:50 W1AW 3 3")
+  :too_late    => with_stranger
+}
+
+table reading_of(written: Written) -> Reading {
+  :mine(kind)     => :read(entry_for(kind), "W1AW")
+  :unsigned(kind) => :read(entry_for(kind), none)
+  :portable(kind) => :read(entry_for(kind), "W1AW/P")
+  :garbled        => :faulty(:unreadable)
+}
+
+test "a preview counts as a plain model does, and a second upload changes nothing" (
+  file: List<Written>,
+  log: List<Kind>,
+  mode: Mode,
+) {
+  contacts = List.filled_by(file.size, place => Contact { place, reading: reading_of(file[place]) })
+  before = anns(log.map(entry_for), now: "09:00")
+  found = preview(contacts, before)
+  expect found.already_there + found.left_out.size + found.new.size == file.size
+
+  var already_there = 0
+  for kind in Kind.all {
+    logged = log.count(it => it == kind)
+    own = file.count(it => it == :mine(kind) or it == :unsigned(kind))
+    written = own + file.count(it => it == :portable(kind))
+    usable = if kind is :herself | :too_late { 0 } else { own }
+    already_there += min(logged, written)
+    expect found.new.count(it => it == entry_for(kind)) == max(0, usable - logged)
+    expect found.unmatched.count(it => it.entry == entry_for(kind)) == max(0, logged - written)
+  }
+
+  expect found.already_there == already_there
+
+  change = found.change(mode)
+  kept = before.log.entries.filter(it => not change.removed.has(it.number)).map(it => it.entry)
+  again = preview(contacts, anns(kept + change.added, now: "09:00"))
+  expect again.change(mode) == Change { added: [], removed: [] }
+}
