@@ -8,6 +8,7 @@ import ../share/entry { LoggedEntry, TypedEntry }
 import ./account { joined, signed_in }
 import ./closing { closing_of }
 import ./contests { sprint }
+import ./log_uploads { cabrillo_of, uploading }
 import ./logs { logging }
 import ./main { play }
 import ./manage { announced }
@@ -28,6 +29,7 @@ test "each route keeps users apart" with scenarios {
     :shared("/_calls/results/*"),
     :shared("/_calls/stations/roster"),
     // A contest is everyone's. These routes act on the caller's own station or log in it.
+    :shared_input("/_calls/log_uploads/*", "contest_id"),
     :shared_input("/_calls/logs/*", "contest_id"),
     :shared_input("/_calls/stations/*", "contest_id"),
   ])
@@ -86,7 +88,7 @@ fn worked_each_other(ann: TestClient, bo: TestClient) -> (Int, LoggedEntry) {
 const anns_call: TypedCall = "W1AW"
 const bos_call: TypedCall = "K2BO"
 
-type LogChange = addition | correction | deletion
+type LogChange = addition | correction | deletion | replacement
 
 // Each of these would show in the results, if the log were checked.
 fn change_log(ann: TestClient, id: Int, logged: LoggedEntry, change: LogChange) -> Reply {
@@ -98,12 +100,13 @@ fn change_log(ann: TestClient, id: Int, logged: LoggedEntry, change: LogChange) 
       sent: 7,
     })))
     :deletion => ann.post_call(Server.logs.delete(id, Seen.of(logged)))
+    :replacement => ann.post_call(uploading(ann, id, cabrillo_of(["0720 W1AW 2 K2BO 2"]), :replace))
   }
 }
 
-test "nobody can tell that an operator has corrected or deleted an entry" with scenarios {
+test "nobody can tell that an operator has corrected, deleted or replaced an entry" with scenarios {
   set_time_limit(5m)
-  change = each(LogChange.correction, LogChange.deletion)
+  change = each(LogChange.correction, LogChange.deletion, LogChange.replacement)
   two_worlds.run(
     play,
     worlds => {
@@ -134,6 +137,7 @@ test "a withdrawn station's log stays secret after closing, whoever took it out"
       () => change_log(ann, id, logged, change),
     )
 
+    upload_contact(bo, id)
     if is_taken_out {
       admin.send(Server.manage.remove_station(id, Seen.of(Station {
         call: "W1AW",
@@ -144,7 +148,8 @@ test "a withdrawn station's log stays secret after closing, whoever took it out"
     }
 
     admin.send(closing_of(id))
-    expect bo.send(Server.results.report(id, "K2BO")).log.map(it => it.finding) == [:no_log]
+    expect bo.send(Server.results.report(id, "K2BO")).log.map(it => it.finding)
+      == [:no_log, :no_log]
     expect bo.send(Server.departures.list(id)).map(it => it.station.call) == ["W1AW"]
   })
 }
@@ -183,8 +188,14 @@ test "no request breaks a rule" (seed: request_search.Seed) with scenarios {
   request_search.run(play, seed, set_up_users)
 }
 
-// Logs two contacts, corrects one and deletes the other.
+fn upload_contact(operator: TestClient, contest_id: Int) {
+  call = operator.send(Server.log_uploads.own_log(contest_id)).call
+  operator.send(uploading(operator, contest_id, cabrillo_of(["0700 {call} 3 N9ZZ 3"]), :add))
+}
+
+// Uploads a contact, and then logs two more, corrects one and deletes the other.
 fn use_log(operator: TestClient, contest_id: Int) {
+  upload_contact(operator, contest_id)
   operator.send(logging(contest_id, "07:10", "W1AW", 1, 1))
   untimed = TypedEntry { call: "W1AW", sent: 1, heard: 1 }
   operator.send(Server.logs.add(contest_id, untimed, first_press: sprint.starts + 10m))

@@ -12,7 +12,7 @@ import ./state { EntryKey, State }
 
 // A later entry has a higher number, even than one that's been deleted, since a screen may still
 // show that one. So it goes by the clock. A shared counter would show how busy the other logs are.
-fn next_number(log: Map<Int, Entry>, now: Moment) -> Int {
+pub fn next_number(log: Map<Int, Entry>, now: Moment) -> Int {
   max(now.micros(), (log.keys().max() else 0) + 1)
 }
 

@@ -6,6 +6,7 @@ import ./account_mail
 import ./closing
 import ./contests
 import ./departures
+import ./log_uploads
 import ./logs
 import ./manage
 import ./people
@@ -27,6 +28,7 @@ pub fn add(edit router: backend.Router) {
   closing.add_routes(edit router)
   contests.add_routes(edit router)
   departures.add_routes(edit router)
+  log_uploads.add_routes(edit router)
   logs.add_routes(edit router)
   manage.add_routes(edit router)
   people.add_routes(edit router)
