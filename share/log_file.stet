@@ -5,11 +5,11 @@ import ./entry { Entry, Serial }
 import ./log_rules { TimeFault }
 
 pub table Part | label: Str {
-  date  | "date"
-  time  | "time"
-  call  | "callsign"
-  sent  | "number sent"
-  heard | "number heard"
+  date         | "date"
+  time         | "time"
+  call         | "callsign"
+  sent         | "number sent"
+  heard        | "number heard"
 }
 
 // Why a contact is left out of an upload.

@@ -1,10 +1,22 @@
 // What uploading a file would do to a log. The page works this out and shows it, and then sends the
 // server that very `Change`, with the log that it was worked out for.
+import ./adif
+import ./cabrillo
 import ./callsign { Callsign }
 import ./contest { Details }
 import ./entry { Entry, LoggedEntry }
 import ./log_file { Contact, Reading, Reason }
 import ./log_rules { max_entries, max_entries_per_callsign }
+
+pub type Format = cabrillo | adif
+pub data LogFile { format: Format, contacts: List<Contact> }
+
+// Returns none if the file is of neither kind.
+pub fn read_file(bytes: [u8]) -> LogFile? {
+  file = bytes.strip_prefix("\u{FEFF}") else bytes
+  if cabrillo.contacts(file) is some(contacts) { return LogFile { format: :cabrillo, contacts } }
+  LogFile { format: :adif, contacts: try adif.contacts(file) }
+}
 
 // An upload is saved only while this is as its preview had it. The newest entry comes first.
 pub data OwnLog { call: Callsign, entries: List<LoggedEntry> }

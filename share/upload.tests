@@ -1,9 +1,7 @@
 import time
-import ./cabrillo
 import ./contest { Minute }
 import ./entry { Serial }
-import ./log_file { faulty_file, file_a }
-import ./utc
+import ./log_file { faulty_file, file_a, overnight_file }
 
 fn today_at(clock: Str) -> Minute {
   Minute.of(time.parse("2027-03-01T{clock}:00Z") else never) else never
@@ -30,7 +28,7 @@ fn anns(entries: [Entry], now: Str = "10:30") -> Snapshot {
   }
 }
 
-fn contacts_in(file: [u8]) -> List<Contact> { cabrillo.contacts(file) else never }
+fn contacts_in(file: [u8]) -> List<Contact> { read_file(file)?.contacts else never }
 
 fn as_contacts(entries: [Entry]) -> List<Contact> {
   List.filled_by(entries.size, i => Contact { place: i + 1, reading: :read(entries[i], none) })
@@ -39,6 +37,13 @@ fn as_contacts(entries: [Entry]) -> List<Contact> {
 const with_bo = entry_of("08:30 K2BO 1 4")
 const with_cy = entry_of("08:41 N3CY 2 17")
 const with_stranger = entry_of("10:00 K9ZZ 4 9")
+
+test "a file's kind goes by what's in it, after any byte-order mark" {
+  mark = each("", "\u{FEFF}")
+  expect read_file(concat([mark, file_a(), "SOAPBOX: <CALL:4>K2BO<EOR>"]))?.format == :cabrillo
+  expect read_file(concat([mark, overnight_file]))?.format == :adif
+  expect read_file(concat([mark, each("", "time,call\n08:30,K2BO")])) is none
+}
 
 test "a file's contacts are new the first time, and already there the second" {
   all: List<Entry> = [with_bo, with_cy, with_stranger]

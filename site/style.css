@@ -62,6 +62,31 @@ main.narrow > header { max-width: 32rem }
   .log tr > :nth-child(5) { display: none }
 }
 
+/* An upload's preview. Its lists scroll, so that the choice and the buttons stay in view. */
+dialog.upload { width: 38rem }
+dialog.upload[open] { display: flex; flex-direction: column; gap: 1rem }
+.upload > *, .upload .lists > *, .upload h3 { margin: 0 }
+.upload h2, .upload td.wrap { overflow-wrap: anywhere }
+.upload .lists {
+  display: grid;
+  gap: 1.5rem;
+  min-height: 8rem;
+  margin-inline: -.75rem;
+  padding-inline: .75rem; /* A table reaches a little past its text. */
+  overflow-y: auto;
+}
+.upload .lists > div { display: grid; gap: .5rem; min-width: 0 }
+.upload .stats { display: grid; grid-template-columns: repeat(3, auto) }
+.upload .badge { display: flex; width: fit-content }
+.upload form { max-width: none; gap: .75rem; padding-block-start: 1rem; border-block-start: 1px solid var(--border) }
+.upload form .row { column-gap: 1.5rem }
+.upload form footer { margin: 0; padding: 0; border: 0 }
+@media (width < 40rem) {
+  dialog.upload { padding: 1rem }
+  .upload :is(th, td) { padding-inline: .25rem }
+  .upload .left-out tr > :last-child { padding-inline-start: 1rem }
+}
+
 /* The entry form looks like the front of a radio, in light mode too. */
 .entry-form {
   display: grid;

@@ -1,6 +1,7 @@
 // One contest. While it's open, an operator enters it and keeps their log here, and afterward this
 // has the results.
 import icons { Icon }
+import uploads
 import ../../share/contest { Contest }
 import ../../share/entry { LoggedEntry }
 import ../../src/account
@@ -20,6 +21,7 @@ import ./log_table { LogTable }
 import ./own_station { EnterCard, StationBar }
 import ./roster { Roster }
 import ./standings { Standings }
+import ./upload_dialog { UploadDialog }
 
 view ContestScreen(id: Int) at "/contests/{id}" in Shell {
   live me = await Server.account.me()
@@ -30,6 +32,8 @@ view ContestScreen(id: Int) at "/contests/{id}" in Shell {
   live log = await Server.logs.mine(id)
   live ranking = await Server.results.standings(id)
   live phase = @contest.phase(clock.now)
+  live other_calls = @entered.filter(it => not it.is_mine).map(it => Text(it.station.call))
+  var chosen_file: File? = none
 
   <title>{@contest.details.title}</title>
   <main class="flow">
@@ -56,8 +60,19 @@ view ContestScreen(id: Int) at "/contests/{id}" in Shell {
         entered={@entered}
         left={@left}
         log={@log}
+        other_calls={@other_calls}
         usual_call={@usual_call}
         is_manager={@me.is_manager}
+        on.choose_file={@chosen_file = value}
+      />
+    }
+    // This outlasts the desk, to say why it's refused if the logs close or the station leaves.
+    if @chosen_file is some(file) {
+      <UploadDialog
+        contest_id={id}
+        file={file}
+        other_calls={@other_calls}
+        on.close={@chosen_file = none}
       />
     }
   </main>
@@ -68,18 +83,28 @@ view Desk(
   entered: List<ListedStation>,
   left: List<Departure>,
   log: List<LoggedEntry>,
+  other_calls: List<Text>,
   usual_call: Text,
   is_manager: Bool,
+  on.choose_file: File,
 ) {
-  live other_calls = entered.filter(it => not it.is_mine).map(it => Text(it.station.call))
   live worked = Set.of(log.map(logged => Text(logged.entry.worked)))
 
   <div class="desk">
     <div class="stack">
       if entered.first_where(it => it.is_mine) is some(mine) {
         <StationBar contest_id={contest.id} mine={mine}/>
-        <EntryForm contest={contest} log={log} other_calls={@other_calls}/>
-        <LogTable contest_id={contest.id} log={log} other_calls={@other_calls}/>
+        <EntryForm contest={contest} log={log} other_calls={other_calls}/>
+        <div class="row">
+          <uploads.FileButton
+            class="small"
+            multiple={false}
+            on.files={for file in value { on.choose_file(file) }}
+          >
+            <Icon name={icons.upload}/>"Upload a log"
+          </uploads.FileButton>
+        </div>
+        <LogTable contest_id={contest.id} log={log} other_calls={other_calls}/>
       } else {
         <EnterCard contest_id={contest.id} usual_call={usual_call} left={left}/>
       }

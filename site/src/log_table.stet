@@ -93,11 +93,13 @@ pub view EntryCell(entry: Entry, field: Str) {
 
 view Note(row: LogRow) {
   if not row.has_entered {
-    <span class="badge warning">"Unknown station"</span>
+    <UnknownStation/>
   } else if row.is_repeat {
     <span class="badge">"Repeat"</span>
   }
 }
+
+pub view UnknownStation() { <span class="badge warning">"Unknown station"</span> }
 
 view RowButtons(contest_id: Int, logged: LoggedEntry, on.correct) {
   live decision = calls.deciding_on(logged)

@@ -1,0 +1,157 @@
+// Reads the file that an operator has chosen, shows what it would do to their log, and does just
+// that if they confirm.
+import calls { Seen }
+import widgets/dialog
+import widgets/toasts
+import ../../share/upload { LogFile, Mode, Snapshot }
+import ../../src/log_uploads
+import ./upload_lists { EntryList, LeftOutList }
+
+const max_megabytes = 2
+
+type Stage = reading | refused(why: Text) | ready(contents: LogFile, snapshot: Snapshot)
+
+pub view UploadDialog(contest_id: Int, file: File, other_calls: List<Text>, on.close) {
+  var name = Files.name(file)
+  var stage = Stage.reading
+
+  task prepare { @stage = await prepared(contest_id, file) }
+
+  <dialog.Dialog class="upload" aria-label="Upload {@name}" on.close={on.close()}>
+    <h2>"Upload {@name}"</h2>
+    match @stage {
+      :reading => <p role="status">"Reading the file…"</p>
+      :refused(why) => <p class="alert danger" role="alert">{why}</p>
+      :ready(contents, snapshot) => <PreviewAndChoice
+        contest_id={contest_id}
+        contents={contents}
+        first_snapshot={snapshot}
+        other_calls={other_calls}
+        on.close={on.close()}
+      />
+    }
+    if @stage is not :ready(_, _) {
+      <footer><button type="button" on.click={on.close()}>"Close"</button></footer>
+    }
+  </dialog.Dialog>
+}
+
+fn prepared(contest_id: Int, file: File) -> Stage {
+  if Files.size(file) > max_megabytes * 1_000_000 {
+    return :refused("That file is too large. The limit is {max_megabytes} MB.")
+  }
+
+  bytes = await Files.read_bytes(file)
+    else return :refused("That file couldn't be opened. Choose it again.")
+  contents = upload.read_file(bytes) else return :refused("That file is neither Cabrillo nor ADIF.")
+  snapshot = await Server.log_uploads.snapshot(contest_id) catch e { return :refused(e.message) }
+  :ready(contents, snapshot)
+}
+
+// The snapshot doesn't follow the server, so the preview can't change while it's being read.
+view PreviewAndChoice(
+  contest_id: Int,
+  contents: LogFile,
+  first_snapshot: Snapshot,
+  other_calls: List<Text>,
+  on.close,
+) {
+  var snapshot = first_snapshot
+  var mode = Mode.add
+  var was_outdated = false
+  live preview = upload.preview(contents.contacts, @snapshot)
+  live refusal = @preview.refusal(@snapshot.log, @mode)
+  live change = @preview.change(@mode)
+  live removed = if @mode is :replace and @refusal is none {
+    @preview.unmatched.map(it => it.entry).reversed()
+  } else {
+    []
+  }
+
+  fn confirm() {
+    done = "Added {entries(@change.added.size)}, and removed {entries(@change.removed.size)}."
+    @was_outdated = false
+
+    // allow(unchecked-edit): no refresh changes the snapshot.
+    await Server.log_uploads.confirm(contest_id, Seen.of(@snapshot.log), @change) catch e {
+      if e.code != "changed_elsewhere" { fail e }
+      @snapshot = await Server.log_uploads.snapshot(contest_id)
+      @was_outdated = true
+      return
+    }
+
+    toasts.show(done, kind: :success)
+    await on.close()
+  }
+
+  // The key scrolls a fresh preview back to its top.
+  <div class="lists" key={@snapshot.now.micros()}>
+    <dl class="stats">
+      <div><dt>"New"</dt><dd>{@preview.new.size.with_commas()}</dd></div>
+      <div><dt>"Already there"</dt><dd>{@preview.already_there.with_commas()}</dd></div>
+      <div><dt>"Left out"</dt><dd>{@preview.left_out.size.with_commas()}</dd></div>
+    </dl>
+    if not @removed.is_empty() {
+      <div class="removed">
+        <h3>"Entries to remove"</h3>
+        <EntryList label="Entries to remove" entries={@removed} other_calls={other_calls}/>
+      </div>
+    }
+    if not @preview.left_out.is_empty() {
+      <div class="left-out">
+        <h3>"Contacts left out"</h3>
+        <LeftOutList left_out={@preview.left_out} format={contents.format} snapshot={@snapshot}/>
+      </div>
+    }
+    if not @preview.new.is_empty() {
+      <div class="new">
+        <h3>"New contacts"</h3>
+        <EntryList label="New contacts" entries={@preview.new} other_calls={other_calls}/>
+      </div>
+    }
+  </div>
+
+  // Without a key, a choice to replace would come back for the next file, after Back or a reload.
+  <form key={first_snapshot.now.micros()} on.submit={await confirm()}>
+    if @was_outdated {
+      <p class="alert warning" role="alert">
+        "Your log or your callsign had changed, so that press saved nothing. This is a fresh preview."
+      </p>
+    }
+    <div class="row" role="radiogroup" aria-label="What to do with your log">
+      for choice in Mode.all {
+        <label>
+          <input
+            type="radio"
+            name="mode"
+            value={choice.name}
+            checked={@mode == choice}
+            disabled={not Server.log_uploads.confirm.pending.is_empty()}
+            on.change={@mode = choice}
+          />
+          {mode_label(choice)}
+        </label>
+      }
+    </div>
+    if @refusal is some(why) {
+      <p class="alert danger" role="alert">"This can't be uploaded. {why}"</p>
+    } else {
+      <p role="status">
+        "Confirming adds {entries(@change.added.size)}, and removes {entries(@change.removed.size)}."
+      </p>
+    }
+    <footer>
+      <button class="primary" disabled={@refusal is not none}>"Confirm"</button>
+      <button type="button" on.click={on.close()}>"Cancel"</button>
+    </footer>
+  </form>
+}
+
+table mode_label(mode: Mode) -> Str {
+  :add     => "Add to my log"
+  :replace => "Replace my log"
+}
+
+fn entries(count: Int) -> Text {
+  if count == 0 { "nothing" } else { count.with_noun("entry", "entries") }
+}

@@ -1,0 +1,69 @@
+// The lists in an upload's preview.
+import fields
+import extra/data_table { column }
+import ../../share/entry { Entry, max_serial }
+import ../../share/log_file { Reason }
+import ../../share/upload { Format, LeftOut, Snapshot }
+import ../../share/utc
+import ./contest_parts { schedule }
+import ./log_table { EntryCell, UnknownStation }
+
+data EntryRow { position: Int, entry: Entry }
+
+EntryRow is fields.Fields
+
+const entry_columns = [
+  column("entry.at", "Time"),
+  column("entry.worked", "Callsign"),
+  column("entry.sent", "Sent"),
+  column("entry.heard", "Heard"),
+]
+
+pub view EntryList(label: Str, entries: List<Entry>, other_calls: List<Text>) {
+  live rows =
+    List.filled_by(entries.size, position => EntryRow { position, entry: entries[position] })
+  live table = data_table.table(@rows, row => "{row.position}", entry_columns)
+
+  <data_table.Table table={@table} label={label} cards={false}>
+    view cell(row, field) {
+      <EntryCell entry={row.entry} field={field}/>
+      if field == "entry.worked" and not other_calls.has(Text(row.entry.worked)) {
+        <UnknownStation/>
+      }
+    }
+  </data_table.Table>
+  if @table.page_count > 1 { <data_table.Footer table={@table}/> }
+}
+
+data LeftOutRow { place: Int, reason: Reason }
+
+LeftOutRow is fields.Fields
+
+pub view LeftOutList(left_out: List<LeftOut>, format: Format, snapshot: Snapshot) {
+  live rows = left_out.map(it => LeftOutRow { place: it.place, reason: it.reason })
+  live columns = [
+    column("place", if format is :cabrillo { "Line" } else { "Record" }),
+    column("why", "Why", cell_class: "wrap", has_data: false),
+  ]
+  live table = data_table.table(@rows, row => "{row.place}", @columns)
+
+  <data_table.Table table={@table} label="Contacts left out" cards={false}>
+    view cell(row, field) {
+      if field == "place" { "{row.place}" } else { {explained(row.reason, snapshot)} }
+    }
+  </data_table.Table>
+  if @table.page_count > 1 { <data_table.Footer table={@table}/> }
+}
+
+fn explained(reason: Reason, snapshot: Snapshot) -> Text {
+  match reason {
+    :unreadable => "It can't be read."
+    :lacks(part) => "It has no {part.label}."
+    :bad_call => "The other station's callsign isn't valid."
+    :bad_number(part) => "The {part.label} isn't from 1 to {max_serial}."
+    :bad_time(:outside_contest) => "It's outside the contest, {schedule(snapshot.details)}."
+    :bad_time(:yet_to_come) => "Its time hasn't come yet. It's {utc.clock(snapshot.now)} UTC now."
+    :other_station(call) => "It was made under another callsign, {call.first_bytes(20)}."
+    :own_call => "It's a contact with your own callsign."
+  }
+}

@@ -1,0 +1,311 @@
+// Uploading a log through the page.
+import calls { Edit }
+import test_server { NetworkMode, every_time }
+import test_tabs { BrowserTab, css }
+import server/scenarios { TestClient, wait }
+import ../share/contest { Details, Minute }
+import ../share/log_file { faulty_file, file_a, overnight_file }
+import ./closing { closing_of }
+import ./contests { today_at }
+import ./log_uploads { ann_after_the_contest, cabrillo_of, log_a, take_ann_out }
+import ./logs { log_of, logging, morning, rows_shown }
+import ./main { play }
+import ./manage { announced, manager }
+import ./stations { entered }
+
+with scenarios, test_tabs
+
+// It's 10:30, and Ann has her page open. Bo and Cy have entered too.
+fn anns_page() -> (TestClient, BrowserTab) {
+  ann = ann_after_the_contest()
+  _ = (entered("bo", 1, "K2BO"), entered("cy", 1, "N3CY"))
+  tab = ann.open_tab("/contests/1")
+  (ann, tab)
+}
+
+fn choose(tab: BrowserTab, file: [u8]) {
+  tab.add_file("log.txt", "text/plain", file)
+  tab.type(css("input[type=file]"), "log.txt")
+}
+
+fn counts(tab: BrowserTab) -> Text {
+  [new, already_there, left_out] = tab.texts(css(".upload dd")) else return "no preview"
+  "{new} new, {already_there} already there, {left_out} left out"
+}
+
+fn alerts(tab: BrowserTab) -> List<Text> { tab.texts(css(".upload [role=alert]")) }
+
+const outdated =
+  "Your log or your callsign had changed, so that press saved nothing. This is a fresh preview."
+
+test "nothing is saved until the preview is confirmed, and then it's all already there" {
+  play(() => {
+    (ann, tab) = anns_page()
+    choose(tab, file_a())
+    expect counts(tab) == "3 new, 0 already there, 0 left out" and tab.is_checked("Add to my log")
+    expect rows_shown(tab, ".new")
+      == ["08:30 K2BO 001 004", "08:41 N3CY 002 017", "10:00 K9ZZ Unknown station 004 009"]
+    tab.click("Cancel")
+    expect counts(tab) == "no preview" and log_of(ann, 1) == []
+
+    choose(tab, file_a())
+    tab.click("Confirm")
+    expect counts(tab) == "no preview" and tab.is_visible("Added 3 entries, and removed nothing.")
+    expect rows_shown(tab, ".log")
+      == ["10:00 K9ZZ 004 009 Unknown station", "08:41 N3CY 002 017", "08:30 K2BO 001 004"]
+
+    choose(tab, file_a())
+    expect counts(tab) == "0 new, 3 already there, 0 left out"
+    tab.click("Confirm")
+    expect log_of(ann, 1) == log_a
+  })
+}
+
+test "a contact whose time hasn't come is left out" {
+  play(() => {
+    tab = entered("ann", announced(morning), "W1AW").open_tab("/contests/1")
+    choose(tab, file_a())
+    expect counts(tab) == "2 new, 0 already there, 1 left out"
+    expect rows_shown(tab, ".left-out") == ["7 Its time hasn't come yet. It's 09:00 UTC now."]
+  })
+}
+
+test "each contact that's left out is explained, even if that leaves none to upload" {
+  play(() => {
+    (ann, tab) = anns_page()
+    reasons: List<Text> = [
+      "It's outside the contest, Mar 1, 2027 · 08:00–10:00 UTC.",
+      "It's outside the contest, Mar 1, 2027 · 08:00–10:00 UTC.",
+      "It was made under another callsign, W1AW/P.",
+      "It's a contact with your own callsign.",
+      "The number heard isn't from 1 to 9999.",
+      "It can't be read.",
+    ]
+
+    choose(tab, faulty_file)
+    expect counts(tab) == "1 new, 0 already there, 6 left out"
+    expect tab.texts(css(".left-out th"))[0] == "Line"
+    expect rows_shown(tab, ".left-out") == List.filled_by(6, i => "{i + 3} {reasons[i]}")
+    tab.click("Confirm")
+
+    choose(tab, faulty_file.lines().filter(line => not line.contains("K2BO")).join("\n"))
+    tab.click(each("Add to my log", "Replace my log"))
+    expect rows_shown(tab, ".left-out") == List.filled_by(6, i => "{i + 2} {reasons[i]}")
+    expect alerts(tab)
+      == ["This can't be uploaded. None of the file's contacts is new or already in your log."]
+    expect tab.is_disabled("Confirm") and log_of(ann, 1) == ["08:00 K2BO 1 4"]
+  })
+}
+
+test "an ADIF file's contacts get their own dates, in a contest that runs past midnight" {
+  play(() => {
+    starts = Minute.of(today_at("00:00") - 30m) else never
+    ann = entered("ann", announced(Details { ..morning, starts, ends: today_at("01:30") }), "W1AW")
+    tab = ann.open_tab("/contests/1")
+    choose(tab, overnight_file)
+    expect counts(tab) == "2 new, 0 already there, 1 left out"
+    expect tab.texts(css(".left-out th"))[0] == "Record"
+    expect rows_shown(tab, ".left-out") == ["3 It has no number heard."]
+    tab.click("Confirm")
+    expect log_of(ann, 1) == ["00:05 N3CY 2 17", "23:59 K2BO 1 4"]
+  })
+}
+
+test "adding keeps what was typed, and replacing lists and removes what the file lacks" {
+  play(() => {
+    (ann, tab) = anns_page()
+    ann.send(logging(1, "0830", "K2BO", 1, 4))
+    ann.send(logging(1, "0841", "N3CY", 2, 71))
+    ann.send(logging(1, "0900", "K4DI", 3, 1))
+    choose(tab, file_a())
+    expect counts(tab) == "2 new, 1 already there, 0 left out"
+    tab.click("Replace my log")
+    expect rows_shown(tab, ".removed")
+      == ["08:41 N3CY 002 071", "09:00 K4DI Unknown station 003 001"]
+    expect tab.is_visible("Confirming adds 2 entries, and removes 2 entries.")
+
+    if each(false, true) {
+      tab.click("Confirm")
+      expect log_of(ann, 1) == log_a and tab.is_visible("Added 2 entries, and removed 2 entries.")
+      return
+    }
+
+    tab.click("Add to my log")
+    expect not tab.is_visible(css(".removed"))
+    tab.click("Confirm")
+    expect rows_shown(tab, ".log") == [
+      "10:00 K9ZZ 004 009 Unknown station",
+      "09:00 K4DI 003 001 Unknown station",
+      "08:41 N3CY 002 017 Repeat",
+      "08:41 N3CY 002 071",
+      "08:30 K2BO 001 004",
+    ]
+  })
+}
+
+test "if the log has changed, confirming only gives a fresh preview, however long she waited" {
+  play(() => {
+    (ann, tab) = anns_page()
+    choose(tab, file_a())
+    tab.click("Replace my log")
+    ann.send(logging(1, "0930", "K4DI", 5, 2))
+    wait(each(0s, 15s))
+    tab.click("Confirm")
+    expect log_of(ann, 1) == ["09:30 K4DI 5 2"] and alerts(tab) == [Text(outdated)]
+    expect rows_shown(tab, ".removed") == ["09:30 K4DI Unknown station 005 002"]
+    tab.click("Confirm")
+    expect log_of(ann, 1) == log_a
+  })
+}
+
+test "if the callsign has changed, the fresh preview goes by the new one" {
+  play(() => {
+    (ann, tab) = anns_page()
+    choose(tab, file_a())
+    _ = ann.send(Server.stations.correct_call(1, Edit.of("W1AW", "W1AW/P")))
+    tab.click("Confirm")
+    expect log_of(ann, 1) == [] and counts(tab) == "0 new, 0 already there, 3 left out"
+  })
+}
+
+test "confirming says why it's refused, once the logs have closed or the station has left" {
+  play(() => {
+    (ann, tab) = anns_page()
+    choose(tab, file_a())
+    expect tab.is_visible("Upload a log")
+    is_closed = each(false, true)
+    if is_closed { manager().send(closing_of(1)) } else { take_ann_out() }
+    wait(each(0s, 15s))
+    tab.click("Confirm")
+    why = if is_closed { "The logs have been closed" } else { "your station has been withdrawn" }
+    expect tab.has_text(css(".upload"), why) and log_of(ann, 1) == []
+    expect not tab.is_visible("Upload a log")
+  })
+}
+
+test "an upload is saved once, whatever the network does and however often it's confirmed" {
+  set_time_limit(2m)
+  play(() => {
+    (ann, tab) = anns_page()
+    choose(tab, file_a())
+    tab.set_network(
+      each(
+        NetworkMode.lost_reply(1),
+        :lost_reply(every_time),
+        :lost_request(every_time),
+        :late_request(90s),
+        :repeat(90s),
+      )
+    )
+    tab.click("Confirm")
+    if each(false, true) { tab.set_network(:offline) }
+    wait(70s)
+    tab.set_network(:ok)
+    for _ in 0..3 {
+      wait(15s)
+      if tab.is_visible("Confirm") { tab.click("Confirm") }
+    }
+
+    expect log_of(ann, 1) == log_a and counts(tab) == "no preview"
+  })
+}
+
+test "a file is refused if it's of neither kind, or over 2 MB, or the contest hasn't started" {
+  set_time_limit(2m)
+  play(() => {
+    hours = Details { ..morning, starts: today_at("09:03") }
+    tab = entered("ann", announced(hours), "W1AW").open_tab("/contests/1")
+    largest = cabrillo_of(["0903 W1AW 1 K2BO 4"]).pad_end(2_000_000)
+    for (file, why) in [
+      (Text("08:30,K2BO,1,4"), "That file is neither Cabrillo nor ADIF."),
+      (largest + " ", "That file is too large. The limit is 2 MB."),
+      (copy largest, "The contest hasn't started yet. It runs 09:03–10:00 UTC."),
+    ] {
+      choose(tab, file)
+      expect alerts(tab) == [Text(why)] and counts(tab) == "no preview"
+      tab.click("Close")
+    }
+
+    wait(3m)
+    choose(tab, largest)
+    expect counts(tab) == "1 new, 0 already there, 0 left out"
+  })
+}
+
+test "too many contacts with one callsign are refused whole, unless replacing makes room" {
+  play(() => {
+    (ann, tab) = anns_page()
+    lines = List.filled_by(21, i => "0830 W1AW {i + 1} K2BO 4")
+    too_many =
+      "This can't be uploaded. Your log would have 21 entries with K2BO, and the limit is 20."
+    choose(tab, cabrillo_of(lines))
+    expect alerts(tab) == [Text(too_many)] and tab.is_disabled("Confirm")
+    tab.click("Cancel")
+
+    ann.send(logging(1, "0900", "K2BO", 1, 1))
+    choose(tab, cabrillo_of(lines[..20]))
+    expect alerts(tab) == [Text(too_many)] and tab.is_disabled("Confirm")
+    tab.click("Replace my log")
+    tab.click("Confirm")
+    expect log_of(ann, 1).size == 20
+  })
+}
+
+test "a thousand contacts go into an empty log, in either format" {
+  set_time_limit(2m)
+  play(() => {
+    (ann, tab) = anns_page()
+    as_cabrillo = cabrillo_of(List.filled_by(1_000, i => "0830 W1AW {i + 1} K{i % 50 + 10}A 4"))
+    as_adif = List.filled_by(1_000, i => {
+      sent = (i + 1).zero_pad(4)
+      "<QSO_DATE:8>20270301<TIME_ON:4>0830<CALL:4>K{i % 50 + 10}A<STX:4>{sent}<SRX:1>4<EOR>"
+    })
+
+    choose(tab, each(as_cabrillo, as_adif.join("\n")))
+    expect counts(tab) == "1,000 new, 0 already there, 0 left out"
+    tab.click("Confirm")
+    expect log_of(ann, 1).reversed()
+      == List.filled_by(1_000, i => "08:30 K{i % 50 + 10}A {i + 1} 4")
+  })
+}
+
+type Interruption = cancel | reload | elsewhere
+
+test "each upload starts at adding, and the choice can't change while one is on its way" {
+  play(() => {
+    tab = ann_after_the_contest().open_tab("/")
+    tab.click("Morning Sprint")
+    choose(tab, file_a())
+    tab.click("Replace my log")
+    match each(Interruption.all) {
+      :cancel => tab.click("Cancel")
+      :reload => tab.reload()
+      :elsewhere => {
+        tab.back()
+        tab.forward()
+      }
+    }
+
+    choose(tab, file_a())
+    expect tab.is_checked("Add to my log") and not tab.is_disabled("Replace my log")
+    tab.set_network(:offline)
+    tab.click("Confirm")
+    expect tab.is_disabled("Replace my log")
+  })
+}
+
+test "on a phone, the widest preview fits, and its buttons stay in view" {
+  set_time_limit(2m)
+  play(() => {
+    (ann, tab) = anns_page()
+    ann.send(logging(1, "0900", "VP2E/W3WW/MM", 9999, 9999))
+    tab.resize(360, 640)
+    wide = List.filled_by(30, i => "0830 W1AW 9999 VP2E/W{i + 10}W/MM 9999")
+    choose(tab, cabrillo_of(wide + ["0830 {"W".repeat(99)} 1 K2BO 4"]))
+    tab.click("Replace my log")
+    expect counts(tab) == "30 new, 0 already there, 1 left out"
+    expect not tab.overflows_horizontally(css("html, .upload, .lists, .lists > div > *"))
+    button = tab.bounding_box("Confirm")
+    expect button.y + button.height <= 640.0
+  })
+}
