@@ -1,6 +1,8 @@
 // Cabrillo, the format that contest sponsors ask for. It's read as bytes, since only the lines that
 // are ignored have names in them.
 import time
+import ./callsign { Callsign }
+import ./entry { Entry, serial_text }
 import ./log_file { Contact, Reading }
 import ./utc
 
@@ -45,3 +47,14 @@ fn read_exchange(fields: [[u8]]) -> ([u8], [u8], [u8])? {
 
 // A report is one such as 59, 599 or 5NN, or is in decibels, such as -10.
 fn may_be_report(field: [u8]) -> Bool { field.size >= 2 and field[0] is '1'..='5' | '+' | '-' }
+
+// A log has no frequencies, modes or signal reports, so the first two are placeholders.
+pub fn write(call: Callsign, entries: [Entry]) -> Text {
+  var file = "{first_tag} 3.0\nCALLSIGN: {call}\n"
+  for Entry { at, worked, sent, heard } in entries {
+    when = "{time.date(at)} {utc.clock(at).replace(":", "")}"
+    file += "{contact_tag} 0 XX {when} {call} {serial_text(sent)} {worked} {serial_text(heard)}\n"
+  }
+
+  file + "END-OF-LOG:\n"
+}

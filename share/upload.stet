@@ -21,6 +21,10 @@ pub fn read_file(bytes: [u8]) -> LogFile? {
 // An upload is saved only while this is as its preview had it. The newest entry comes first.
 pub data OwnLog { call: Callsign, entries: List<LoggedEntry> }
 
+pub fn OwnLog.download(self) -> Text {
+  cabrillo.write(@call, @entries.map(it => it.entry).reversed())
+}
+
 // All that a preview depends on, as the server had it at `now`.
 pub data Snapshot { log: OwnLog, details: Details, now: Moment }
 

@@ -170,3 +170,21 @@ test "a preview counts as a plain model does, and a second upload changes nothin
   again = preview(contacts, anns(kept + change.added, now: "09:00"))
   expect again.change(mode) == Change { added: [], removed: [] }
 }
+
+type Drawn { minute: u32, call: u8, sent: Serial, heard: Serial }
+
+// A log can have entries that the form would now refuse, as after a callsign is corrected.
+test "uploading a download changes nothing, whatever the log holds" (log: List<Drawn>, mode: Mode) {
+  calls: [Callsign] = ["K2BO", "W1AW", "VP2E/W1AW/MM", "/1A", "5NN"]
+  entries = log.map(it => Entry {
+    at: Minute.of(Moment.epoch() + Int(it.minute / 2) * 1m) else never,
+    worked: calls[Int(it.call) % calls.size],
+    sent: it.sent,
+    heard: it.heard,
+  })
+
+  before = anns(entries + entries[..entries.size / 2] + [with_bo])
+  found = preview(contacts_in(before.log.download()), before)
+  expect found == Preview { already_there: before.log.entries.size }
+  expect found.change(mode) == Change { added: [], removed: [] }
+}

@@ -1,5 +1,5 @@
 // Uploading a log through the page.
-import calls { Edit }
+import calls { Edit, Seen }
 import test_server { NetworkMode, every_time }
 import test_tabs { BrowserTab, css }
 import server/scenarios { TestClient, wait }
@@ -307,5 +307,36 @@ test "on a phone, the widest preview fits, and its buttons stay in view" {
     expect not tab.overflows_horizontally(css("html, .upload, .lists, .lists > div > *"))
     button = tab.bounding_box("Confirm")
     expect button.y + button.height <= 640.0
+  })
+}
+
+test "a download has the whole log, oldest first, and uploading it changes nothing" {
+  play(() => {
+    (ann, tab) = anns_page()
+    ann.send(logging(1, "0841", "N3CY", 2, 17))
+    for _ in 0..2 { ann.send(logging(1, "0830", "K2BO", 1, 4)) }
+    tab.click("Download my log")
+    [download] = tab.downloads() else panic("there isn't just one")
+    expect download.name == "W1AW.log" and download.text() == """
+      START-OF-LOG: 3.0
+      CALLSIGN: W1AW
+      QSO: 0 XX 2027-03-01 0830 W1AW 001 K2BO 004
+      QSO: 0 XX 2027-03-01 0830 W1AW 001 K2BO 004
+      QSO: 0 XX 2027-03-01 0841 W1AW 002 N3CY 017
+      END-OF-LOG:
+
+      """
+
+    before = ann.send(Server.logs.mine(1))
+    choose(tab, download.body)
+    tab.click(each("Add to my log", "Replace my log"))
+    expect counts(tab) == "0 new, 3 already there, 0 left out"
+    expect tab.is_visible("Confirming adds nothing, and removes nothing.")
+    tab.click("Confirm")
+    expect ann.send(Server.logs.mine(1)) == before
+
+    ann.send(Server.logs.delete(1, Seen.of(before[1])))
+    choose(tab, download.body)
+    expect counts(tab) == "1 new, 2 already there, 0 left out"
   })
 }

@@ -1,7 +1,6 @@
 // One contest. While it's open, an operator enters it and keeps their log here, and afterward this
 // has the results.
 import icons { Icon }
-import uploads
 import ../../share/contest { Contest }
 import ../../share/entry { LoggedEntry }
 import ../../src/account
@@ -16,6 +15,7 @@ import ./contact_grid { ContactGrid }
 import ./contest_parts { Briefing, ContestHeader }
 import ./departure_list { DepartureList }
 import ./entry_form { EntryForm }
+import ./file_buttons { FileButtons }
 import ./layout { Shell }
 import ./log_table { LogTable }
 import ./own_station { EnterCard, StationBar }
@@ -95,15 +95,7 @@ view Desk(
       if entered.first_where(it => it.is_mine) is some(mine) {
         <StationBar contest_id={contest.id} mine={mine}/>
         <EntryForm contest={contest} log={log} other_calls={other_calls}/>
-        <div class="row">
-          <uploads.FileButton
-            class="small"
-            multiple={false}
-            on.files={for file in value { on.choose_file(file) }}
-          >
-            <Icon name={icons.upload}/>"Upload a log"
-          </uploads.FileButton>
-        </div>
+        <FileButtons contest_id={contest.id} on.choose={on.choose_file(value)}/>
         <LogTable contest_id={contest.id} log={log} other_calls={other_calls}/>
       } else {
         <EnterCard contest_id={contest.id} usual_call={usual_call} left={left}/>
