@@ -54,41 +54,142 @@ pub data Preview {
 }
 
 pub fn preview(contacts: [Contact], snapshot: Snapshot) -> Preview {
-  var found = Preview {}
+  claim result.already_there + result.left_out.size + result.new.size == contacts.size
+
+  // A contact is new just as many times as the file has it more often than the log does, and the
+  // other way round for an entry that's left over.
+  claim every entry: Entry {
+    result.new.count(it => it == entry)
+      == max(0, times_usable(contacts, snapshot, entry) - times_logged(snapshot.log.entries, entry))
+  }
+
+  claim every entry: Entry {
+    times_logged(result.unmatched, entry)
+      == max(0, times_logged(snapshot.log.entries, entry) - times_written(contacts, entry))
+  }
+
+  claim every logged in result.unmatched { snapshot.log.entries.has(logged) }
+
+  // A file of just the log's entries changes nothing, even if the form would now refuse some.
+  spec is_copy_of_log = every entry: Entry {
+    times_written(contacts, entry) == times_logged(snapshot.log.entries, entry)
+  }
+
+  claim if is_copy_of_log { result.new.is_empty() and result.unmatched.is_empty() }
+
+  log = snapshot.log.entries
+  var already_there = 0, new = List<Entry>(), left_out = List<LeftOut>()
 
   // How many of each entry the log has that no contact stands for yet.
   var spare = Map<Entry, Int>()
-  for logged in snapshot.log.entries { spare.get_or_insert(logged.entry, 0) += 1 }
+  for i, logged in log {
+    invariant every entry: Entry { (spare.get(entry) else 0) == times_logged(log[..i], entry) }
+
+    spare.get_or_insert(logged.entry, 0) += 1
+  }
 
   // The contacts that could be logged go first. Otherwise an equal one that was made under another
   // callsign could take the entry that an earlier upload made, and it would be logged again.
-  for contact in contacts {
+  for i, contact in contacts {
+    invariant already_there + new.size == contacts[..i].count(it => is_usable(it, snapshot))
+    invariant every entry: Entry {
+      surplus = times_logged(log, entry) - times_usable(contacts[..i], snapshot, entry)
+      (spare.get(entry) else 0) == max(0, surplus)
+        and new.count(it => it == entry) == max(0, -surplus)
+    }
+
     if contact.reading is :read(entry, _) and snapshot.reason_against(contact.reading) is none {
-      if take_one(edit spare, entry) { found.already_there += 1 } else { found.new.push(entry) }
+      if take_one(edit spare, entry) { already_there += 1 } else { new.push(entry) }
     }
   }
 
-  for contact in contacts {
+  for i, contact in contacts {
+    invariant already_there + new.size + left_out.size
+      == i + contacts[i..].count(it => is_usable(it, snapshot))
+    invariant every entry: Entry {
+      taken = times_written(contacts[..i], entry) + times_usable(contacts[i..], snapshot, entry)
+      (spare.get(entry) else 0) == max(0, times_logged(log, entry) - taken)
+    }
+
     reason = snapshot.reason_against(contact.reading) else continue
     if contact.reading is :read(entry, _) and take_one(edit spare, entry) {
-      found.already_there += 1
+      already_there += 1
     } else {
-      found.left_out.push(LeftOut { place: contact.place, reason })
+      left_out.push(LeftOut { place: contact.place, reason })
     }
   }
 
   // Of equal entries, those that were made last are the ones left over.
-  for logged in snapshot.log.entries {
-    if take_one(edit spare, logged.entry) { found.unmatched.push(logged) }
+  var unmatched = List<LoggedEntry>()
+  for i, logged in log {
+    invariant every entry: Entry {
+      surplus = max(0, times_logged(log, entry) - times_written(contacts, entry))
+      times_logged(unmatched, entry) == min(surplus, times_logged(log[..i], entry))
+        and (spare.get(entry) else 0) == surplus - times_logged(unmatched, entry)
+    }
+
+    if take_one(edit spare, logged.entry) { unmatched.push(logged) }
   }
 
-  found
+  Preview { already_there, left_out, new, unmatched }
 }
 
 fn take_one(edit spare: Map<Entry, Int>, entry: Entry) -> Bool {
   count = spare.get(entry) else 0
   if count > 0 { spare[entry] = count - 1 }
   count > 0
+}
+
+spec fn times_logged(log: [LoggedEntry], entry: Entry) -> Int { log.count(it => it.entry == entry) }
+
+spec fn times_written(contacts: [Contact], entry: Entry) -> Int {
+  contacts.count(it => it.reading is :read(written, _) and written == entry)
+}
+
+spec fn times_usable(contacts: [Contact], snapshot: Snapshot, entry: Entry) -> Int {
+  contacts.count(
+    it => is_usable(it, snapshot) and it.reading is :read(written, _) and written == entry
+  )
+}
+
+spec fn is_usable(contact: Contact, snapshot: Snapshot) -> Bool {
+  contact.reading is :read(entry, made_under)
+    and (made_under is none or made_under == Text(snapshot.log.call))
+    and snapshot.details.starts <= entry.at <= snapshot.details.ends
+    and entry.at <= snapshot.now + 5m
+    and entry.worked != snapshot.log.call
+}
+
+// Once a file has been added, or has replaced the log, it has nothing new. Nothing calls this.
+pub fn is_not_logged_twice(
+  contacts: [Contact],
+  before: Snapshot,
+  log_after: List<LoggedEntry>,
+  mode: Mode,
+) -> ProofOnly<Bool> {
+  claim result
+
+  after = Snapshot { ..before, log: OwnLog { ..before.log, entries: log_after } }
+  (first, second) = (preview(contacts, before), preview(contacts, after))
+  spec was_uploaded = every entry: Entry {
+    removed = if mode is :replace { times_logged(first.unmatched, entry) } else { 0 }
+    times_logged(log_after, entry)
+      == times_logged(before.log.entries, entry) - removed + first.new.count(it => it == entry)
+  }
+
+  prove every entry: Entry {
+    times_usable(contacts, after, entry) == times_usable(contacts, before, entry)
+  }
+
+  prove every entry: Entry {
+    times_usable(contacts, before, entry) <= times_written(contacts, entry)
+  }
+
+  prove if was_uploaded {
+    every entry: Entry { second.new.count(it => it == entry) == 0 }
+  }
+
+  proof_only(not was_uploaded or second.new.is_empty())
 }
 
 pub type Mode = add | replace
@@ -112,6 +213,12 @@ pub fn Preview.refusal(self, log: OwnLog, mode: Mode) -> Text? {
 }
 
 pub fn Change.refusal(self, log: OwnLog) -> Text? {
+  spec resulting =
+    log.entries.filter(it => not @removed.has(it.number)).map(it => it.entry) + @added
+  claim (result is none)
+    == (1 <= resulting.size <= 1_000
+      and every entry in resulting { resulting.count(other => other.worked == entry.worked) <= 20 })
+
   removed = Set.of(@removed)
   after = log.entries.filter(it => not removed.has(it.number)).map(it => it.entry) + @added
   if after.is_empty() { return nothing_usable }

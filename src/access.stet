@@ -56,6 +56,10 @@ pub fn sees_all_departures(db: State, user: User, contest_id: Int) -> Bool {
 
 // The user's entries in a contest, by their numbers.
 pub fn own_log(db: State, user: User, contest_id: Int) -> Map<Int, Entry> {
+  claim every number: Int {
+    if db.entries.row((contest_id, user.id, number)) is not none { result.has(number) }
+  }
+
   open_own(user, log_rows.find(db.entries, contest_id, user.id))
 }
 

@@ -5,10 +5,11 @@
 part privacy_of_changes
 
 import calls { Edit, Seen }
-import server/backend { Staff, Tx, User }
+import server/backend { Now, Staff, Tx, User }
 import ../share/callsign { TypedCall }
 import ../share/contest { Contest, Details }
 import ../share/entry { LoggedEntry, TypedEntry }
+import ../share/upload { Change, OwnLog }
 import ./access
 import ./account
 import ./check/true_reports { Logs }
@@ -16,6 +17,7 @@ import ./closing { Closing }
 import ./contests
 import ./departures
 import ./log_rows { Entries }
+import ./log_uploads
 import ./logs
 import ./manage
 import ./people
@@ -36,11 +38,13 @@ pub type Query =
   | departures(id: Int)
   | usual_call
   | my_log(id: Int)
+  | log_to_download(id: Int)
+  | upload_snapshot(now: Now, id: Int)
   | standings(id: Int)
   | report(id: Int, call: Text)
   | grid(id: Int)
 
-// Only its owner's query for that very log depends on a log's saved entries. That's so even after
+// Only its owner's queries for that very log depend on a log's saved entries. That's so even after
 // closing, when others read the checked log instead.
 pub fn no_query_tells(
   db: State,
@@ -52,6 +56,11 @@ pub fn no_query_tells(
   proved require differ_only_in(db.entries, entries, secret)
   claim result
 
+  if query is :my_log(id) | :log_to_download(id) | :upload_snapshot(_, id) {
+    if id == secret.contest_id and user.id == secret.owner { return proof_only(true) }
+    proof log_rows.ignores_other_rows(db.entries, entries, id, user.id)
+  }
+
   other = State { ..copy db, entries: copy entries }
   match query {
     :me => same_reply(db, other, it => account.me(user, it))
@@ -61,11 +70,10 @@ pub fn no_query_tells(
     :roster(id) => same_reply(db, other, it => stations.roster(user, it, id))
     :departures(id) => same_reply(db, other, it => departures.list(user, it, id))
     :usual_call => same_reply(db, other, it => stations.usual_call(user, it))
-    :my_log(id) => {
-      if id == secret.contest_id and user.id == secret.owner { return proof_only(true) }
-      proof log_rows.ignores_other_rows(db.entries, entries, id, user.id)
-      same_reply(db, other, it => logs.mine(user, it, id))
-    }
+    :my_log(id) => same_reply(db, other, it => logs.mine(user, it, id))
+    :log_to_download(id) => same_reply(db, other, it => log_uploads.own_log(user, it, id))
+    :upload_snapshot(now, id) =>
+      same_reply(db, other, it => log_uploads.snapshot(user, now, it, id))
     :standings(id) => same_reply(db, other, it => results.standings(user, it, id))
     :report(id, call) => same_reply(db, other, it => results.report(user, it, id, call))
     :grid(id) => same_reply(db, other, it => results.grid(user, it, id))

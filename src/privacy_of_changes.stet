@@ -141,6 +141,20 @@ pub fn Worlds.delete_entry(self, user: User, id: Int, seen: Seen<LoggedEntry>) -
   @change_alike((edit db, edit tx) => logs.delete(user, edit db, edit tx, id, seen))
 }
 
+pub fn Worlds.confirm_upload(
+  self,
+  user: User,
+  id: Int,
+  seen: Seen<OwnLog>,
+  change: Change,
+) -> Proved fails nothing {
+  proved require @is_other_log(user, id)
+  claim result
+
+  proof log_rows.ignores_other_rows(@db.entries, @entries, id, user.id)
+  @change_alike((edit db, edit tx) => log_uploads.confirm(user, edit db, edit tx, id, seen, change))
+}
+
 // ## Closing
 
 // Closing a contest tells nothing of a log in another contest, or of a withdrawn station's log.
@@ -182,6 +196,7 @@ pub type LogChange =
   | add(typed: TypedEntry, first_press: Moment?)
   | correct(number: Int, change: Edit<TypedEntry>)
   | delete(seen: Seen<LoggedEntry>)
+  | upload(seen: Seen<OwnLog>, change: Change)
 
 // Keeping a log leaves no trace anywhere else, such as in a counter. So the world after the change
 // and the world before it are two such worlds.
@@ -200,6 +215,8 @@ pub fn leaves_no_trace(
     :correct(number, edited) =>
       _ = outcome(() => logs.correct(user, edit db, edit tx, id, number, edited))
     :delete(seen) => _ = outcome(() => logs.delete(user, edit db, edit tx, id, seen))
+    :upload(seen, uploaded) =>
+      _ = outcome(() => log_uploads.confirm(user, edit db, edit tx, id, seen, uploaded))
   }
 
   proof_only(
