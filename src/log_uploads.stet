@@ -59,6 +59,8 @@ export mutation confirm(
     }
   }
 
+  claim if succeeds { change.refusal(seen.value) is none }
+
   current = snapshot(user, tx.now, db, contest_id)
   seen.check_unchanged(current.log, "Your log or your callsign has changed since the preview.")
   if change.refusal(current.log) is some(why) { fail calls.invalid(why) }
