@@ -340,3 +340,14 @@ test "a download has the whole log, oldest first, and uploading it changes nothi
     expect counts(tab) == "1 new, 2 already there, 0 left out"
   })
 }
+
+test "the most contacts that a file can hold are all counted, and listed a page at a time" {
+  set_time_limit(2m)
+  play(() => {
+    (_, tab) = anns_page()
+    choose(tab, "START-OF-LOG:\n" + "QSO:\n".repeat(399_997))
+    expect counts(tab) == "0 new, 0 already there, 399,997 left out"
+    expect rows_shown(tab, ".left-out") == List.filled_by(25, i => "{i + 2} It can't be read.")
+    expect tab.is_visible("1–25 of 399,997")
+  })
+}

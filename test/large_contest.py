@@ -3,7 +3,7 @@
 
 Every station logs every other as often as it may, all in one minute, which is the most work that
 they can give the pairing. One more fills its log with stations that took no part, and another
-does the same and withdraws.
+does the same, replaces all of it by an upload, and withdraws.
 """
 import http.client, itertools, json, os, re, subprocess, time
 
@@ -86,6 +86,20 @@ def fill_log(operator):
     assert refusal["message"] == "Your log is full, with 1,000 entries.", refusal
 
 
+def replace_log(operator):
+    seen = operator.send("log_uploads/snapshot", contest_id=1)["log"]
+    added = [
+        {"at": "2020-01-01T19:30:00.000Z", "worked": f"VP2E/W{10 + i % 50}W/M", "sent": 9999 - i, "heard": 9999}
+        for i in range(MAX_ENTRIES)
+    ]
+    change, began = {"added": added, "removed": [it["number"] for it in seen["entries"]]}, time.monotonic()
+    operator.send("log_uploads/confirm", contest_id=1, seen=seen, change=change)
+    print(f"Replacing a full log took {time.monotonic() - began:.2f} s.")
+    refusal = operator.send("log_uploads/confirm", 400, contest_id=1, seen=seen, change=change)
+    assert refusal["code"] == "changed_elsewhere", refusal
+    assert [it["entry"] for it in operator.send("log_uploads/own_log", contest_id=1)["entries"]] == added[::-1]
+
+
 def play_contest():
     admin = signed_in("admin@example.com")
     hours = {"starts": "2020-01-01T19:00:00Z", "ends": "2020-01-01T21:00:00Z"}
@@ -100,6 +114,7 @@ def play_contest():
     fill_log(entered(admin, "W1AW"))
     leaver = entered(admin, "W2GO")
     fill_log(leaver)
+    replace_log(leaver)
     leaver.send("stations/withdraw", contest_id=1)
 
     admin, began = signed_in("admin@example.com"), time.monotonic()
