@@ -8,6 +8,22 @@ Open http://127.0.0.1:8081, sign in as that admin, and announce a contest. Other
 
 Admins make people managers on the People screen, and can demote or disable each other. To let in only those whom a manager invites, edit share/joining.stet. A station that a manager takes out can enter again, so disable the account of someone who shouldn't.
 
+## Uploading a log
+"Upload a log" takes a Cabrillo or ADIF file of up to 2 MB (2,000,000 bytes), whatever its name. Case, Windows line ends, UTF-8's byte-order mark, and names in UTF-8 or Latin-1 do no harm. Times are UTC. The page reads the file, and the server gets only the entries that are confirmed. So a second contact on another band is still a repeat.
+
+**Cabrillo** begins with `START-OF-LOG:`, after any blank lines. Each line that begins with `QSO:` is a contact, and other lines are ignored. Its fields, between spaces or tabs, are frequency, mode, date, time, my callsign, number sent, their callsign and number heard.
+
+    QSO: 7030 CW 2027-03-01 0830 W1AW 599 001 K2BO 599 004
+
+- Both numbers, or neither, have a signal report before them. A transmitter, 0 or 1, may come last.
+- A line that ends as `599 007 N3CY 017 1` can't be read, since 017 is no report. One that ends as `599 007 N3CY 599 1` heard number 1.
+
+**ADIF** has fields such as `<CALL:4>K2BO`, whose length is in bytes and may be followed by a type. Any header ends at `<EOH>`, and each contact at `<EOR>`.
+- It uses QSO_DATE, TIME_ON without its seconds, CALL, STX (sent) and SRX (heard). STX_STRING and SRX_STRING stand in for an STX or SRX that's missing or blank. STATION_CALLSIGN, if the record gives it, is my callsign.
+- A record can't be read if it has no `<EOR>`, gives one of those fields two values, or has a length that runs past the file's end.
+
+"Download my log" saves a Cabrillo file, which can be uploaded again.
+
 ## Limits
 **A miscopy can cost the other operator in two cases.** Both need one station to have logged the other more than once within minutes, and some other slip. It never costs a third station.
 - A miscopy, by either of them, equals another number that the sender logged for that station within the tolerance. Say that Ann logs Bo at 07:10 (sent 1, heard 5) and at 07:11 (sent 2, heard 6). Bo logs only the first, and writes 2 for her 1. He scores, and she doesn't, though she made no mistake, since his one entry pairs only once.
@@ -40,6 +56,12 @@ Admins make people managers on the People screen, and can demote or disable each
 - The standings and checked logs that the server sends are those that were saved.
 - Once a contest is closed, everyone is sent the same stations as having left: each that entered and isn't taking part, once. So every entrant is either ranked or in that list.
 
+**An upload's preview is right, and confirming does just what's sent** (share/upload.stet and src/log_uploads.stet):
+- The preview's three counts add up to the contacts that were read. Of those that were made under my callsign and that the form would take, each is new as many times as the file has it more often than my log does. Each entry is listed for removal as many times as my log has it more often than the file does.
+- Once a file has been added or has replaced my log, it has nothing new, at the same time and with the same hours and callsign. Contacts that are just my log's entries add and remove nothing.
+- Confirming succeeds only if my log and callsign are those that are sent with it. It then removes and adds just the entries that are sent, touches no other, and numbers the new ones in order, after all that were there.
+- What it adds is within the contest, at most 5 minutes ahead, and not with my own callsign. The log ends up with 1 to 1,000 entries, and at most 20 with one callsign.
+
 **The check is fair,** for any logs (src/check/):
 - Each entry pairs with at most one other. The two name each other's stations and are within the tolerance. Two entries that could pair do, unless one has a likelier partner by the order in NOTES.md.
 - An entry scores only if it has a partner, and has the number that the partner sent.
@@ -55,21 +77,22 @@ Admins make people managers on the People screen, and can demote or disable each
 - With ambiguous numbers, a miscopy costs someone else only in the two cases under Limits, and never if it's the only slip.
 - Entries with the same minute in one log are checked in the order that they were made. Which reason is given, if several are true.
 - That the page gives every try at a contact the same first press, and that it's right by the server's clock, through outages, sleeps and a wrong clock on the device.
-- Reading a typed time or callsign, deleting an entry, never giving its number to another, listing my own log, and the limits on callsigns, logs and changes to a contest's hours.
+- Reading a typed time or callsign, deleting an entry, never giving its number to another, listing my own log, and the limits on callsigns, typed logs and changes to a contest's hours.
+- Reading a file and writing a download. Whether a contact that isn't new is already there or left out, and for which reason. That the page sends the change that it showed, with the log that it was worked out for, whatever the network does.
 - A hundred full logs can be checked within one request's time and memory, whatever their times and numbers have in common.
 - The order of the stations that left, what's shown of how each did, who is told before closing, and that closing is refused if they've changed.
 - "Who worked whom", the winners in the list of contests, and which operator's name goes with a station.
 - Accounts, races, lost replies and crashes, and all of the page, including the words for each reason.
 
-test/large_contest.py, which needs Python 3, runs 18,400 entries from 31 stations through the built server.
+test/large_contest.py, which needs Python 3, runs 18,400 entries from 31 stations through the built server, and replaces a full log by an upload.
 
 ## The code
 - src/ is the server. src/state.stet has the saved data and its rules, and src/access.stet says who may see what. src/privacy.stet and its part are proofs, and never run.
 - src/check/ is the log check, as plain functions. Read pairing, verdicts, findings and standings, in that order. true_reports, guarantees and miscopies have only specifications and proofs.
-- site/ is the page, which starts in site/src/app.stet. share/ has the types that both sides use.
+- site/ is the page, which starts in site/src/app.stet. share/ has the types and rules that both sides use, and reads log files.
 - After changing a saved type, run `stet accept`, and commit saved/. Commit what `stet prove` saves in proofs/ too.
 
-The tables are extra/data_table's, apart from "Who worked whom". That's a square of marks whose rows and columns have to stay in the same order, so there's nothing to sort, filter or page. The log doesn't use data_table's editing grid, since a correction is one checked change to a whole entry. People, and the stations that left, are the starter's lists.
+The tables are extra/data_table's, apart from "Who worked whom". That's a square of marks whose rows and columns have to stay in the same order, so there's nothing to sort, filter or page. The log doesn't use data_table's editing grid, since a correction is one checked change to a whole entry. People, and the stations that left, are the starter's lists. An upload uses the `uploads` part's button, but not its queue or its list, since no file is sent. Its drop zone is left out too, as the log has just the one button for a file.
 
 ## Putting it online
 Stet's pages are experimental, and `stet doc KNOWN.pages` lists their known bugs.
