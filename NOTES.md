@@ -1,7 +1,7 @@
 # Notes
 
 ## Open questions
-None.
+- Should adding be refused when a file is uploaded again with its times moved differently? A preview goes by the moved times, so those contacts are new, as they would be if the file had been edited by hand, and adding logs them a second time. A saved entry doesn't say whether it was typed or uploaded, so refusing would also stop a file that differs from a typed entry by a minute, which can be added today. For now the preview warns of it, and the rule below on uploading again is about a file that's moved as it was before.
 
 ## Rules that always hold
 Who may do what:
@@ -17,7 +17,9 @@ Logs:
 - A correction or a deletion never reaches another entry than the one that it was begun on.
 - An upload does exactly what its preview showed, or nothing at all, whatever the network or my other devices do.
 - Every contact in a file is counted just once: as already there, left out or new.
-- Uploading a file again never logs a contact twice, and uploading a fresh download of my log changes nothing, whether I add or replace.
+- Uploading a file again, moved as it was before, never logs a contact twice, and uploading a fresh download of my log, unmoved, changes nothing, whether I add or replace.
+- Each entry that an upload adds has its contact's time in the file, moved by just what the preview showed.
+- Moving never gets a time into my log that the form would refuse.
 - Once the logs are closed, nothing about that contest changes: no log, station, setting or result. It can't be reopened.
 - Only a manager announces, edits or closes a contest.
 - Nobody enters a station in my name, and no two stations in a contest have the same callsign.
@@ -61,10 +63,12 @@ Scoring:
 - Anyone can change their own name, and old results then show the new one.
 - Serial numbers go from 1 to 9999, and needn't be in order. A log holds up to 1,000 entries, and up to 20 with any one callsign.
 - From the contest's start, by the server's clock, until the logs close, an operator whose station is in it can upload a file to their log. README.md says which files are read. Nothing is saved until they confirm its preview.
+- "Move its times" moves every time in the file earlier or later, with its date, by 0 to 1,440 minutes. Blank means 0, and it's 0 for each file that's chosen. With anything but such a number, in plain digits, the preview only says what's wrong, and can't be confirmed. Enter in that box doesn't confirm.
+- The preview goes by the moved times, and shows the date and time of a contact that's left out for its time. Unless the number is 0, the line above "Confirm" says how the times are moved.
 - The preview counts a contact as already there if an entry has its date, minute, callsign and numbers. Otherwise it's left out if it can't be read, was made under another callsign, or has a date, time, callsign or number that the form would refuse. The rest are new. Those left out are listed with a reason and a line or record number, and the new ones with "Unknown station" where the log would have it.
 - One entry stands for one contact. Of equal contacts, those made under my callsign are matched first, or else a second upload could log one again. Of equal entries, the earliest made are.
-- "Add to my log" is the default. "Replace my log" also removes the entries that no contact stands for, and lists them first.
+- "Add to my log" is the default. "Replace my log" also removes the entries that no contact stands for, and lists them first. Before adding, the preview warns of new contacts that have the callsign and both numbers of such an entry.
 - An upload is refused whole if no contact is new or already there, or if the log would end up over either of its limits.
-- If my log or my callsign isn't as it was at the preview, confirming saves nothing, and gives a fresh preview with the same choice of adding or replacing. A change that was undone doesn't count. A contact that the preview left out stays out, even if its time has come or the hours have grown since.
+- If my log or my callsign isn't as it was at the preview, confirming saves nothing, and gives a fresh preview with the same move, and the same choice of adding or replacing. A change that was undone doesn't count. A contact that the preview left out stays out, even if its time has come or the hours have grown since.
 - Uploaded entries are ordinary ones. Within a minute, they come after those already there, in the file's order. Uploading doesn't change whether the log is marked as finished.
 - While the logs are open and my station is in the contest, I can download my log as Cabrillo, as the server has it then, oldest entry first. It has 0 for the frequency, XX for the mode, and no signal reports.
