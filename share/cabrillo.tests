@@ -26,6 +26,11 @@ test "reports and a transmitter are optional, in any case and with any spaces or
     == "2: 2027-03-01 08:30 W1AW K2BO 7 1"
 }
 
+test "a time is read as it's written, even if no log could hold it" {
+  expect read_line("QSO: 7030 CW 1969-12-31 0830 W1AW 001 K2BO 004")
+    == "2: 1969-12-31 08:30 W1AW K2BO 1 4"
+}
+
 test "a line that doesn't fit is still a contact, with the reason that it can't be used" {
   for (fields, expected) in [
     ("", "unreadable"),
@@ -38,7 +43,6 @@ test "a line that doesn't fit is still a contact, with the reason that it can't 
     ("2027-03-01 0830 W1AW 599 007 N3CY 599 017 0 0", "unreadable"),
     ("2027-02-29 0830 W1AW 001 K2BO 004", "unreadable"),
     ("2027-03-01 2400 W1AW 001 K2BO 004", "unreadable"),
-    ("1969-12-31 0830 W1AW 001 K2BO 004", "bad time"),
     ("2027-03-01 0830 W1AW 001 KØBO 004", "bad callsign"),
     ("2027-03-01 0830 W1AW 10000 K2BO 004", "bad number sent"),
     ("2027-03-01 0830 W1AW 001 K2BO 000", "bad number heard"),

@@ -18,12 +18,19 @@ pub type Reason =
   | lacks(Part)
   | bad_call
   | bad_number(Part)
-  | bad_time(TimeFault)
+  | bad_time(fault: TimeFault, at: Moment)
   | other_station(call: Text)
   | own_call
 
+// An entry as a file has it. A wrong clock can give it a time that no log could hold.
+pub data FileEntry { at: Moment, worked: Callsign, sent: Serial, heard: Serial }
+
+pub fn FileEntry.for_log(self) -> Entry? {
+  Entry { at: try Minute.of(@at), worked: @worked, sent: @sent, heard: @heard }
+}
+
 // `made_under` is the callsign that the file gives for the operator's own station, if it gives one.
-pub type Reading = read(entry: Entry, made_under: Text?) | faulty(Reason)
+pub type Reading = read(entry: FileEntry, made_under: Text?) | faulty(Reason)
 
 // `place` is its line's number, or for ADIF its record's, counting from 1.
 pub data Contact { place: Int, reading: Reading }
@@ -31,8 +38,8 @@ pub data Contact { place: Int, reading: Reading }
 // Reads a contact's fields as the form would.
 pub fn reading(at: Moment, made_under: [u8]?, call: [u8], sent: [u8], heard: [u8]) -> Reading {
   :read(
-    Entry {
-      at: Minute.of(at) else return :faulty(:bad_time(:outside_contest)),
+    FileEntry {
+      at,
       worked: Callsign.of(tidy(call)) else return :faulty(:bad_call),
       sent: serial(sent) else return :faulty(:bad_number(:sent)),
       heard: serial(heard) else return :faulty(:bad_number(:heard)),

@@ -5,12 +5,11 @@ import ./utc
 pub fn summary(contact: Contact) -> Text {
   Contact { place, reading: found } = contact
   match found {
-    :read(Entry { at, worked, sent, heard }, made_under) =>
+    :read(FileEntry { at, worked, sent, heard }, made_under) =>
       "{place}: {time.date(at)} {utc.clock(at)} {made_under else "-"} {worked} {sent} {heard}"
     :faulty(:lacks(part)) => "{place}: no {part.label}"
     :faulty(:bad_number(part)) => "{place}: bad {part.label}"
     :faulty(:bad_call) => "{place}: bad callsign"
-    :faulty(:bad_time(_)) => "{place}: bad time"
     :faulty(_) => "{place}: unreadable"
   }
 }

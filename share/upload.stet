@@ -3,9 +3,9 @@
 import ./adif
 import ./cabrillo
 import ./callsign { Callsign }
-import ./contest { Details }
+import ./contest { Details, Minute }
 import ./entry { Entry, LoggedEntry }
-import ./log_file { Contact, Reading, Reason }
+import ./log_file { Contact, FileEntry, Reading, Reason }
 import ./log_rules { max_entries, max_entries_per_callsign }
 
 pub type Format = cabrillo | adif
@@ -30,7 +30,10 @@ pub data Snapshot { log: OwnLog, details: Details, now: Moment }
 
 // Why the form would refuse this entry, if it would.
 pub fn Snapshot.objection_to(self, entry: Entry) -> Reason? {
-  if log_rules.time_fault(@details, entry.at, @now) is some(fault) { return :bad_time(fault) }
+  if log_rules.time_fault(@details, entry.at, @now) is some(fault) {
+    return :bad_time(fault, entry.at)
+  }
+
   if entry.worked == @log.call { :own_call } else { none }
 }
 
@@ -39,8 +42,15 @@ fn Snapshot.reason_against(self, reading: Reading) -> Reason? {
   match reading {
     :faulty(reason) => reason
     :read(_, some(call)) if call != @log.call => :other_station(call)
-    :read(entry, _) => @objection_to(entry)
+    :read(written, _) =>
+      @objection_to(written.for_log() else return :bad_time(:outside_contest, written.at))
   }
+}
+
+// The entry that would stand for a contact, if any could.
+fn entry_in(reading: Reading) -> Entry? {
+  :read(written, _) = reading else return none
+  written.for_log()
 }
 
 pub data LeftOut { place: Int, reason: Reason }
@@ -98,7 +108,8 @@ pub fn preview(contacts: [Contact], snapshot: Snapshot) -> Preview {
         and new.count(it => it == entry) == max(0, -surplus)
     }
 
-    if contact.reading is :read(entry, _) and snapshot.reason_against(contact.reading) is none {
+    if entry_in(contact.reading) is some(entry)
+        and snapshot.reason_against(contact.reading) is none {
       if take_one(edit spare, entry) { already_there += 1 } else { new.push(entry) }
     }
   }
@@ -112,7 +123,7 @@ pub fn preview(contacts: [Contact], snapshot: Snapshot) -> Preview {
     }
 
     reason = snapshot.reason_against(contact.reading) else continue
-    if contact.reading is :read(entry, _) and take_one(edit spare, entry) {
+    if entry_in(contact.reading) is some(entry) and take_one(edit spare, entry) {
       already_there += 1
     } else {
       left_out.push(LeftOut { place: contact.place, reason })
@@ -143,18 +154,23 @@ fn take_one(edit spare: Map<Entry, Int>, entry: Entry) -> Bool {
 spec fn times_logged(log: [LoggedEntry], entry: Entry) -> Int { log.count(it => it.entry == entry) }
 
 spec fn times_written(contacts: [Contact], entry: Entry) -> Int {
-  contacts.count(it => it.reading is :read(written, _) and written == entry)
+  contacts.count(it => is_written_as(it, entry))
 }
 
 spec fn times_usable(contacts: [Contact], snapshot: Snapshot, entry: Entry) -> Int {
-  contacts.count(
-    it => is_usable(it, snapshot) and it.reading is :read(written, _) and written == entry
-  )
+  contacts.count(it => is_usable(it, snapshot) and is_written_as(it, entry))
+}
+
+spec fn is_written_as(contact: Contact, entry: Entry) -> Bool {
+  contact.reading is :read(written, _)
+    and entry.at == written.at
+    and (entry.worked, entry.sent, entry.heard) == (written.worked, written.sent, written.heard)
 }
 
 spec fn is_usable(contact: Contact, snapshot: Snapshot) -> Bool {
   contact.reading is :read(entry, made_under)
     and (made_under is none or made_under == Text(snapshot.log.call))
+    and Minute.of(entry.at) is not none
     and snapshot.details.starts <= entry.at <= snapshot.details.ends
     and entry.at <= snapshot.now + 5m
     and entry.worked != snapshot.log.call

@@ -1,5 +1,4 @@
 import time
-import ./contest { Minute }
 import ./entry { Serial }
 import ./log_file { faulty_file, file_a, overnight_file }
 
@@ -30,8 +29,13 @@ fn anns(entries: [Entry], now: Str = "10:30") -> Snapshot {
 
 fn contacts_in(file: [u8]) -> List<Contact> { read_file(file)?.contacts else never }
 
+fn read_as(entry: Entry, made_under: Text?) -> Reading {
+  Entry { at, worked, sent, heard } = entry
+  :read(FileEntry { at, worked, sent, heard }, made_under)
+}
+
 fn as_contacts(entries: [Entry]) -> List<Contact> {
-  List.filled_by(entries.size, i => Contact { place: i + 1, reading: :read(entries[i], none) })
+  List.filled_by(entries.size, i => Contact { place: i + 1, reading: read_as(entries[i], none) })
 }
 
 const with_bo = entry_of("08:30 K2BO 1 4")
@@ -52,7 +56,7 @@ test "a file's contacts are new the first time, and already there the second" {
 }
 
 test "a contact is left out until its time is within five minutes" {
-  early = [LeftOut { place: 7, reason: :bad_time(:yet_to_come) }]
+  early = [LeftOut { place: 7, reason: :bad_time(:yet_to_come, today_at("10:00")) }]
   expect preview(contacts_in(file_a()), anns([], now: each("09:00", "09:54"))).left_out == early
   expect preview(contacts_in(file_a()), anns([], now: "09:55")).left_out == []
 }
@@ -62,8 +66,8 @@ test "each contact that's left out has its reason, and a file of only those is r
   found = preview(contacts, anns([]))
   expect found.new == [entry_of("08:00 K2BO 1 4")] and found.already_there == 0
   expect found.left_out.map(it => (it.place, it.reason)) == [
-    (3, Reason.bad_time(:outside_contest)),
-    (4, :bad_time(:outside_contest)),
+    (3, Reason.bad_time(:outside_contest, today_at("08:30") - 24h)),
+    (4, :bad_time(:outside_contest, today_at("10:01"))),
     (5, :other_station("W1AW/P")),
     (6, :own_call),
     (7, :bad_number(:heard)),
@@ -75,6 +79,13 @@ test "each contact that's left out has its reason, and a file of only those is r
     == nothing_usable
 }
 
+test "a time that no log could hold is outside the contest" {
+  day = each("0000-01-01", "1969-12-31", "9999-12-31")
+  contacts = contacts_in("START-OF-LOG:\nQSO: 7030 CW {day} 0830 W1AW 1 K2BO 4")
+  reason = Reason.bad_time(:outside_contest, time.parse("{day}T08:30:00Z") else never)
+  expect preview(contacts, anns([])) == Preview { left_out: [LeftOut { place: 2, reason }] }
+}
+
 test "a contact that would be left out is already there if an entry stands for it" {
   log = [entry_of("08:40 N3CY 4 7"), entry_of("08:41 W1AW 5 8")]
   found = preview(contacts_in(faulty_file), anns(log))
@@ -83,7 +94,7 @@ test "a contact that would be left out is already there if an entry stands for i
 }
 
 test "a copy that was made under another callsign doesn't get a contact logged again" {
-  contacts = [Contact { place: 9, reading: :read(with_bo, "W1AW/P") }] + as_contacts([with_bo])
+  contacts = [Contact { place: 9, reading: read_as(with_bo, "W1AW/P") }] + as_contacts([with_bo])
   left_out: List<LeftOut> = [LeftOut { place: 9, reason: :other_station("W1AW/P") }]
   expect preview(contacts, anns([])) == Preview { new: [with_bo], left_out }
   expect preview(contacts, anns([with_bo])) == Preview { already_there: 1, left_out }
@@ -136,9 +147,9 @@ table entry_for(kind: Kind) -> Entry {
 }
 
 table reading_of(written: Written) -> Reading {
-  :mine(kind)     => :read(entry_for(kind), "W1AW")
-  :unsigned(kind) => :read(entry_for(kind), none)
-  :portable(kind) => :read(entry_for(kind), "W1AW/P")
+  :mine(kind)     => read_as(entry_for(kind), "W1AW")
+  :unsigned(kind) => read_as(entry_for(kind), none)
+  :portable(kind) => read_as(entry_for(kind), "W1AW/P")
   :garbled        => :faulty(:unreadable)
 }
 

@@ -35,6 +35,8 @@ fn counts(tab: BrowserTab) -> Text {
 
 fn alerts(tab: BrowserTab) -> List<Text> { tab.texts(css(".upload [role=alert]")) }
 
+const is_outside = "is outside the contest, Mar 1, 2027 · 08:00–10:00 UTC."
+
 const outdated =
   "Your log or your callsign had changed, so that press saved nothing. This is a fresh preview."
 
@@ -66,7 +68,8 @@ test "a contact whose time hasn't come is left out" {
     tab = entered("ann", announced(morning), "W1AW").open_tab("/contests/1")
     choose(tab, file_a())
     expect counts(tab) == "2 new, 0 already there, 1 left out"
-    expect rows_shown(tab, ".left-out") == ["7 Its time hasn't come yet. It's 09:00 UTC now."]
+    expect rows_shown(tab, ".left-out")
+      == ["7 10:00 on Mar 1, 2027 hasn't come yet. It's 09:00 UTC now."]
   })
 }
 
@@ -74,8 +77,8 @@ test "each contact that's left out is explained, even if that leaves none to upl
   play(() => {
     (ann, tab) = anns_page()
     reasons: List<Text> = [
-      "It's outside the contest, Mar 1, 2027 · 08:00–10:00 UTC.",
-      "It's outside the contest, Mar 1, 2027 · 08:00–10:00 UTC.",
+      "08:30 on Feb 28, 2027 {is_outside}",
+      "10:01 on Mar 1, 2027 {is_outside}",
       "It was made under another callsign, W1AW/P.",
       "It's a contact with your own callsign.",
       "The number heard isn't from 1 to 9999.",
