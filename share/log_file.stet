@@ -3,6 +3,7 @@ import ./callsign { Callsign }
 import ./contest { Minute }
 import ./entry { Entry, Serial }
 import ./log_rules { TimeFault }
+import ./shift { Shift }
 
 pub table Part | label: Str {
   date         | "date"
@@ -25,8 +26,9 @@ pub type Reason =
 // An entry as a file has it. A wrong clock can give it a time that no log could hold.
 pub data FileEntry { at: Moment, worked: Callsign, sent: Serial, heard: Serial }
 
-pub fn FileEntry.for_log(self) -> Entry? {
-  Entry { at: try Minute.of(@at), worked: @worked, sent: @sent, heard: @heard }
+// Returns none if no log could hold the moved time.
+pub fn FileEntry.moved(self, shift: Shift) -> Entry? {
+  Entry { at: try Minute.of(shift.applied_to(@at)), worked: @worked, sent: @sent, heard: @heard }
 }
 
 // `made_under` is the callsign that the file gives for the operator's own station, if it gives one.

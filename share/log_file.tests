@@ -52,3 +52,18 @@ pub const overnight_file = """
   <srx_string:2>17 <station_callsign:4>W1AW <eor>
   <CALL:4>K4DI <QSO_DATE:8>20270301 <TIME_ON:4>0010 <STX:1>3 <EOR>
   """
+
+// File B of the ticket on moving times, whose computer was 7 minutes fast.
+pub const file_b = """
+  START-OF-LOG: 3.0
+  QSO: 7030 CW 2027-03-01 0807 W1AW 599 001 K2BO 599 004
+  QSO: 7030 CW 2027-03-01 0848 W1AW 599 002 N3CY 599 017
+  QSO: 7030 CW 2027-03-01 1007 W1AW 599 003 K9ZZ 599 009
+  END-OF-LOG:
+  """
+
+// The file of that ticket's case 3, which is five hours behind UTC.
+pub const local_time_file = """
+  <CALL:4>K2BO <QSO_DATE:8>20270228 <TIME_ON:6>185959 <STX:1>1 <SRX:1>4 <EOR>
+  <CALL:4>N3CY <QSO_DATE:8>20270228 <TIME_ON:4>1905 <STX:1>2 <SRX:2>17 <EOR>
+  """

@@ -5,8 +5,9 @@ import ./cabrillo
 import ./callsign { Callsign }
 import ./contest { Details, Minute }
 import ./entry { Entry, LoggedEntry }
-import ./log_file { Contact, FileEntry, Reading, Reason }
+import ./log_file { Contact, Reading, Reason }
 import ./log_rules { max_entries, max_entries_per_callsign }
+import ./shift { Shift }
 
 pub type Format = cabrillo | adif
 pub data LogFile { format: Format, contacts: List<Contact> }
@@ -25,7 +26,7 @@ pub fn OwnLog.download(self) -> Text {
   cabrillo.write(@call, @entries.map(it => it.entry).reversed())
 }
 
-// All that a preview depends on, as the server had it at `now`.
+// All that a preview needs from the server, as that had it at `now`.
 pub data Snapshot { log: OwnLog, details: Details, now: Moment }
 
 // Why the form would refuse this entry, if it would.
@@ -38,19 +39,20 @@ pub fn Snapshot.objection_to(self, entry: Entry) -> Reason? {
 }
 
 // Why a contact is left out, unless it's already there.
-fn Snapshot.reason_against(self, reading: Reading) -> Reason? {
+fn Snapshot.reason_against(self, reading: Reading, shift: Shift) -> Reason? {
   match reading {
     :faulty(reason) => reason
     :read(_, some(call)) if call != @log.call => :other_station(call)
-    :read(written, _) =>
-      @objection_to(written.for_log() else return :bad_time(:outside_contest, written.at))
+    :read(written, _) => @objection_to(
+      written.moved(shift) else return :bad_time(:outside_contest, shift.applied_to(written.at))
+    )
   }
 }
 
 // The entry that would stand for a contact, if any could.
-fn entry_in(reading: Reading) -> Entry? {
+fn entry_in(reading: Reading, shift: Shift) -> Entry? {
   :read(written, _) = reading else return none
-  written.for_log()
+  written.moved(shift)
 }
 
 pub data LeftOut { place: Int, reason: Reason }
@@ -63,26 +65,29 @@ pub data Preview {
   unmatched: List<LoggedEntry> = [],
 }
 
-pub fn preview(contacts: [Contact], snapshot: Snapshot) -> Preview {
+// Everything in it goes by the moved times.
+pub fn preview(contacts: [Contact], shift: Shift, snapshot: Snapshot) -> Preview {
   claim result.already_there + result.left_out.size + result.new.size == contacts.size
 
   // A contact is new just as many times as the file has it more often than the log does, and the
   // other way round for an entry that's left over.
   claim every entry: Entry {
-    result.new.count(it => it == entry)
-      == max(0, times_usable(contacts, snapshot, entry) - times_logged(snapshot.log.entries, entry))
+    result.new.count(it => it == entry) == max(
+      0,
+      times_usable(contacts, shift, snapshot, entry) - times_logged(snapshot.log.entries, entry),
+    )
   }
 
   claim every entry: Entry {
     times_logged(result.unmatched, entry)
-      == max(0, times_logged(snapshot.log.entries, entry) - times_written(contacts, entry))
+      == max(0, times_logged(snapshot.log.entries, entry) - times_written(contacts, shift, entry))
   }
 
   claim every logged in result.unmatched { snapshot.log.entries.has(logged) }
 
   // A file of just the log's entries changes nothing, even if the form would now refuse some.
   spec is_copy_of_log = every entry: Entry {
-    times_written(contacts, entry) == times_logged(snapshot.log.entries, entry)
+    times_written(contacts, shift, entry) == times_logged(snapshot.log.entries, entry)
   }
 
   claim if is_copy_of_log { result.new.is_empty() and result.unmatched.is_empty() }
@@ -101,29 +106,30 @@ pub fn preview(contacts: [Contact], snapshot: Snapshot) -> Preview {
   // The contacts that could be logged go first. Otherwise an equal one that was made under another
   // callsign could take the entry that an earlier upload made, and it would be logged again.
   for i, contact in contacts {
-    invariant already_there + new.size == contacts[..i].count(it => is_usable(it, snapshot))
+    invariant already_there + new.size == contacts[..i].count(it => is_usable(it, shift, snapshot))
     invariant every entry: Entry {
-      surplus = times_logged(log, entry) - times_usable(contacts[..i], snapshot, entry)
+      surplus = times_logged(log, entry) - times_usable(contacts[..i], shift, snapshot, entry)
       (spare.get(entry) else 0) == max(0, surplus)
         and new.count(it => it == entry) == max(0, -surplus)
     }
 
-    if entry_in(contact.reading) is some(entry)
-        and snapshot.reason_against(contact.reading) is none {
+    if entry_in(contact.reading, shift) is some(entry)
+        and snapshot.reason_against(contact.reading, shift) is none {
       if take_one(edit spare, entry) { already_there += 1 } else { new.push(entry) }
     }
   }
 
   for i, contact in contacts {
     invariant already_there + new.size + left_out.size
-      == i + contacts[i..].count(it => is_usable(it, snapshot))
+      == i + contacts[i..].count(it => is_usable(it, shift, snapshot))
     invariant every entry: Entry {
-      taken = times_written(contacts[..i], entry) + times_usable(contacts[i..], snapshot, entry)
+      taken = times_written(contacts[..i], shift, entry)
+        + times_usable(contacts[i..], shift, snapshot, entry)
       (spare.get(entry) else 0) == max(0, times_logged(log, entry) - taken)
     }
 
-    reason = snapshot.reason_against(contact.reading) else continue
-    if entry_in(contact.reading) is some(entry) and take_one(edit spare, entry) {
+    reason = snapshot.reason_against(contact.reading, shift) else continue
+    if entry_in(contact.reading, shift) is some(entry) and take_one(edit spare, entry) {
       already_there += 1
     } else {
       left_out.push(LeftOut { place: contact.place, reason })
@@ -134,7 +140,7 @@ pub fn preview(contacts: [Contact], snapshot: Snapshot) -> Preview {
   var unmatched = List<LoggedEntry>()
   for i, logged in log {
     invariant every entry: Entry {
-      surplus = max(0, times_logged(log, entry) - times_written(contacts, entry))
+      surplus = max(0, times_logged(log, entry) - times_written(contacts, shift, entry))
       times_logged(unmatched, entry) == min(surplus, times_logged(log[..i], entry))
         and (spare.get(entry) else 0) == surplus - times_logged(unmatched, entry)
     }
@@ -153,32 +159,39 @@ fn take_one(edit spare: Map<Entry, Int>, entry: Entry) -> Bool {
 
 spec fn times_logged(log: [LoggedEntry], entry: Entry) -> Int { log.count(it => it.entry == entry) }
 
-spec fn times_written(contacts: [Contact], entry: Entry) -> Int {
-  contacts.count(it => is_written_as(it, entry))
+spec fn times_written(contacts: [Contact], shift: Shift, entry: Entry) -> Int {
+  contacts.count(it => is_written_as(it, shift, entry))
 }
 
-spec fn times_usable(contacts: [Contact], snapshot: Snapshot, entry: Entry) -> Int {
-  contacts.count(it => is_usable(it, snapshot) and is_written_as(it, entry))
+spec fn times_usable(contacts: [Contact], shift: Shift, snapshot: Snapshot, entry: Entry) -> Int {
+  contacts.count(it => is_usable(it, shift, snapshot) and is_written_as(it, shift, entry))
 }
 
-spec fn is_written_as(contact: Contact, entry: Entry) -> Bool {
+spec fn is_written_as(contact: Contact, shift: Shift, entry: Entry) -> Bool {
   contact.reading is :read(written, _)
-    and entry.at == written.at
+    and entry.at == moved_time(written.at, shift)
     and (entry.worked, entry.sent, entry.heard) == (written.worked, written.sent, written.heard)
 }
 
-spec fn is_usable(contact: Contact, snapshot: Snapshot) -> Bool {
-  contact.reading is :read(entry, made_under)
-    and (made_under is none or made_under == Text(snapshot.log.call))
-    and Minute.of(entry.at) is not none
-    and snapshot.details.starts <= entry.at <= snapshot.details.ends
-    and entry.at <= snapshot.now + 5m
-    and entry.worked != snapshot.log.call
+spec fn is_usable(contact: Contact, shift: Shift, snapshot: Snapshot) -> Bool {
+  :read(written, made_under) = contact.reading else return false
+  at = moved_time(written.at, shift)
+  (made_under is none or made_under == Text(snapshot.log.call))
+    and Minute.of(at) is not none
+    and snapshot.details.starts <= at <= snapshot.details.ends
+    and at <= snapshot.now + 5m
+    and written.worked != snapshot.log.call
 }
 
-// Once a file has been added, or has replaced the log, it has nothing new. Nothing calls this.
+spec fn moved_time(at: Moment, shift: Shift) -> Moment {
+  at + shift.minutes * if shift.direction is :later { 60s } else { -60s }
+}
+
+// Once a file has been added, or has replaced the log, it has nothing new if it's moved as it was
+// then. Nothing calls this.
 pub fn is_not_logged_twice(
   contacts: [Contact],
+  shift: Shift,
   before: Snapshot,
   log_after: List<LoggedEntry>,
   mode: Mode,
@@ -186,7 +199,7 @@ pub fn is_not_logged_twice(
   claim result
 
   after = Snapshot { ..before, log: OwnLog { ..before.log, entries: log_after } }
-  (first, second) = (preview(contacts, before), preview(contacts, after))
+  (first, second) = (preview(contacts, shift, before), preview(contacts, shift, after))
   spec was_uploaded = every entry: Entry {
     removed = if mode is :replace { times_logged(first.unmatched, entry) } else { 0 }
     times_logged(log_after, entry)
@@ -194,11 +207,11 @@ pub fn is_not_logged_twice(
   }
 
   prove every entry: Entry {
-    times_usable(contacts, after, entry) == times_usable(contacts, before, entry)
+    times_usable(contacts, shift, after, entry) == times_usable(contacts, shift, before, entry)
   }
 
   prove every entry: Entry {
-    times_usable(contacts, before, entry) <= times_written(contacts, entry)
+    times_usable(contacts, shift, before, entry) <= times_written(contacts, shift, entry)
   }
 
   prove if was_uploaded {

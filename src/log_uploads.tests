@@ -4,6 +4,7 @@ import server/scenarios { TestClient, kill, move_clock, start }
 import ../share/contest { Details }
 import ../share/entry { TypedEntry }
 import ../share/log_file { file_a }
+import ../share/shift { Shift }
 import ../share/upload { Mode, entry_of, many_entries }
 import ./account { joined }
 import ./closing { closing_of, scores }
@@ -23,7 +24,7 @@ pub fn cabrillo_of(lines: [Text]) -> Text {
 // Makes a preview now, as the page would, and returns the call that confirms it.
 pub fn uploading(operator: TestClient, contest_id: Int, file: [u8], mode: Mode) -> ExportCall<()> {
   current = operator.send(Server.log_uploads.snapshot(contest_id))
-  preview = upload.preview(upload.read_file(file)?.contacts else never, current)
+  preview = upload.preview(upload.read_file(file)?.contacts else never, Shift {}, current)
   Server.log_uploads.confirm(contest_id, Seen.of(current.log), preview.change(mode))
 }
 

@@ -3,6 +3,7 @@
 import calls { Seen }
 import widgets/dialog
 import widgets/toasts
+import ../../share/shift { Shift }
 import ../../share/upload { LogFile, Mode, Snapshot }
 import ../../src/log_uploads
 import ./upload_lists { EntryList, LeftOutList }
@@ -59,7 +60,7 @@ view PreviewAndChoice(
   var snapshot = first_snapshot
   var mode = Mode.add
   var was_outdated = false
-  live preview = upload.preview(contents.contacts, @snapshot)
+  live preview = upload.preview(contents.contacts, Shift {}, @snapshot)
   live refusal = @preview.refusal(@snapshot.log, @mode)
   live change = @preview.change(@mode)
   live removed = if @mode is :replace and @refusal is none {
