@@ -67,6 +67,10 @@ dialog.upload { width: 38rem }
 dialog.upload[open] { display: flex; flex-direction: column; gap: 1rem }
 .upload > *, .upload .lists > *, .upload h3 { margin: 0 }
 .upload h2, .upload td.wrap { overflow-wrap: anywhere }
+.upload .move, .upload .move > div { display: flex; flex-wrap: wrap; align-items: center; gap: .5rem }
+.upload .move label { margin: 0 }
+.upload .move .input { width: 8rem }
+.upload .move select { width: auto }
 .upload .lists {
   display: grid;
   gap: 1.5rem;
@@ -83,6 +87,7 @@ dialog.upload[open] { display: flex; flex-direction: column; gap: 1rem }
 .upload form footer { margin: 0; padding: 0; border: 0 }
 @media (width < 40rem) {
   dialog.upload { padding: 1rem }
+  .upload .move .input { width: 6rem }
   .upload :is(th, td) { padding-inline: .25rem }
   .upload .left-out tr > :last-child { padding-inline-start: 1rem }
 }

@@ -3,12 +3,13 @@
 import calls { Seen }
 import widgets/dialog
 import widgets/toasts
-import ../../share/shift { Shift }
-import ../../share/upload { LogFile, Mode, Snapshot }
+import ../../share/shift { Direction, Shift, max_minutes, read_minutes }
+import ../../share/upload { LogFile, Mode, Preview, Snapshot }
 import ../../src/log_uploads
 import ./upload_lists { EntryList, LeftOutList }
 
 const max_megabytes = 2
+const bad_minutes = "The minutes have to be a whole number from 0 to {max_minutes}."
 
 type Stage = reading | refused(why: Text) | ready(contents: LogFile, snapshot: Snapshot)
 
@@ -49,7 +50,7 @@ fn prepared(contest_id: Int, file: File) -> Stage {
   :ready(contents, snapshot)
 }
 
-// The snapshot doesn't follow the server, so the preview can't change while it's being read.
+// The snapshot doesn't follow the server, so only the operator can change the preview.
 view PreviewAndChoice(
   contest_id: Int,
   contents: LogFile,
@@ -59,9 +60,24 @@ view PreviewAndChoice(
 ) {
   var snapshot = first_snapshot
   var mode = Mode.add
+  var typed_minutes = "0"
+  var direction = Direction.earlier
   var was_outdated = false
-  live preview = upload.preview(contents.contacts, Shift {}, @snapshot)
-  live refusal = @preview.refusal(@snapshot.log, @mode)
+  live is_saving = not Server.log_uploads.confirm.pending.is_empty()
+  live shift = read_minutes(@typed_minutes).map(minutes => Shift { minutes, direction: @direction })
+  live preview = @shift.map(it => upload.preview(contents.contacts, it, @snapshot)) else Preview {}
+  live refusal = if @shift is none {
+    some(Text(bad_minutes))
+  } else {
+    @preview.refusal(@snapshot.log, @mode)
+  }
+
+  live how_moved = if @shift is some(shift) and shift.minutes > 0 {
+    "Times are moved {shift.minutes.with_noun("minute")} {shift.direction.name}. "
+  } else {
+    ""
+  }
+
   live change = @preview.change(@mode)
   live removed = if @mode is :replace and @refusal is none {
     @preview.unmatched.map(it => it.entry).reversed()
@@ -85,34 +101,43 @@ view PreviewAndChoice(
     await on.close()
   }
 
-  // The key scrolls a fresh preview back to its top.
-  <div class="lists" key={@snapshot.now.micros()}>
-    <dl class="stats">
-      <div><dt>"New"</dt><dd>{@preview.new.size.with_commas()}</dd></div>
-      <div><dt>"Already there"</dt><dd>{@preview.already_there.with_commas()}</dd></div>
-      <div><dt>"Left out"</dt><dd>{@preview.left_out.size.with_commas()}</dd></div>
-    </dl>
-    if not @removed.is_empty() {
-      <div class="removed">
-        <h3>"Entries to remove"</h3>
-        <EntryList label="Entries to remove" entries={@removed} other_calls={other_calls}/>
-      </div>
-    }
-    if not @preview.left_out.is_empty() {
-      <div class="left-out">
-        <h3>"Contacts left out"</h3>
-        <LeftOutList left_out={@preview.left_out} format={contents.format} snapshot={@snapshot}/>
-      </div>
-    }
-    if not @preview.new.is_empty() {
-      <div class="new">
-        <h3>"New contacts"</h3>
-        <EntryList label="New contacts" entries={@preview.new} other_calls={other_calls}/>
-      </div>
-    }
-  </div>
+  // Without keys, these and a choice to replace would come back for the next file, after Back or a
+  // reload.
+  <MoveRow
+    key={first_snapshot.now.micros()}
+    typed_minutes={edit @typed_minutes}
+    direction={edit @direction}
+    is_locked={@is_saving}
+  />
+  if @shift is not none {
+    // The key scrolls a fresh preview back to its top.
+    <div class="lists" key={@snapshot.now.micros()}>
+      <dl class="stats">
+        <div><dt>"New"</dt><dd>{@preview.new.size.with_commas()}</dd></div>
+        <div><dt>"Already there"</dt><dd>{@preview.already_there.with_commas()}</dd></div>
+        <div><dt>"Left out"</dt><dd>{@preview.left_out.size.with_commas()}</dd></div>
+      </dl>
+      if not @removed.is_empty() {
+        <div class="removed">
+          <h3>"Entries to remove"</h3>
+          <EntryList label="Entries to remove" entries={@removed} other_calls={other_calls}/>
+        </div>
+      }
+      if not @preview.left_out.is_empty() {
+        <div class="left-out">
+          <h3>"Contacts left out"</h3>
+          <LeftOutList left_out={@preview.left_out} format={contents.format} snapshot={@snapshot}/>
+        </div>
+      }
+      if not @preview.new.is_empty() {
+        <div class="new">
+          <h3>"New contacts"</h3>
+          <EntryList label="New contacts" entries={@preview.new} other_calls={other_calls}/>
+        </div>
+      }
+    </div>
+  }
 
-  // Without a key, a choice to replace would come back for the next file, after Back or a reload.
   <form key={first_snapshot.now.micros()} on.submit={await confirm()}>
     if @was_outdated {
       <p class="alert warning" role="alert">
@@ -127,7 +152,7 @@ view PreviewAndChoice(
             name="mode"
             value={choice.name}
             checked={@mode == choice}
-            disabled={not Server.log_uploads.confirm.pending.is_empty()}
+            disabled={@is_saving}
             on.change={@mode = choice}
           />
           {mode_label(choice)}
@@ -135,10 +160,10 @@ view PreviewAndChoice(
       }
     </div>
     if @refusal is some(why) {
-      <p class="alert danger" role="alert">"This can't be uploaded. {why}"</p>
+      <p class="alert danger" role="alert">"{@how_moved}This can't be uploaded. {why}"</p>
     } else {
       <p role="status">
-        "Confirming adds {entries(@change.added.size)}, and removes {entries(@change.removed.size)}."
+        "{@how_moved}Confirming adds {entries(@change.added.size)}, and removes {entries(@change.removed.size)}."
       </p>
     }
     <footer>
@@ -146,6 +171,32 @@ view PreviewAndChoice(
       <button type="button" on.click={on.close()}>"Cancel"</button>
     </footer>
   </form>
+}
+
+// This is in no form, so that Enter in its box doesn't confirm the upload.
+view MoveRow(edit typed_minutes: Text, edit direction: Direction, is_locked: Bool) {
+  <div class="move" data-never-store="">
+    <label for="move-minutes">"Move its times"</label>
+    <div>
+      <span class="input">
+        <input
+          id="move-minutes"
+          inputmode="numeric"
+          autocomplete="off"
+          aria-describedby="move-unit"
+          aria-invalid={read_minutes(@typed_minutes) is none}
+          disabled={is_locked}
+          value={edit @typed_minutes}
+        />
+        <span id="move-unit"><span class="wide-only">"minutes"</span><span class="narrow-only">"min"</span></span>
+      </span>
+      <select aria-label="Earlier or later" disabled={is_locked} value={edit @direction}>
+        for choice in Direction.all {
+          <option value={choice.name}>{choice.name}</option>
+        }
+      </select>
+    </div>
+  </div>
 }
 
 table mode_label(mode: Mode) -> Str {

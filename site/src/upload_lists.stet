@@ -62,8 +62,10 @@ fn explained(reason: Reason, snapshot: Snapshot) -> Text {
     :lacks(part) => "It has no {part.label}."
     :bad_call => "The other station's callsign isn't valid."
     :bad_number(part) => "The {part.label} isn't from 1 to {max_serial}."
-    :bad_time(:outside_contest, at) => "{dated(at)} is outside the contest, {schedule(snapshot.details)}."
-    :bad_time(:yet_to_come, at) => "{dated(at)} hasn't come yet. It's {utc.clock(snapshot.now)} UTC now."
+    :bad_time(:outside_contest, at) =>
+      "{dated(at)} is outside the contest, {schedule(snapshot.details)}."
+    :bad_time(:yet_to_come, at) =>
+      "{dated(at)} hasn't come yet. It's {utc.clock(snapshot.now)} UTC now."
     :other_station(call) => "It was made under another callsign, {call.first_bytes(20)}."
     :own_call => "It's a contact with your own callsign."
   }
