@@ -4,7 +4,7 @@ import ./adif
 import ./cabrillo
 import ./callsign { Callsign }
 import ./contest { Details, Minute }
-import ./entry { Entry, LoggedEntry }
+import ./entry { Entry, LoggedEntry, Serial }
 import ./log_file { Contact, Reading, Reason }
 import ./log_rules { max_entries, max_entries_per_callsign }
 import ./shift { Shift }
@@ -231,6 +231,17 @@ pub fn Preview.change(self, mode: Mode) -> Change {
     added: @new,
     removed: if mode is :replace { @unmatched.map(it => it.number) } else { [] },
   }
+}
+
+// How many new contacts differ only in time from an entry that no contact stands for, as when the
+// file was uploaded before with another move.
+pub fn Preview.logged_at_other_times(self) -> Int {
+  logged = Set.of(@unmatched.map(it => without_time(it.entry)))
+  @new.count(entry => logged.has(without_time(entry)))
+}
+
+fn without_time(entry: Entry) -> (Callsign, Serial, Serial) {
+  (entry.worked, entry.sent, entry.heard)
 }
 
 const nothing_usable = "None of the file's contacts is new or already in your log."

@@ -200,6 +200,22 @@ test "an entry stands for a contact at its moved time, and no longer at the file
   }
 }
 
+test "a new contact is logged at another time only if a spare entry has its callsign and numbers" {
+  for (logged, expected) in [
+    ("08:31 K2BO 1 4", 1),
+    ("08:30 K2BO 1 4", 0),
+    ("08:31 N3CY 1 4", 0),
+    ("08:31 K2BO 2 4", 0),
+    ("08:31 K2BO 1 5", 0),
+  ] {
+    found = preview(as_contacts([with_bo, with_cy]), unmoved, anns([entry_of(logged)]))
+    expect found.logged_at_other_times() == expected
+  }
+
+  twice = as_contacts([with_bo, entry_of("08:31 K2BO 1 4")])
+  expect preview(twice, unmoved, anns([with_bo])).logged_at_other_times() == 0
+}
+
 // The contacts are from 07:30 to 11:45, so some are outside the contest and some are yet to come.
 fn file_by_clock(minutes: [u8], fast_by: Duration) -> Text {
   lines = minutes.map(minute => {

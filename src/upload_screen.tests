@@ -477,6 +477,45 @@ test "only the file's times are moved, whether it's added or replaces the log" {
   })
 }
 
+test "adding a file again with another move is warned of, and replacing puts its times right" {
+  play(() => {
+    (ann, tab) = anns_page()
+    warning = "Your log already has 2 of the new contacts at another time"
+    choose(tab, file_b)
+    tab.click("Confirm")
+    choose(tab, file_b)
+    expect alerts(tab) == []
+    move_times(tab, "7", "earlier")
+    expect counts(tab) == "3 new, 0 already there, 0 left out"
+    expect tab.has_text(css(".upload [role=alert]"), warning)
+    tab.click("Replace my log")
+    expect alerts(tab) == []
+    tab.click("Confirm")
+    expect log_of(ann, 1) == log_b
+
+    // The next time, she forgets the move at first.
+    choose(tab, file_b)
+    expect tab.has_text(css(".upload [role=alert]"), warning)
+    move_times(tab, "7", "earlier")
+    expect counts(tab) == "0 new, 3 already there, 0 left out" and alerts(tab) == []
+    tab.click("Confirm")
+    expect log_of(ann, 1) == log_b
+  })
+}
+
+test "a log that was typed by a wrong clock is put right by replacing it with its download" {
+  play(() => {
+    (ann, tab) = anns_page()
+    ann.send(logging(1, "0807", "K2BO", 1, 4))
+    tab.click("Download my log")
+    choose(tab, tab.downloads()[0].body)
+    move_times(tab, "7", "earlier")
+    tab.click("Replace my log")
+    tab.click("Confirm")
+    expect log_of(ann, 1) == ["08:00 K2BO 1 4"]
+  })
+}
+
 test "a fresh preview keeps the move" {
   play(() => {
     (ann, tab) = anns_page()

@@ -78,6 +78,7 @@ view PreviewAndChoice(
     ""
   }
 
+  live doubled = @preview.logged_at_other_times()
   live change = @preview.change(@mode)
   live removed = if @mode is :replace and @refusal is none {
     @preview.unmatched.map(it => it.entry).reversed()
@@ -117,6 +118,11 @@ view PreviewAndChoice(
         <div><dt>"Already there"</dt><dd>{@preview.already_there.with_commas()}</dd></div>
         <div><dt>"Left out"</dt><dd>{@preview.left_out.size.with_commas()}</dd></div>
       </dl>
+      if @mode is :add and @refusal is none and @doubled > 0 {
+        <p class="alert warning" role="alert">
+          "Your log already has {@doubled.with_commas()} of the new contacts at another time, with the same callsign and numbers. To avoid logging a contact twice, move the times to match, or choose “Replace my log”."
+        </p>
+      }
       if not @removed.is_empty() {
         <div class="removed">
           <h3>"Entries to remove"</h3>
