@@ -600,3 +600,16 @@ test "a list that a move has shortened shows its rows, though a later page was o
     expect rows_shown(tab, ".left-out") == ["31 10:01 on Mar 1, 2027 {is_outside}"]
   })
 }
+
+test "the most contacts that a file can give times for are all moved" {
+  set_time_limit(2m)
+  play(() => {
+    (_, tab) = anns_page()
+    choose(tab, "START-OF-LOG:\n" + "QSO:0 X 2027-03-01 759 W1AW 1 K2B 4\n".repeat(55_555))
+    expect counts(tab) == "0 new, 0 already there, 55,555 left out"
+    move_times(tab, "1", "later")
+    expect counts(tab) == "55,555 new, 0 already there, 0 left out"
+    expect rows_shown(tab, ".new")[0] == "08:00 K2B Unknown station 001 004"
+    expect tab.is_disabled("Confirm")
+  })
+}

@@ -194,7 +194,9 @@ view MoveRow(edit typed_minutes: Text, edit direction: Direction, is_locked: Boo
           disabled={is_locked}
           value={edit @typed_minutes}
         />
-        <span id="move-unit"><span class="wide-only">"minutes"</span><span class="narrow-only">"min"</span></span>
+        <span id="move-unit">
+          <span class="wide-only">"minutes"</span><span class="narrow-only">"min"</span>
+        </span>
       </span>
       <select aria-label="Earlier or later" disabled={is_locked} value={edit @direction}>
         for choice in Direction.all {
