@@ -83,6 +83,16 @@ pub fn preview(contacts: [Contact], shift: Shift, snapshot: Snapshot) -> Preview
       == max(0, times_logged(snapshot.log.entries, entry) - times_written(contacts, shift, entry))
   }
 
+  // Each new entry is one of the file's contacts, moved by just that much.
+  claim every entry in result.new {
+    any contact in contacts { is_written_as(contact, shift, entry) }
+  }
+
+  // No move gets in a time that the form would refuse.
+  claim every entry in result.new {
+    snapshot.details.starts <= entry.at <= snapshot.details.ends and entry.at <= snapshot.now + 5m
+  }
+
   claim every logged in result.unmatched { snapshot.log.entries.has(logged) }
 
   // A file of just the log's entries changes nothing, even if the form would now refuse some.
