@@ -24,6 +24,11 @@ Admins make people managers on the People screen, and can demote or disable each
 
 "Download my log" saves a Cabrillo file, which can be uploaded again.
 
+**To put a wrong clock right,** set "Move its times" in the preview, to as many as 1,440 minutes. If the computer's clock was 7 minutes fast, choose 7 minutes earlier. If it was on local time, five hours behind UTC, choose 300 minutes later. A contact that's left out for its time shows that date and time, as moved, so you can see how far off the file still is.
+- If you've already uploaded the file, choose it again, set the move and pick "Replace my log", since adding would log its contacts a second time. Replacing also removes what you typed that the file lacks, and lists that first.
+- If you typed your log by a wrong clock, download it, and replace the log with that file, moved.
+- The move isn't remembered, so set it again for a later file from the same computer.
+
 ## Limits
 **A miscopy can cost the other operator in two cases.** Both need one station to have logged the other more than once within minutes, and some other slip. It never costs a third station.
 - A miscopy, by either of them, equals another number that the sender logged for that station within the tolerance. Say that Ann logs Bo at 07:10 (sent 1, heard 5) and at 07:11 (sent 2, heard 6). Bo logs only the first, and writes 2 for her 1. He scores, and she doesn't, though she made no mistake, since his one entry pairs only once.
@@ -57,8 +62,9 @@ Admins make people managers on the People screen, and can demote or disable each
 - Once a contest is closed, everyone is sent the same stations as having left: each that entered and isn't taking part, once. So every entrant is either ranked or in that list.
 
 **An upload's preview is right, and confirming does just what's sent** (share/upload.stet and src/log_uploads.stet):
+- Each new entry is a contact that was read, with its time moved by just the minutes and in the direction that the preview was given. That time is within the contest, and at most 5 minutes ahead. What follows goes by the moved times too.
 - The preview's three counts add up to the contacts that were read. Of those that were made under my callsign and that the form would take, each is new as many times as the file has it more often than my log does. Each entry is listed for removal as many times as my log has it more often than the file does.
-- Once a file has been added or has replaced my log, it has nothing new, at the same time and with the same hours and callsign. Contacts that are just my log's entries add and remove nothing.
+- Once a file has been added or has replaced my log, it has nothing new, at the same time and with the same move, hours and callsign. Contacts that, as moved, are just my log's entries add and remove nothing.
 - Confirming succeeds only if my log and callsign are those that are sent with it. It then removes and adds just the entries that are sent, touches no other, and numbers the new ones in order, after all that were there.
 - What it adds is within the contest, at most 5 minutes ahead, and not with my own callsign. The log ends up with 1 to 1,000 entries, and at most 20 with one callsign.
 
@@ -78,7 +84,7 @@ Admins make people managers on the People screen, and can demote or disable each
 - Entries with the same minute in one log are checked in the order that they were made. Which reason is given, if several are true.
 - That the page gives every try at a contact the same first press, and that it's right by the server's clock, through outages, sleeps and a wrong clock on the device.
 - Reading a typed time or callsign, deleting an entry, never giving its number to another, listing my own log, and the limits on callsigns, typed logs and changes to a contest's hours.
-- Reading a file and writing a download. Whether a contact that isn't new is already there or left out, and for which reason. That the page sends the change that it showed, with the log that it was worked out for, whatever the network does.
+- Reading a file and writing a download. Whether a contact that isn't new is already there or left out, and for which reason, with which time. Reading the typed minutes, and the warning of contacts that my log has at another time. That the page makes the preview with the move that it shows, and sends the change that it showed, with the log that it was worked out for, whatever the network does.
 - A hundred full logs can be checked within one request's time and memory, whatever their times and numbers have in common.
 - The order of the stations that left, what's shown of how each did, who is told before closing, and that closing is refused if they've changed.
 - "Who worked whom", the winners in the list of contests, and which operator's name goes with a station.
