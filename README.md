@@ -30,7 +30,7 @@ Admins make people managers on the People screen, and can demote or disable each
 - The move isn't remembered, so set it again for a later file from the same computer.
 
 ## Limits
-**A miscopy can cost the other operator in two cases.** Both need one station to have logged the other more than once within minutes, and some other slip. It never costs a third station.
+**A miscopied number can cost the other operator in two cases.** Both need one station to have logged the other more than once within minutes, and some other slip. It never costs a third station.
 - A miscopy, by either of them, equals another number that the sender logged for that station within the tolerance. Say that Ann logs Bo at 07:10 (sent 1, heard 5) and at 07:11 (sent 2, heard 6). Bo logs only the first, and writes 2 for her 1. He scores, and she doesn't, though she made no mistake, since his one entry pairs only once.
 - One of them sent the other the same number twice, or logged it twice. A miscopy can then change which entries pair, and so which contact is the first.
 
@@ -39,7 +39,7 @@ Admins make people managers on the People screen, and can demote or disable each
 **Anyone who joins may enter,** so one person with several accounts can confirm their own contacts, or crowd a contest. Joining by invitation guards against such extra accounts.
 
 ## What's proved, and what's tested
-`stet prove --thorough` proves what follows, taking Stet's store on trust, and that it's told the real caller. A proof says nothing about a call that panics, so it's only tested that a valid call succeeds.
+`stet prove --thorough` proves what follows. It trusts Stet to save the data, and to say who is calling. It's only tested that a valid change goes through, and isn't refused or ended by a crash.
 
 **Who may change what,** for every route, including any that's added later (src/state.stet):
 - Only its operator changes a log, and nobody does once it's closed.
@@ -48,34 +48,36 @@ Admins make people managers on the People screen, and can demote or disable each
 - A station is never erased. One that leaves is saved with who withdrew it or took it out.
 
 **Logs are private** (src/privacy.stet):
-- Whatever my log holds, everyone else gets the same replies and the same refusals, and their changes have the same effects. Keeping my log changes nothing else in the app's data. The one exception is closing my contest while my station is in it. So a withdrawn station's log stays private after closing, and closing one contest tells nothing of another's logs.
-- That covers the exports that are listed there, which today are all that are handed the app's data. It's only tested for joining, signing in, passwords, invitations and the list of people. It says nothing of how long a reply takes.
-- In any route, a saved entry can be opened only for a user who owns it, or once its contest is closed.
+- Until my contest is closed, what my log holds makes no difference to anyone else: not to their replies, their refusals or what their changes do. Keeping my log changes nothing else in the app's data.
+- If my station has left, that stays so after closing. Closing one contest tells nothing of another's logs.
+- Those two rules cover the calls that are listed in that file. For joining, signing in, passwords, invitations and the list of people, they're only tested. They say nothing of how long a reply takes.
+- In any route, even a later one, a saved entry can be read only for its operator, or once its contest is closed.
 
 **The results come from the logs** (src/logs.stet, src/closing.stet, src/results.stet and src/departures.stet):
-- A new or corrected entry is saved as it was typed, with a time that's within the contest as it's saved. A new one with no time gets the minute that the page gives for its first press. No change to one entry touches another.
-- Tries that have the same first press and callsign make one entry, unless an entry with another callsign already has that press, to the microsecond.
+- A new or corrected entry is saved as it was typed, and only if its time is within the contest. A new one with no time gets the minute that the page gives for the first press of "Log it". No change to one entry touches another.
+- A contact that's sent again, with the same first press and callsign, stays one entry. That isn't proved if the entry has been given another callsign in between, or another contact had that first press, to the microsecond.
 - However a contest is closed, its saved results are the check of its saved logs, with its own tolerance. Every station that wasn't withdrawn is in them, and no other is ranked. Results that an earlier release saved aren't checked again.
 - Each checked log has each of its station's entries once, and unchanged.
-- The standings list each station once, best first. Its four counts are its checked log's, its points are the entries that scored, and its place is one more than the number of stations with more points.
+- The standings list each station once, best first. A station's four counts are its checked log's, its points are the entries that scored, and its place is one more than the number of stations with more points.
 - The standings and checked logs that the server sends are those that were saved.
 - Once a contest is closed, everyone is sent the same stations as having left: each that entered and isn't taking part, once. So every entrant is either ranked or in that list.
 
-**An upload's preview is right, and confirming does just what's sent** (share/upload.stet and src/log_uploads.stet):
-- Each new entry is a contact that was read, with its time moved by just the minutes and in the direction that the preview was given. That time is within the contest, and at most 5 minutes ahead. What follows goes by the moved times too.
-- The preview's three counts add up to the contacts that were read. Of those that were made under my callsign and that the form would take, each is new as many times as the file has it more often than my log does. Each entry is listed for removal as many times as my log has it more often than the file does.
-- Once a file has been added or has replaced my log, it has nothing new, at the same time and with the same move, hours and callsign. Contacts that, as moved, are just my log's entries add and remove nothing.
-- Confirming succeeds only if my log and callsign are those that are sent with it. It then removes and adds just the entries that are sent, touches no other, and numbers the new ones in order, after all that were there.
+**An upload's preview is right for the contacts that were read, and the server saves just what the page sends** (share/upload.stet and src/log_uploads.stet). Reading the file is only tested, and so is the page's step from the preview to what it sends, such as that adding removes nothing.
+- Each new entry is a contact that was read, with its time moved by just the given minutes, in the given direction. That time is within the contest, and at most 5 minutes ahead. The next three rules go by the moved times too.
+- The preview's three counts add up to the contacts that were read.
+- A contact is new if it was made under my callsign, the form would take it, and my log lacks it. An entry is listed for removal if the file lacks it. Equal ones are matched one for one, so if the file has a contact three times and my log has it once, two are new. A file of just my log's entries changes nothing.
+- A file that I've just uploaded has nothing new in it, if it's moved the same way. It may have later: once I've corrected or deleted one of its entries, or if a contact that was left out can now be logged.
+- Confirming succeeds only if my log and callsign are still as the page saw them. It then removes and adds just the entries that the page sends, and numbers the new ones in order, after all that were there.
 - What it adds is within the contest, at most 5 minutes ahead, and not with my own callsign. The log ends up with 1 to 1,000 entries, and at most 20 with one callsign.
 
 **The check is fair,** for any logs (src/check/):
 - Each entry pairs with at most one other. The two name each other's stations and are within the tolerance. Two entries that could pair do, unless one has a likelier partner by the order in NOTES.md.
 - An entry scores only if it has a partner, and has the number that the partner sent.
 - Two stations score in at most one contact, which is the first in which either copied the other correctly.
-- An entry that follows that contact in its log is repeated. So is an earlier one that's paired and right. Any other that doesn't score is miscopied if it has a partner, and missing if it hasn't.
-- The reason that's given is true of the logs.
-- If I logged a station just once, and its log has my callsign and the number that I heard within the tolerance, I score, whatever else it has.
-- Other operators' miscopies never take away a point of mine, unless the numbers are ambiguous between me and that station: one entry shares a number with two that it could pair with, or a new miscopy equals the number in one. There they can, as Limits says.
+- After that contact, any entry with the same station is repeated. So is an earlier one that's paired and right. Any other that doesn't score is miscopied if it has a partner, and missing if it hasn't.
+- The reason that's given is true of the logs. That a callsign was "probably" miscopied is a guess, from an unpaired entry whose numbers and time fit.
+- If I logged a station just once, and it logged me within the tolerance and sent the number that I heard, I score, whatever else its log has.
+- A number that someone else miscopies never costs me a point, unless the numbers between me and the station that I worked are ambiguous. They are if one entry shares a number with two that it could pair with, or if the miscopy equals the number sent in one that it could pair with. Limits has those cases. This is only about numbers: a miscopied callsign, or a time that's too far off, loses the contact for both.
 
 **Checked as the server runs,** and not proved: no two stations in a contest share a callsign, and only a manager sets someone else's name.
 
@@ -84,7 +86,9 @@ Admins make people managers on the People screen, and can demote or disable each
 - Entries with the same minute in one log are checked in the order that they were made. Which reason is given, if several are true.
 - That the page gives every try at a contact the same first press, and that it's right by the server's clock, through outages, sleeps and a wrong clock on the device.
 - Reading a typed time or callsign, deleting an entry, never giving its number to another, listing my own log, and the limits on callsigns, typed logs and changes to a contest's hours.
-- Reading a file and writing a download. Whether a contact that isn't new is already there or left out, and for which reason, with which time. Reading the typed minutes, and the warning of contacts that my log has at another time. That the page makes the preview with the move that it shows, and sends the change that it showed, with the log that it was worked out for, whatever the network does.
+- Finding every contact in a file, reading its fields, and writing a download.
+- In a preview: reading the typed minutes and using them, whether a contact that isn't new is already there or left out, the reasons and their times, and the warning of contacts that my log has at another time.
+- That the page sends just the change that it showed, with the log that it was worked out for, whatever the network does.
 - A hundred full logs can be checked within one request's time and memory, whatever their times and numbers have in common.
 - The order of the stations that left, what's shown of how each did, who is told before closing, and that closing is refused if they've changed.
 - "Who worked whom", the winners in the list of contests, and which operator's name goes with a station.
