@@ -144,14 +144,55 @@ test "Escape or another callsign starts a new contact, and a typed time wins" {
   })
 }
 
-test "a press that's stopped by a mistyped number is still the first" {
+fn time_box(tab: BrowserTab) -> Text { tab.attribute("Time (UTC)", "placeholder") else "" }
+
+test "a press with nothing heard yet isn't the first, so the contact scores when it's made" {
+  set_time_limit(2m)
   play(() => {
     (ann, tab) = ann_at_her_desk()
-    log_by_form(tab, "K2BO", each("", "0"))
-    wait(1m)
+    tab.type(field("Callsign"), "K2BO")
+    tab.press("enter")
+    expect time_box(tab) == "now"
+    wait(10m)
+    expect time_box(tab) == "now"
     tab.type(field("Heard"), "4")
-    tab.click("Log it")
-    expect log_of(ann, 1) == ["09:00 K2BO 1 4"]
+    tab.press("enter")
+    entered("bo", 1, "K2BO").send(logging(1, "09:10", "W1AW", 4, 1))
+    expect log_of(ann, 1) == ["09:10 K2BO 1 4"]
+    manager().send(closing_of(1))
+    expect scores(1) == ["K2BO 1", "W1AW 1"]
+  })
+}
+
+test "a press that's stopped by a mistyped number is still the first, and the time box says so" {
+  set_time_limit(2m)
+  (time, expected) = each(("", "09:00 K2BO 1 4"), ("0910", "09:10 K2BO 1 4"))
+  play(() => {
+    (ann, tab) = ann_at_her_desk()
+    log_by_form(tab, "K2BO", "0")
+    expect time_box(tab) == "09:00"
+    wait(10m)
+    expect time_box(tab) == "09:00"
+    log_by_form(tab, "K2BO", "4", time: time)
+    expect log_of(ann, 1) == [Text(expected)] and time_box(tab) == "now"
+  })
+}
+
+test "the time box stops saying now at the first press, even if that minute isn't known yet" {
+  set_time_limit(2m)
+  play(() => {
+    (ann, tab) = ann_at_her_desk()
+    tab.set_network(:offline)
+    move_clock(20m)
+    wait(1s)
+    log_by_form(tab, "K2BO", each("0", "4"))
+    wait(2m)
+    expect time_box(tab) == "--:--"
+    tab.set_network(:ok)
+    wait(70s)
+    expect time_box(tab) == "09:20"
+    log_by_form(tab, "K2BO", "4")
+    expect log_of(ann, 1) == ["09:20 K2BO 1 4"]
   })
 }
 
@@ -163,7 +204,7 @@ test "a contact from the contest's last minutes can get through after its end" {
     tab.set_network(:offline)
     log_by_form(tab, "K2BO", "4")
     wait(5m)
-    expect tab.attribute("Time (UTC)", "placeholder") == "09:59"
+    expect time_box(tab) == "09:59"
     reconnect_and_press(tab)
     log_by_form(tab, "N3CY", "7")
     expect tab.is_visible("Enter a time within the contest, 08:00–10:00 UTC.")
