@@ -5,6 +5,7 @@ import test_server { NetworkMode, every_time }
 import test_tabs { BrowserTab, css }
 import server/scenarios { TestClient, move_clock, wait }
 import ../share/entry { TypedEntry }
+import ../share/utc
 import ./closing { closing_of, scores }
 import ./contests { today_at }
 import ./logs { field, log_by_form, log_of, logging, morning }
@@ -193,6 +194,60 @@ test "the time box stops saying now at the first press, even if that minute isn'
     expect time_box(tab) == "09:20"
     log_by_form(tab, "K2BO", "4")
     expect log_of(ann, 1) == ["09:20 K2BO 1 4"]
+  })
+}
+
+type Slip = none_made | no_call | no_sent | no_heard | bad_call | own_call | bad_number | bad_time
+
+// What's typed for the callsign, the number sent, the number heard and the time.
+table typed_with(slip: Slip) -> [Str] {
+  :none_made  => ["K2BO", "1", "4", ""]
+  :no_call    => ["", "1", "4", ""]
+  :no_sent    => ["K2BO", "", "4", ""]
+  :no_heard   => ["K2BO", "1", "", "0830"]
+  :bad_call   => ["bo", "1", "4", ""]
+  :own_call   => ["W1AW", "1", "4", ""]
+  :bad_number => ["K2BO", "1", "0", ""]
+  :bad_time   => ["K2BO", "1", "4", "2100"]
+}
+
+type Press { slip: Slip, is_offline: Bool }
+type Presses = List<Press> where it.size <= 4
+
+fn fill_in(tab: BrowserTab, typed: [Str]) {
+  for i, label in ["Callsign", "Sent", "Heard", "Time (UTC)"] {
+    if tab.value(field(label)) != typed[i] { tab.type(field(label), typed[i]) }
+  }
+}
+
+test "whatever presses came before, a contact is logged at the time that its box showed" (
+  presses: Presses,
+) {
+  set_time_limit(3m)
+  play(() => {
+    (ann, tab) = ann_at_her_desk()
+    for press in presses + [Press { slip: :none_made, is_offline: false }] {
+      tab.set_network(if press.is_offline { :offline } else { :ok })
+      typed = typed_with(press.slip)
+      fill_in(tab, typed)
+      before = time_box(tab)
+      promised = if before == "now" {
+        utc.clock(ann.send(Server.logs.time_now()))
+      } else {
+        copy before
+      }
+
+      tab.click("Log it")
+      if tab.is_visible("Logged K2BO.") {
+        expect log_of(ann, 1) == ["{promised} K2BO 1 4"]
+        return
+      }
+
+      expect time_box(tab) == if typed[..3].has("") { before } else { promised }
+      wait(1m)
+    }
+
+    panic("the last press had no slip")
   })
 }
 
