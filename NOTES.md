@@ -43,7 +43,7 @@ Scoring:
 - A miscopied callsign loses the contact for both operators. Each is told what probably happened.
 - An entry that comes after the contact that counted with the same station is repeated, whatever else is wrong with it.
 - Logs are kept in UTC, to the minute. A typed time always wins, and a correction has to give one.
-- With no time typed, a contact gets the minute of its first press of "Log it", by the server's clock, even if that press failed or was refused. The time box then shows that minute, if it's known. Escape or another callsign starts a new contact, and so does a reload.
+- With no time typed, a contact gets the minute of its first press of "Log it", by the server's clock, even if that press failed or was refused. A press with the callsign or either number empty doesn't count. From the first press on, the time box shows that minute, or "--:--" until it's known. Escape or another callsign starts a new contact, and so does a reload.
 - If a contact was saved with no reply, and is sent again with another number or time, its one entry gets those.
 - A device's clock may be wrong by any amount. But one that's put forward while a contact waits makes it that much too early, if the device had also slept or been reset between its last word from the server and the first press.
 - An entry's time has to be within the contest's hours, including their last minute, and at most 5 minutes ahead of the server's clock. Entries can be added and corrected from the start until the logs are closed, so a paper log can be typed in afterward.

@@ -174,7 +174,9 @@ test "a press that's stopped by a mistyped number is still the first, and the ti
     expect time_box(tab) == "09:00"
     wait(10m)
     expect time_box(tab) == "09:00"
-    log_by_form(tab, "K2BO", "4", time: time)
+    tab.type(field("Heard"), "4")
+    tab.type("Time (UTC)", time)
+    tab.click("Log it")
     expect log_of(ann, 1) == [Text(expected)] and time_box(tab) == "now"
   })
 }
@@ -192,7 +194,8 @@ test "the time box stops saying now at the first press, even if that minute isn'
     tab.set_network(:ok)
     wait(70s)
     expect time_box(tab) == "09:20"
-    log_by_form(tab, "K2BO", "4")
+    tab.type(field("Heard"), "4")
+    tab.click("Log it")
     expect log_of(ann, 1) == ["09:20 K2BO 1 4"]
   })
 }

@@ -1,5 +1,6 @@
 // The form that an operator logs contacts in. It's made for the keyboard, as contest loggers are:
 // a callsign, Space, the number heard, and Enter.
+import calls
 import widgets/combobox
 import ../../share/callsign
 import ../../share/contest { Contest }
@@ -38,9 +39,22 @@ pub view EntryForm(contest: Contest, log: List<LoggedEntry>, other_calls: List<T
     @typed_call = typed
   }
 
-  fn send(press: FirstPress, typed: TypedEntry) {
+  // This takes the fields as plain text, so that a press counts even if one of them is mistyped.
+  fn note_press(call: Text, sent: Text, heard: Text) {
+    if @first_press is not none or call.is_blank() or sent.is_blank() or heard.is_blank() { return }
+    @first_press = FirstPress { instant: server_clock.this_instant(), serial: @next_serial }
+  }
+
+  // The first answer stands, so that every try has the minute that the time box shows.
+  fn date_first_press() {
+    press = @first_press else return
     at = press.at else await server_clock.time_of(press.instant)
     if @first_press == press { @first_press = FirstPress { ..press, at } }
+  }
+
+  fn send(typed: TypedEntry) {
+    await date_first_press()
+    at = @first_press?.at else fail calls.invalid("That contact wasn't logged.")  // after Escape
     await Server.logs.add(contest.id, typed, first_press: at)
   }
 
@@ -52,15 +66,20 @@ pub view EntryForm(contest: Contest, log: List<LoggedEntry>, other_calls: List<T
 
   task read_server_clock { await server_clock.keep_reading() }
 
+  // A press that's stopped sends nothing, and the time box still has to show its minute.
+  task show_first_press {
+    restart on @first_press, server_clock.latest
+
+    await date_first_press() catch _ {}  // The next reading tries again.
+  }
+
   // allow(unchecked-edit): the next serial number is only a suggestion.
   <form
     class="entry-form dark"
     aria-label="Log a contact"
     on.submit={
-      press = @first_press
-        else FirstPress { instant: server_clock.this_instant(), serial: @next_serial }
-      @first_press = press
-      await send(press, form)
+      note_press(form)
+      await send(form)
       @just_logged = @call
       form.reset()
       start_next()
@@ -122,7 +141,13 @@ pub view EntryForm(contest: Contest, log: List<LoggedEntry>, other_calls: List<T
       inputmode="numeric"
       autocomplete="off"
       placeholder={
-        if @first_press?.at is some(at) { utc.clock(at) } else if @is_over { "hhmm" } else { "now" }
+        if @first_press is some(press) {
+          press.at.map(utc.clock) else "--:--"
+        } else if @is_over {
+          "hhmm"
+        } else {
+          "now"
+        }
       }
     />
     <button class="primary">"Log it"</button>

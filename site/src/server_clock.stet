@@ -19,9 +19,9 @@ fn Instant.is_in_step_with(self, other: Instant) -> Bool {
 
 const accuracy = 2s
 
-data Reading { server: Moment, here: Instant }
+pub type Reading { server: Moment, here: Instant }
 
-var latest: Reading? = none
+pub var latest: Reading? = none
 
 // This only needs the server if the latest reading can't be relied on.
 pub fn time_of(instant: Instant) -> Moment {
