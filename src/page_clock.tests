@@ -1,7 +1,10 @@
 // What the page says of the time, on a device whose own clock is wrong.
 import clock { FakeClock }
 import test_tabs { BrowserTab, css }
-import server/scenarios { move_clock, wait }
+import server/scenarios { TestClient, move_clock, wait }
+import ../share/contest { Details, Phase }
+import ./closing { closing_of }
+import ./contests { today_at }
 import ./logs { morning }
 import ./main { play }
 import ./manage { announced, manager }
@@ -47,4 +50,45 @@ test "an operator's list and form go by the server's clock" {
       expect not tab.has_text(css(".advice"), is_over)
     }
   })
+}
+
+table hours_of(phase: Phase) -> (Str, Str) {
+  :upcoming => ("09:01", "10:00")
+  :on_air   => ("09:00", "10:00")
+  else      => ("08:00", "08:59")
+}
+
+// It's 09:00, which is as near as each phase gets to the next.
+test "nothing on a page depends on its device's clock, however wrong that is" (
+  phase: Phase,
+  minutes_fast: i16,
+) {
+  set_time_limit(3m)
+  play(() => {
+    (starts, ends) = hours_of(phase)
+    id = announced(Details { ..morning, starts: today_at(starts), ends: today_at(ends) })
+    mo = manager()
+    mo.send(Server.stations.enter(id, "N0MO"))
+    if phase is :closed { mo.send(closing_of(id)) }
+    right = screens(mo)
+    with Clock = FakeClock { ms: (Clock.now() + Int(minutes_fast) * 1m).ms() } {
+      expect screens(mo) == right
+    }
+  })
+}
+
+// All that the list of contests, the contest and the question before closing show.
+fn screens(mo: TestClient) -> List<Text> {
+  tab = mo.open_tab("/")
+  var shown: List<Text> = [tab.screen()]
+  tab.click("Morning Sprint")
+  shown.push(tab.screen())
+  if tab.is_visible("Log it") {
+    shown.push(tab.attribute("Time (UTC)", "placeholder") else "")
+  }
+
+  if tab.is_visible("Close the logs") { tab.click("Close the logs") }
+  shown.push(tab.screen())
+  tab.close()
+  shown
 }
