@@ -22,6 +22,7 @@ Logs:
 - Moving never gets a time into my log that the form would refuse.
 - Once the logs are closed, nothing about that contest changes: no log, station, setting or result. It can't be reopened.
 - Only a manager announces, edits or closes a contest.
+- Whatever their device's clock says, a manager is warned before closing a contest that's still on the air.
 - Nobody enters a station in my name, and no two stations in a contest have the same callsign.
 - A station only leaves in the name of whoever withdrew it or took it out.
 - Everyone who entered a closed contest is shown just once: in its standings, or among those who left.
@@ -45,6 +46,7 @@ Scoring:
 - Logs are kept in UTC, to the minute. A typed time always wins, and a correction has to give one.
 - With no time typed, a contact gets the minute of its first press of "Log it", by the server's clock, even if that press failed or was refused. A press with the callsign or either number empty doesn't count. From the first press on, the time box shows that minute, or "--:--" until it's known. Escape or another callsign starts a new contact, and so does a reload.
 - If a contact was saved with no reply, and is sent again with another number or time, its one entry gets those.
+- The page's UTC clock goes by the server's, and so does all that it says or offers because a contest is coming up, on the air or over. Until the server has answered, and again after the device sleeps or has its clock set, the clock shows "--:--", an open contest has no badge, and there's no "Close the logs".
 - A device's clock may be wrong by any amount. But one that's put forward while a contact waits makes it that much too early, if the device had also slept or been reset between its last word from the server and the first press.
 - An entry's time has to be within the contest's hours, including their last minute, and at most 5 minutes ahead of the server's clock. Entries can be added and corrected from the start until the logs are closed, so a paper log can be typed in afterward.
 - A contest lasts less than 24 hours. It may be announced after it has happened. Once it has begun and someone has entered, its hours can only be made longer.

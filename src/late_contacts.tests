@@ -76,14 +76,14 @@ test "a contact has the minute of its first press, whatever holds it up and for 
 // A scene puts its device's clock right at the first wait, as a phone might by itself.
 test "a device's clock makes no difference, even if it's put right between two presses" {
   set_time_limit(2m)
-  (error, shown) = each((7m, "09:07 UTC"), (-7m, "08:53 UTC"))
+  error = each(7m, -7m)
   play(() => {
     ann = entered("ann", announced(morning), "W1AW")
     with Clock = FakeClock { ms: (Clock.now() + error).ms() } {
       tab = ann.open_tab("/contests/1")
       tab.set_network(:offline)
       log_by_form(tab, "K2BO", "4")
-      expect tab.texts(css(".utc-clock")) == [Text(shown)]
+      expect tab.texts(css(".utc-clock")) == ["09:00 UTC"]
       wait(5m)
       reconnect_and_press(tab)
       log_by_form(tab, "N3CY", "7")

@@ -1,10 +1,11 @@
 // What the page says of the time, on a device whose own clock is wrong.
+import calls { Edit }
 import clock { FakeClock }
 import test_tabs { BrowserTab, css }
 import server/scenarios { TestClient, move_clock, wait }
 import ../share/contest { Details, Phase }
 import ./closing { closing_of }
-import ./contests { today_at }
+import ./contests { sprint, today_at }
 import ./logs { morning }
 import ./main { play }
 import ./manage { announced, manager }
@@ -91,4 +92,63 @@ fn screens(mo: TestClient) -> List<Text> {
   shown.push(tab.screen())
   tab.close()
   shown
+}
+
+test "a page that's left open follows the contest from before its start to after its end" {
+  play(() => {
+    id = announced(Details { ..morning, starts: today_at("09:01"), ends: today_at("09:02") })
+    manager().send(Server.stations.enter(id, "N0MO"))
+    tab = manager().open_tab("/contests/{id}")
+    wait(58s)
+    expect clock_and_phase(tab) == "09:00 UTC, Coming up" and not tab.is_visible("Close the logs")
+    expect tab.is_visible("You can log contacts from 09:01 UTC on the day.")
+    wait(4s)
+    expect clock_and_phase(tab) == "09:01 UTC, On the air" and tab.is_visible("Close the logs")
+    tab.set_network(:offline)
+    wait(116s)
+    expect clock_and_phase(tab) == "09:02 UTC, On the air"
+    wait(4s)
+    expect clock_and_phase(tab) == "09:03 UTC, Logs due" and tab.has_text(css(".advice"), is_over)
+  })
+}
+
+// In a sleep the device's date jumps too, but then so does the server's.
+test "a device that sleeps or has its clock set shows no time until the server has given it" {
+  (jump, sleep, shown) = each(
+    (65m, 0m, "09:00 UTC, On the air"),
+    (-65m, 0m, "09:00 UTC, On the air"),
+    (65m, 65m, "10:05 UTC, Logs due"),
+  )
+  play(() => {
+    (mo, id) = (manager(), announced(morning))
+    var device = FakeClock { ms: Clock.now().ms() }
+    device.jump_after(3s, jump)
+    with Clock = edit device {
+      tab = mo.open_tab("/contests/{id}")
+      tab.set_network(:offline)
+      move_clock(sleep)
+      wait(10s)
+      expect clock_and_phase(tab) == "--:-- UTC" and not tab.is_visible("Close the logs")
+      tab.set_network(:ok)
+      wait(5s)
+      expect clock_and_phase(tab) == shown and tab.is_visible("Close the logs")
+    }
+  })
+}
+
+test "a question with no warning can't close a contest that has since been put back on the air" {
+  play(() => {
+    id = announced(sprint)
+    tab = manager().open_tab("/contests/{id}")
+    expect not warns_before_closing(tab)
+    longer = Edit.of(sprint, Details { ..sprint, ends: today_at("10:00") })
+    _ = manager().send(Server.manage.update(id, longer))
+    wait(each(0s, 5s))
+    move_clock(each(0m, 10m))
+    wait(5s)
+    tab.click("Close and score")
+    expect manager().send(Server.contests.one(id)).closed_at is none
+    wait(1s)
+    expect warns_before_closing(tab)
+  })
 }

@@ -8,6 +8,7 @@ import ../../src/closing { Closing }
 import ../../src/departures { Departure }
 import ../../src/stations { ListedStation }
 import ./clock
+import ./server_clock
 
 pub view CloseButton(contest: Contest, roster: List<ListedStation>, left: List<Departure>) {
   live unfinished = roster.filter(it => not it.is_finished).map(it => it.station.call)
@@ -17,26 +18,31 @@ pub view CloseButton(contest: Contest, roster: List<ListedStation>, left: List<D
     left: left.map(it => it.station),
   })
 
-  <button
-    on.click={
-      detail = warning(@decision.seen.value, clock.now)
-      if await dialog.confirm(
-        "Close the logs?",
-        detail: detail,
-        accept: "Close and score",
-        is_destructive: true,
-      ) {
-        await Server.closing.close(@decision.seen)
+  // The decision outlasts the button, which goes for a moment if the device sleeps during the
+  // question.
+  if clock.phase_of(contest) is some(:on_air | :logs_due) {
+    <button
+      on.click={
+        now = await server_clock.fresh_time()
+        detail = warning(@decision.seen.value, now)
+        if await dialog.confirm(
+          "Close the logs?",
+          detail: detail,
+          accept: "Close and score",
+          is_destructive: true,
+        ) {
+          await Server.closing.close(@decision.seen)
+        }
       }
-    }
-  >
-    <Icon name={icons.lock}/>"Close the logs"
-  </button>
+    >
+      <Icon name={icons.lock}/>"Close the logs"
+    </button>
+  }
 }
 
 fn warning(closing: Closing, now: Moment) -> Text {
   var text = ""
-  if closing.contest.phase(now) is :on_air { text += "The contest is still on the air. " }
+  if closing.contest.phase(now) is not :logs_due { text += "The contest is still on the air. " }
   if not closing.unfinished.is_empty() {
     text += "{locale.list(closing.unfinished.map(call => Text(call)))} may still be logging. "
   }

@@ -11,16 +11,16 @@ table phase_label(phase: Phase) -> Str {
 }
 
 pub view PhaseBadge(contest: Contest) {
-  live phase = contest.phase(clock.now)
+  phase = clock.phase_of(contest) else return
 
   <span
     class="badge phase"
-    class.danger={@phase is :on_air}
-    class.warning={@phase is :logs_due}
-    class.primary={@phase is :upcoming}
-    class.on-air={@phase is :on_air}
+    class.danger={phase is :on_air}
+    class.warning={phase is :logs_due}
+    class.primary={phase is :upcoming}
+    class.on-air={phase is :on_air}
   >
-    {phase_label(@phase)}
+    {phase_label(phase)}
   </span>
 }
 

@@ -9,7 +9,6 @@ import ../../src/departures { Departure }
 import ../../src/logs
 import ../../src/results
 import ../../src/stations { ListedStation }
-import ./clock
 import ./close_button { CloseButton }
 import ./contact_grid { ContactGrid }
 import ./contest_parts { Briefing, ContestHeader }
@@ -31,23 +30,21 @@ view ContestScreen(id: Int) at "/contests/{id}" in Shell {
   live usual_call = await Server.stations.usual_call()
   live log = await Server.logs.mine(id)
   live ranking = await Server.results.standings(id)
-  live phase = @contest.phase(clock.now)
+  live is_closed = @contest.closed_at is not none
   live other_calls = @entered.filter(it => not it.is_mine).map(it => Text(it.station.call))
   var chosen_file: File? = none
 
   <title>{@contest.details.title}</title>
   <main class="flow">
     <ContestHeader contest={@contest}>
-      if @me.is_manager and @phase is not :closed {
+      if @me.is_manager and not @is_closed {
         <a class="button ghost" href="/contests/{id}/edit">
           <Icon name={icons.pencil}/>"Edit contest"
         </a>
-        if @phase is not :upcoming {
-          <CloseButton contest={@contest} roster={@entered} left={@left}/>
-        }
+        <CloseButton contest={@contest} roster={@entered} left={@left}/>
       }
     </ContestHeader>
-    if @phase is :closed {
+    if @is_closed {
       <Standings contest_id={id} ranking={@ranking}/>
       <DepartureList left={@left}/>
       <div class="columns">

@@ -26,7 +26,7 @@ pub view EntryForm(contest: Contest, log: List<LoggedEntry>, other_calls: List<T
   live call = callsign.tidy(@typed_call)
   live suggestions = suggested(other_calls, @call)
   live next_serial = min((log.map(it => Int(it.entry.sent)).max() else 0) + 1, entry.max_serial)
-  live is_over = contest.phase(clock.now) is :logs_due
+  live is_over = clock.phase_of(contest) == :logs_due
   live earlier = log.last_where(it => it.entry.worked == @call)?.entry.at
 
   // Part of an entered callsign may only be unfinished, until its box has been left.
@@ -63,8 +63,6 @@ pub view EntryForm(contest: Contest, log: List<LoggedEntry>, other_calls: List<T
     @first_press = none
     Window.focus("worked")
   }
-
-  task read_server_clock { await server_clock.keep_reading() }
 
   // A press that's stopped sends nothing, and the time box still has to show its minute.
   task show_first_press {
@@ -142,7 +140,7 @@ pub view EntryForm(contest: Contest, log: List<LoggedEntry>, other_calls: List<T
       autocomplete="off"
       placeholder={
         if @first_press is some(press) {
-          press.at.map(utc.clock) else "--:--"
+          press.at.map(utc.clock) else clock.unknown
         } else if @is_over {
           "hhmm"
         } else {
@@ -165,7 +163,7 @@ pub view EntryForm(contest: Contest, log: List<LoggedEntry>, other_calls: List<T
         }
       } else if @call.is_empty() and @just_logged is some(logged) {
         <span class="success">"Logged {logged}."</span>
-      } else if contest.phase(clock.now) is :upcoming {
+      } else if clock.phase_of(contest) == :upcoming {
         "You can log contacts from {utc.clock(contest.details.starts)} UTC on the day."
       } else if @is_over {
         "The contest is over. Until the logs close, you can still add a contact with its time."

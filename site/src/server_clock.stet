@@ -23,12 +23,16 @@ pub type Reading { server: Moment, here: Instant }
 
 pub var latest: Reading? = none
 
-// This only needs the server if the latest reading can't be relied on.
-pub fn time_of(instant: Instant) -> Moment {
-  if @latest is some(reading) and instant.is_in_step_with(reading.here) {
-    return reading.server + (instant.steady - reading.here.steady)
-  }
+// Returns none if the latest reading can't be relied on.
+pub fn known_time_of(instant: Instant) -> Moment? {
+  reading = try @latest
+  if not instant.is_in_step_with(reading.here) { return none }
+  reading.server + (instant.steady - reading.here.steady)
+}
 
+// This only needs the server if the time isn't known.
+pub fn time_of(instant: Instant) -> Moment {
+  if known_time_of(instant) is some(known) { return known }
   fresh = await take_reading()
   fresh.server - fresh.here.since(instant)
 }
@@ -37,9 +41,15 @@ pub fn time_of(instant: Instant) -> Moment {
 pub fn keep_reading() {
   loop {
     _ = await take_reading() catch _ {}  // The last reading will do until the next try.
-    await sleep(1m)
+    for _ in 0..60 {
+      await sleep(1s)
+      if known_time_of(this_instant()) is none { break }
+    }
   }
 }
+
+// This always asks the server, for a decision that can't be undone.
+pub fn fresh_time() -> Moment { (await take_reading()).server }
 
 fn take_reading() -> Reading {
   asked = this_instant()
