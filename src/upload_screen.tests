@@ -477,29 +477,91 @@ test "only the file's times are moved, whether it's added or replaces the log" {
   })
 }
 
-test "adding a file again with another move is warned of, and replacing puts its times right" {
+// Each row has a callsign, both numbers, and the times in the log and in the file.
+fn refused_for(tab: BrowserTab) -> List<Text> {
+  expect tab.is_disabled("Confirm")
+    and tab.has_text(
+      css(".upload [role=alert]"),
+      "Either time may be the wrong one, so move the file's times, correct the entries or replace your log.",
+    )
+  rows_shown(tab, ".mistimed")
+}
+
+test "adding a file again with another move is refused, and replacing puts its times right" {
   play(() => {
     (ann, tab) = anns_page()
-    warning = "Your log already has 2 of the new contacts at another time"
     choose(tab, file_b)
     tab.click("Confirm")
+    expect log_of(ann, 1) == ["08:48 N3CY 2 17", "08:07 K2BO 1 4"]
     choose(tab, file_b)
     expect alerts(tab) == []
     move_times(tab, "7", "earlier")
     expect counts(tab) == "3 new, 0 already there, 0 left out"
-    expect tab.has_text(css(".upload [role=alert]"), warning)
+    expect refused_for(tab) == ["K2BO 001 004 08:07 08:00", "N3CY 002 017 08:48 08:41"]
     tab.click("Replace my log")
-    expect alerts(tab) == []
+    expect alerts(tab) == [] and not tab.is_visible(css(".mistimed"))
     tab.click("Confirm")
     expect log_of(ann, 1) == log_b
 
     // The next time, she forgets the move at first.
     choose(tab, file_b)
-    expect tab.has_text(css(".upload [role=alert]"), warning)
+    expect refused_for(tab) == ["K2BO 001 004 08:00 08:07", "N3CY 002 017 08:41 08:48"]
     move_times(tab, "7", "earlier")
     expect counts(tab) == "0 new, 3 already there, 0 left out" and alerts(tab) == []
     tab.click("Confirm")
     expect log_of(ann, 1) == log_b
+  })
+}
+
+test "a typed entry that's a minute off stops an addition, until it's corrected" {
+  play(() => {
+    (ann, tab) = anns_page()
+    ann.send(logging(1, "0801", "K2BO", 1, 4))
+    choose(tab, file_b)
+    move_times(tab, "7", "earlier")
+    expect refused_for(tab) == ["K2BO 001 004 08:01 08:00"]
+    tab.click("Cancel")
+    wait(15s)
+    tab.click("Correct K2BO at 08:01")
+    tab.type("Time in UTC", "0800")
+    tab.click("Save")
+
+    choose(tab, file_b)
+    move_times(tab, "7", "earlier")
+    expect counts(tab) == "2 new, 1 already there, 0 left out"
+    tab.click("Confirm")
+    expect log_of(ann, 1) == log_b
+  })
+}
+
+test "an entry with another number is another contact, and doesn't stop an addition" {
+  play(() => {
+    (ann, tab) = anns_page()
+    ann.send(logging(1, "0801", "K2BO", 1, 14))
+    choose(tab, file_b)
+    move_times(tab, "7", "earlier")
+    tab.click("Confirm")
+    expect log_of(ann, 1) == [log_b[0], log_b[1], "08:01 K2BO 1 14", log_b[2]]
+  })
+}
+
+test "an entry that a contact stands for stops nothing, and a moved download can only replace" {
+  play(() => {
+    (ann, tab) = anns_page()
+    ann.send(logging(1, "0830", "K2BO", 1, 4))
+    choose(tab, cabrillo_of(["0830 W1AW 1 K2BO 4", "0850 W1AW 1 K2BO 4"]))
+    expect counts(tab) == "1 new, 1 already there, 0 left out"
+    tab.click("Confirm")
+    expect log_of(ann, 1) == ["08:50 K2BO 1 4", "08:30 K2BO 1 4"]
+
+    tab.click("Download my log")
+    choose(tab, tab.downloads()[0].body)
+    move_times(tab, "20", "later")
+    expect counts(tab) == "1 new, 1 already there, 0 left out"
+    expect refused_for(tab) == ["K2BO 001 004 08:30 09:10"]
+    tab.click("Replace my log")
+    tab.click("Confirm")
+    expect log_of(ann, 1) == ["09:10 K2BO 1 4", "08:50 K2BO 1 4"]
   })
 }
 
