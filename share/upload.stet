@@ -231,6 +231,33 @@ pub fn is_not_logged_twice(
   proof_only(not was_uploaded or second.new.is_empty())
 }
 
+// However a file is moved, adding it logs no contact twice. If it adds one, every entry with that
+// callsign and those numbers then has a contact of its own in the file. Nothing calls this.
+pub fn adds_no_contact_twice(
+  contacts: [Contact],
+  shift: Shift,
+  before: Snapshot,
+) -> ProofOnly<Bool> {
+  claim result
+
+  found = preview(contacts, shift, before)
+  is_refused = found.refusal(before.log, :add) is not none
+  proof_only(
+    is_refused or every added in found.new {
+      every entry: Entry {
+        if is_same_exchange(entry, added) {
+          times_logged(before.log.entries, entry) + found.new.count(it => it == entry)
+            <= times_written(contacts, shift, entry)
+        }
+      }
+    }
+  )
+}
+
+spec fn is_same_exchange(a: Entry, b: Entry) -> Bool {
+  a.worked == b.worked and a.sent == b.sent and a.heard == b.heard
+}
+
 pub type Mode = add | replace
 
 // `removed` has the numbers of entries.

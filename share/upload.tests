@@ -1,7 +1,7 @@
 import time
 import ./entry { Serial }
 import ./log_file { FileEntry, faulty_file, file_a, file_b, local_time_file, overnight_file }
-import ./shift { Minutes }
+import ./shift { Direction, Minutes }
 import ./utc
 
 fn today_at(clock: Str) -> Minute {
@@ -283,6 +283,48 @@ test "a preview counts as a plain model does, and a second upload changes nothin
   kept = before.log.entries.filter(it => not change.removed.has(it.number)).map(it => it.entry)
   again = preview(contacts, unmoved, anns(kept + change.added, now: "09:00"))
   expect again.change(mode) == Change { added: [], removed: [] }
+}
+
+// These are whole tens of minutes, so that one contact is often moved to another's time.
+type Tens = Int where 0 <= it <= 5
+type Timed { tens: Tens, is_with_cy: Bool }
+type Move { tens: Tens, direction: Direction }
+
+fn Move.shift(self) -> Shift { Shift { minutes: @tens * 10, direction: @direction } }
+
+fn Timed.entry(self) -> Entry {
+  at = Minute.of(today_at("08:00") + @tens * 10m) else never
+  Entry { ..if @is_with_cy { with_cy } else { with_bo }, at }
+}
+
+// The log after a file is confirmed, or as it was if that's refused.
+fn uploaded(log: [Entry], contacts: [Contact], shift: Shift, mode: Mode) -> List<Entry> {
+  before = anns(log)
+  found = preview(contacts, shift, before)
+  if found.refusal(before.log, mode) is not none { return log }
+  change = found.change(mode)
+  before.log.entries.filter(it => not change.removed.has(it.number)).map(it => it.entry)
+    + change.added
+}
+
+test "however often a file is uploaded and moved, no station has more entries than it has contacts" (
+  file: List<Timed>,
+  uploads: List<(Move, Mode)>,
+) {
+  written = file.map(it => it.entry())
+  var log = List<Entry>()
+  for (move, mode) in uploads {
+    log = uploaded(log, as_contacts(written), move.shift(), mode)
+    for call in [with_bo.worked, with_cy.worked] {
+      expect log.count(it => it.worked == call) <= written.count(it => it.worked == call)
+    }
+  }
+}
+
+test "adding a download changes nothing, however it's moved" (log: List<Timed>, move: Move) {
+  entries = log.map(it => it.entry())
+  download = contacts_in(anns(entries).log.download())
+  expect uploaded(entries, download, move.shift(), :add).size == entries.size
 }
 
 type Drawn { minute: u32, call: u8, sent: Serial, heard: Serial }
