@@ -1,7 +1,7 @@
 # Notes
 
 ## Open questions
-- Should adding be refused when a file is uploaded again with its times moved differently? A preview goes by the moved times, so those contacts are new, as they would be if the file had been edited by hand, and adding logs them a second time. A saved entry doesn't say whether it was typed or uploaded, so refusing would also stop a file that differs from a typed entry by a minute, which can be added today. For now the preview warns of it, and the rule below on uploading again is about a file that's moved as it was before.
+- Should a contact that was made under another callsign stand for an entry when adding? Say that a file has K2BO 1 4 at 08:30, and at 08:23 under W1AW/P. Adding it logs 08:30. Adding it again, 7 minutes later, logs 08:37 too, since the second contact then stands for the first entry. For now it does, as the preview has always counted such a contact as already there, and an entry doesn't say which contact it came from.
 
 ## Rules that always hold
 Who may do what:
@@ -17,7 +17,7 @@ Logs:
 - A correction or a deletion never reaches another entry than the one that it was begun on.
 - An upload does exactly what its preview showed, or nothing at all, whatever the network or my other devices do.
 - Every contact in a file is counted just once: as already there, left out or new.
-- Uploading a file again, moved as it was before, never logs a contact twice, and uploading a fresh download of my log, unmoved, changes nothing, whether I add or replace.
+- However it's moved, uploading a file again never logs a contact twice, unless I've since corrected its callsign or numbers. A fresh download of my log changes nothing, unless I both move it and replace with it.
 - Each entry that an upload adds has its contact's time in the file, moved by just what the preview showed.
 - Moving never gets a time into my log that the form would refuse.
 - Once the logs are closed, nothing about that contest changes: no log, station, setting or result. It can't be reopened.
@@ -69,7 +69,8 @@ Scoring:
 - The preview goes by the moved times, and shows the date and time of a contact that's left out for its time. Unless the number is 0, the line above "Confirm" says how the times are moved.
 - The preview counts a contact as already there if an entry has its date, minute, callsign and numbers. Otherwise it's left out if it can't be read, was made under another callsign, or has a date, time, callsign or number that the form would refuse. The rest are new. Those left out are listed with a reason and a line or record number, and the new ones with "Unknown station" where the log would have it.
 - One entry stands for one contact. Of equal contacts, those made under my callsign are matched first, or else a second upload could log one again. Of equal entries, the earliest made are.
-- "Add to my log" is the default. "Replace my log" also removes the entries that no contact stands for, and lists them first. Before adding, the preview warns of new contacts that have the callsign and both numbers of such an entry.
+- "Add to my log" is the default. "Replace my log" also removes the entries that no contact stands for, and lists them first.
+- Adding is refused whole if a new contact has the callsign and both numbers of an entry, typed or uploaded, that no contact stands for. The preview lists those entries, oldest first, each with its time in my log and the file's moved time. If several have the same callsign and numbers, they get those contacts' times in order. This refusal comes before one for the log's limits.
 - An upload is refused whole if no contact is new or already there, or if the log would end up over either of its limits.
 - If my log or my callsign isn't as it was at the preview, confirming saves nothing, and gives a fresh preview with the same move, and the same choice of adding or replacing. A change that was undone doesn't count. A contact that the preview left out stays out, even if its time has come or the hours have grown since.
 - Uploaded entries are ordinary ones. Within a minute, they come after those already there, in the file's order. Uploading doesn't change whether the log is marked as finished.

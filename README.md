@@ -25,7 +25,8 @@ Admins make people managers on the People screen, and can demote or disable each
 "Download my log" saves a Cabrillo file, which can be uploaded again.
 
 **To put a wrong clock right,** set "Move its times" in the preview, to as many as 1,440 minutes. If the computer's clock was 7 minutes fast, choose 7 minutes earlier. If it was on local time, five hours behind UTC, choose 300 minutes later. A contact that's left out for its time shows that date and time, as moved, so you can see how far off the file still is.
-- If you've already uploaded the file, choose it again, set the move and pick "Replace my log", since adding would log its contacts a second time. Replacing also removes what you typed that the file lacks, and lists that first.
+- If you've already uploaded the file, choose it again, set the move and pick "Replace my log", since adding is refused if it would log a contact a second time. Replacing also removes what you typed that the file lacks, and lists that first.
+- That refusal lists each entry that has a new contact's callsign and both numbers at another time, even one that you typed. If it's the entry that's wrong, you can correct it instead.
 - If you typed your log by a wrong clock, download it, and replace the log with that file, moved.
 - The move isn't remembered, so set it again for a later file from the same computer.
 
@@ -33,6 +34,8 @@ Admins make people managers on the People screen, and can demote or disable each
 **A miscopied number can cost the other operator in two cases.** Both need one station to have logged the other more than once within minutes, and some other slip. It never costs a third station.
 - A miscopy, by either of them, equals another number that the sender logged for that station within the tolerance. Say that Ann logs Bo at 07:10 (sent 1, heard 5) and at 07:11 (sent 2, heard 6). Bo logs only the first, and writes 2 for her 1. He scores, and she doesn't, though she made no mistake, since his one entry pairs only once.
 - One of them sent the other the same number twice, or logged it twice. A miscopy can then change which entries pair, and so which contact is the first.
+
+**An upload knows a contact by its callsign and both numbers.** An entry with another callsign or number is another contact. So if you correct one of those in an uploaded entry, and add the file again, your log has both.
 
 **Stations aren't limited, but closing's memory is.** 400 stations that all work each other once are known to close in a moment. So are 100 that each log 50 others 20 times in one minute, but 150 of those can't be closed until a manager takes some out.
 
@@ -67,6 +70,7 @@ Admins make people managers on the People screen, and can demote or disable each
 - The preview's three counts add up to the contacts that were read.
 - A contact is new if it was made under my callsign, the form would take it, and my log lacks it. An entry is listed for removal if the file lacks it. Equal ones are matched one for one, so if the file has a contact three times and my log has it once, two are new. A file of just my log's entries changes nothing.
 - A file that I've just uploaded has nothing new in it, if it's moved the same way. It may have later: once I've corrected or deleted one of its entries, or if a contact that was left out can now be logged.
+- However a file is moved, the preview refuses to add it if that would log a contact twice. That is, if it adds a contact, every entry with that callsign and those numbers then has a contact of its own in the file. The server can't check this, since it never sees the file.
 - Confirming succeeds only if my log and callsign are still as the page saw them. It then removes and adds just the entries that the page sends, and numbers the new ones in order, after all that were there.
 - What it adds is within the contest, at most 5 minutes ahead, and not with my own callsign. The log ends up with 1 to 1,000 entries, and at most 20 with one callsign.
 
@@ -87,7 +91,7 @@ Admins make people managers on the People screen, and can demote or disable each
 - That the page gives every try at a contact the same first press, and that it's right by the server's clock, through outages, sleeps and a wrong clock on the device.
 - Reading a typed time or callsign, deleting an entry, never giving its number to another, listing my own log, and the limits on callsigns, typed logs and changes to a contest's hours.
 - Finding every contact in a file, reading its fields, and writing a download.
-- In a preview: reading the typed minutes and using them, whether a contact that isn't new is already there or left out, the reasons and their times, and the warning of contacts that my log has at another time.
+- In a preview: reading the typed minutes and using them, whether a contact that isn't new is already there or left out, the reasons and their times, which entries and times a refusal to add lists, and that adding a moved download changes nothing.
 - That the page sends just the change that it showed, with the log that it was worked out for, whatever the network does.
 - A hundred full logs can be checked within one request's time and memory, whatever their times and numbers have in common.
 - The order of the stations that left, what's shown of how each did, who is told before closing, and that closing is refused if they've changed.

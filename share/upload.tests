@@ -200,20 +200,42 @@ test "an entry stands for a contact at its moved time, and no longer at the file
   }
 }
 
-test "a new contact is logged at another time only if a spare entry has its callsign and numbers" {
-  for (logged, expected) in [
-    ("08:31 K2BO 1 4", 1),
-    ("08:30 K2BO 1 4", 0),
-    ("08:31 N3CY 1 4", 0),
-    ("08:31 K2BO 2 4", 0),
-    ("08:31 K2BO 1 5", 0),
+test "adding is refused only if a spare entry has a new contact's callsign and numbers" {
+  for (logged, is_refused) in [
+    ("08:31 K2BO 1 4", true),
+    ("08:30 K2BO 1 4", false),
+    ("08:31 N3CY 1 4", false),
+    ("08:31 K2BO 2 4", false),
+    ("08:31 K2BO 1 5", false),
   ] {
-    found = preview(as_contacts([with_bo, with_cy]), unmoved, anns([entry_of(logged)]))
-    expect found.logged_at_other_times() == expected
+    expected: Text? = if is_refused { logged_at_other_times } else { none }
+    expect refusal_of([with_bo, with_cy], [entry_of(logged)], :add) == expected
+    expect refusal_of([with_bo, with_cy], [entry_of(logged)], :replace) is none
   }
 
-  twice = as_contacts([with_bo, entry_of("08:31 K2BO 1 4")])
-  expect preview(twice, unmoved, anns([with_bo])).logged_at_other_times() == 0
+  expect refusal_of([with_bo, entry_of("08:31 K2BO 1 4")], [with_bo], :add) is none
+}
+
+fn times_listed(in_file: [Str], in_log: [Str]) -> List<Text> {
+  contacts = as_contacts(in_file.map(clock => entry_of("{clock} K2BO 1 4")))
+  log = in_log.map(clock => entry_of("{clock} K2BO 1 4"))
+  preview(contacts, unmoved, anns(log))
+    .mistimed()
+    .map(it => "{utc.clock(it.entry.at)} {utc.clock(it.in_file)}")
+}
+
+test "each such entry is listed once, with a new contact's time, and like ones pair in order" {
+  expect times_listed(["08:55", "08:50"], ["08:30", "08:35"]) == ["08:30 08:50", "08:35 08:55"]
+  expect times_listed(["08:50"], ["08:30", "08:35"]) == ["08:30 08:50", "08:35 08:50"]
+  expect times_listed(["08:50", "08:55"], ["08:30"]) == ["08:30 08:50"]
+  expect times_listed(["07:59"], ["08:30"]) == []
+}
+
+test "a large file that's added again is refused for its times, and not for the log's size" {
+  log = many_entries(1_000)
+  found = preview(as_contacts(log), later(1), anns(log))
+  expect found.refusal(anns(log).log, :add) == logged_at_other_times
+  expect found.mistimed().size == 1_000
 }
 
 // The contacts are from 07:30 to 11:45, so some are outside the contest and some are yet to come.

@@ -325,6 +325,21 @@ test "on a phone, the widest preview fits, and its buttons stay in view" {
   })
 }
 
+test "on a phone, the widest refusal for other times fits too" {
+  set_time_limit(2m)
+  play(() => {
+    (ann, tab) = anns_page()
+    ann.send(logging(1, "0900", "VP2E/W3WW/MM", 9999, 9999))
+    tab.resize(360, 640)
+    choose(tab, cabrillo_of(["0830 W1AW 9999 VP2E/W3WW/MM 9999"]))
+    move_times(tab, "10", "earlier")
+    expect refused_for(tab) == ["VP2E/W3WW/MM sent 9999, heard 9999 09:00 08:20"]
+    expect not tab.overflows_horizontally(css("html, .upload, .lists, .lists > div > *"))
+    button = tab.bounding_box("Confirm")
+    expect button.y + button.height <= 640.0
+  })
+}
+
 test "a download has the whole log, oldest first, and uploading it changes nothing" {
   play(() => {
     (ann, tab) = anns_page()
@@ -497,7 +512,8 @@ test "adding a file again with another move is refused, and replacing puts its t
     expect alerts(tab) == []
     move_times(tab, "7", "earlier")
     expect counts(tab) == "3 new, 0 already there, 0 left out"
-    expect refused_for(tab) == ["K2BO 001 004 08:07 08:00", "N3CY 002 017 08:48 08:41"]
+    expect refused_for(tab)
+      == ["K2BO sent 001, heard 004 08:07 08:00", "N3CY sent 002, heard 017 08:48 08:41"]
     tab.click("Replace my log")
     expect alerts(tab) == [] and not tab.is_visible(css(".mistimed"))
     tab.click("Confirm")
@@ -505,7 +521,8 @@ test "adding a file again with another move is refused, and replacing puts its t
 
     // The next time, she forgets the move at first.
     choose(tab, file_b)
-    expect refused_for(tab) == ["K2BO 001 004 08:00 08:07", "N3CY 002 017 08:41 08:48"]
+    expect refused_for(tab)
+      == ["K2BO sent 001, heard 004 08:00 08:07", "N3CY sent 002, heard 017 08:41 08:48"]
     move_times(tab, "7", "earlier")
     expect counts(tab) == "0 new, 3 already there, 0 left out" and alerts(tab) == []
     tab.click("Confirm")
@@ -519,7 +536,7 @@ test "a typed entry that's a minute off stops an addition, until it's corrected"
     ann.send(logging(1, "0801", "K2BO", 1, 4))
     choose(tab, file_b)
     move_times(tab, "7", "earlier")
-    expect refused_for(tab) == ["K2BO 001 004 08:01 08:00"]
+    expect refused_for(tab) == ["K2BO sent 001, heard 004 08:01 08:00"]
     tab.click("Cancel")
     wait(15s)
     tab.click("Correct K2BO at 08:01")
@@ -558,7 +575,7 @@ test "an entry that a contact stands for stops nothing, and a moved download can
     choose(tab, tab.downloads()[0].body)
     move_times(tab, "20", "later")
     expect counts(tab) == "1 new, 1 already there, 0 left out"
-    expect refused_for(tab) == ["K2BO 001 004 08:30 09:10"]
+    expect refused_for(tab) == ["K2BO sent 001, heard 004 08:30 09:10"]
     tab.click("Replace my log")
     tab.click("Confirm")
     expect log_of(ann, 1) == ["09:10 K2BO 1 4", "08:50 K2BO 1 4"]

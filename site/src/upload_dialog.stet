@@ -6,7 +6,7 @@ import widgets/toasts
 import ../../share/shift { Direction, Shift, max_minutes, read_minutes }
 import ../../share/upload { LogFile, Mode, Preview, Snapshot }
 import ../../src/log_uploads
-import ./upload_lists { EntryList, LeftOutList }
+import ./upload_lists { EntryList, LeftOutList, MistimedList }
 
 const max_megabytes = 2
 const bad_minutes = "The minutes have to be a whole number from 0 to {max_minutes}."
@@ -78,7 +78,7 @@ view PreviewAndChoice(
     ""
   }
 
-  live doubled = @preview.logged_at_other_times()
+  live mistimed = if @mode is :add { @preview.mistimed() } else { [] }
   live change = @preview.change(@mode)
   live removed = if @mode is :replace and @refusal is none {
     @preview.unmatched.map(it => it.entry).reversed()
@@ -118,10 +118,11 @@ view PreviewAndChoice(
         <div><dt>"Already there"</dt><dd>{@preview.already_there.with_commas()}</dd></div>
         <div><dt>"Left out"</dt><dd>{@preview.left_out.size.with_commas()}</dd></div>
       </dl>
-      if @mode is :add and @refusal is none and @doubled > 0 {
-        <p class="alert warning" role="alert">
-          "Your log already has {@doubled.with_commas()} of the new contacts at another time, with the same callsign and numbers. To avoid logging a contact twice, move the times to match, or choose “Replace my log”."
-        </p>
+      if not @mistimed.is_empty() {
+        <div class="mistimed">
+          <h3>"In your log at another time"</h3>
+          <MistimedList mistimed={@mistimed}/>
+        </div>
       }
       if not @removed.is_empty() {
         <div class="removed">

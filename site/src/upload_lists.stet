@@ -2,9 +2,9 @@
 import fields
 import locale
 import extra/data_table { column }
-import ../../share/entry { Entry, max_serial }
+import ../../share/entry { Entry, max_serial, serial_text }
 import ../../share/log_file { Reason }
-import ../../share/upload { Format, LeftOut, Snapshot }
+import ../../share/upload { Format, LeftOut, Mistimed, Snapshot }
 import ../../share/utc
 import ./contest_parts { schedule }
 import ./log_table { EntryCell, UnknownStation }
@@ -30,6 +30,42 @@ pub view EntryList(label: Str, entries: List<Entry>, other_calls: List<Text>) {
       <EntryCell entry={row.entry} field={field}/>
       if field == "entry.worked" and not other_calls.has(Text(row.entry.worked)) {
         <UnknownStation/>
+      }
+    }
+  </data_table.Table>
+  if @table.page_count > 1 { <data_table.Footer table={@table}/> }
+}
+
+data MistimedRow { position: Int, entry: Entry, in_file: Moment }
+
+MistimedRow is fields.Fields
+
+const mistimed_columns = [
+  column("entry.worked", "Contact"),
+  column("entry.at", "Your log"),
+  column("in_file", "The file"),
+]
+
+pub view MistimedList(mistimed: List<Mistimed>) {
+  live rows = List.filled_by(mistimed.size, position => MistimedRow {
+    position,
+    entry: mistimed[position].entry,
+    in_file: mistimed[position].in_file,
+  })
+
+  live table = data_table.table(@rows, row => "{row.position}", mistimed_columns)
+
+  <data_table.Table table={@table} label="In your log at another time" cards={false}>
+    view cell(row, field) {
+      if field == "in_file" {
+        <span class="figure">{utc.clock(row.in_file)}</span>
+      } else {
+        <EntryCell entry={row.entry} field={field}/>
+      }
+      if field == "entry.worked" {
+        <div class="muted">
+          "sent {serial_text(row.entry.sent)}, heard {serial_text(row.entry.heard)}"
+        </div>
       }
     }
   </data_table.Table>
