@@ -319,6 +319,35 @@ test "a contact whose replies are all lost is logged once, though it's pressed a
   })
 }
 
+test "a contact that was saved with no reply and then deleted is logged by the next press" {
+  set_time_limit(2m)
+  play(() => {
+    (ann, tab) = ann_at_her_desk()
+    log_with_no_reply(tab)
+    tab.set_network(:ok)
+    wait(50s)
+    if each(true, false) {
+      tab.click("Delete K2BO at 09:00")
+      tab.click("Delete")
+      expect log_of(ann, 1) == []
+    }
+
+    tab.click("Log it")
+    expect tab.is_visible("Logged K2BO.") and log_of(ann, 1) == ["09:00 K2BO 1 4"]
+  })
+}
+
+test "the form stops saying that a contact is logged once its entry is deleted" {
+  play(() => {
+    (_, tab) = ann_at_her_desk()
+    log_by_form(tab, "K2BO", "4")
+    expect tab.is_visible("Logged K2BO.")
+    tab.click("Delete K2BO at 09:00")
+    tab.click("Delete")
+    expect not tab.is_visible("Logged K2BO.")
+  })
+}
+
 test "one contact is one entry, as last typed, whichever tries were saved and whatever is retyped" {
   set_time_limit(2m)
   (label, text, expected) = each(

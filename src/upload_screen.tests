@@ -214,6 +214,25 @@ test "an upload is saved once, whatever the network does and however often it's 
   })
 }
 
+test "an upload that was saved with no reply and then deleted can be made again" {
+  set_time_limit(2m)
+  play(() => {
+    (ann, tab) = anns_page()
+    choose(tab, file_a())
+    tab.set_network(:lost_reply(every_time))
+    tab.click("Confirm")
+    wait(70s)
+    expect tab.is_visible("This may or may not have been saved. Please check.")
+    tab.set_network(:ok)
+    tab.click("Cancel")
+    for logged in ann.send(Server.logs.mine(1)) { ann.send(Server.logs.delete(1, Seen.of(logged))) }
+    wait(15s)
+    choose(tab, file_a())
+    tab.click("Confirm")
+    expect tab.is_visible("Added 3 entries, and removed nothing.") and log_of(ann, 1) == log_a
+  })
+}
+
 test "a file is refused if it's of neither kind, or over 2 MB, or the contest hasn't started" {
   set_time_limit(2m)
   play(() => {
