@@ -1,4 +1,5 @@
 // A contact whose first press of "Log it" doesn't get through at once.
+import calls { Edit, Seen }
 import clock { FakeClock }
 import tasks
 import test_server { NetworkMode, every_time }
@@ -370,6 +371,60 @@ test "one contact is one entry, as last typed, whichever tries were saved and wh
     press_until_logged(tab)
     expect log_of(ann, 1) == [Text(expected)]
   })
+}
+
+type Loss = reply | request
+type Meanwhile = nothing_done | deleted | time_corrected | number_corrected | call_corrected
+type UnsureTry { loss: Loss, meanwhile: Meanwhile, is_retyped: Bool }
+type UnsureTries = List<UnsureTry> where 1 <= it.size <= 3
+
+// She does this on her phone, to the contact's entry if there is one.
+fn change_entry(ann: TestClient, meanwhile: Meanwhile) {
+  logged = ann.send(Server.logs.mine(1)).first_where(it => it.entry.worked == "K2BO") else return
+  typed = logged.entry.typed()
+  corrected = match meanwhile {
+    :nothing_done => return
+    :deleted => return ann.send(Server.logs.delete(1, Seen.of(logged)))
+    :time_corrected => TypedEntry { ..typed, time: "08:55" }
+    :number_corrected => TypedEntry { ..typed, heard: 99 }
+    :call_corrected => TypedEntry { ..typed, call: "K2BQ" }
+  }
+
+  _ = ann.send(Server.logs.correct(1, logged.number, Edit.of(typed, corrected)))
+}
+
+fn expect_logged_once_after(tries: [UnsureTry]) {
+  (ann, tab) = ann_at_her_desk()
+  var heard = 4
+  fill_in(tab, ["K2BO", "1", "4", ""])
+  for UnsureTry { loss, meanwhile, is_retyped } in tries {
+    lost: NetworkMode = if loss is :reply {
+      :lost_reply(every_time)
+    } else {
+      :lost_request(every_time)
+    }
+
+    tab.set_network(lost, optional: true)
+    tab.click("Log it")
+    wait(70s)
+    expect tab.value(field("Callsign")) == "K2BO"
+    change_entry(ann, meanwhile)
+    wait(15s)
+    if is_retyped {
+      heard += 1
+      tab.type(field("Heard"), "{heard}")
+    }
+  }
+
+  press_until_logged(tab)
+  expect log_of(ann, 1).filter(it => it.contains("K2BO")) == ["09:00 K2BO 1 {heard}"]
+}
+
+test "once the form says that a contact is logged, the log has it once, as the form had it" (
+  tries: UnsureTries,
+) {
+  set_time_limit(5m)
+  play(() => expect_logged_once_after(tries))
 }
 
 test "a contact that's saved just before an outage is logged once" {
