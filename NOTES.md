@@ -14,6 +14,7 @@ Logs:
 - Until the logs are closed, nobody sees anything of my log but me, not even how long it is. That goes for managers too, who are usually competing.
 - Nobody but me adds to my log, corrects it or deletes from it.
 - One contact is logged once, however often I press "Log it" and whatever the network does.
+- When the form says that a contact is logged, my log has it just once, at the time that the form showed.
 - A correction or a deletion never reaches another entry than the one that it was begun on.
 - An upload does exactly what its preview showed, or nothing at all, whatever the network or my other devices do.
 - Every contact in a file is counted just once: as already there, left out or new.
@@ -45,7 +46,8 @@ Scoring:
 - An entry that comes after the contact that counted with the same station is repeated, whatever else is wrong with it.
 - Logs are kept in UTC, to the minute. A typed time always wins, and a correction has to give one.
 - With no time typed, a contact gets the minute of its first press of "Log it", by the server's clock, even if that press failed or was refused. A press with the callsign or either number empty doesn't count. From the first press on, the time box shows that minute, or "--:--" until it's known. Escape or another callsign starts a new contact, and so does a reload.
-- If a contact was saved with no reply, and is sent again with another number or time, its one entry gets those.
+- If a contact was saved with no reply, and is sent again with another number or time, its one entry gets those. If that entry has been deleted, the same press again logs it anew, at the minute of the first. If it has been corrected, the form keeps the contact and says so, and only a further press logs it as it's typed there.
+- "Logged K2BO." shows only while my log has that contact as it was sent.
 - The page's UTC clock goes by the server's, and so does all that it says or offers because a contest is coming up, on the air or over. Until the server has answered, and again after the device sleeps or has its clock set, the clock shows "--:--", an open contest has no badge, and there's no "Close the logs".
 - A device's clock may be wrong by any amount. But one that's put forward while a contact waits makes it that much too early, if the device had also slept or been reset between its last word from the server and the first press.
 - An entry's time has to be within the contest's hours, including their last minute, and at most 5 minutes ahead of the server's clock. Entries can be added and corrected from the start until the logs are closed, so a paper log can be typed in afterward.

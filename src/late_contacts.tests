@@ -427,6 +427,30 @@ test "once the form says that a contact is logged, the log has it once, as the f
   play(() => expect_logged_once_after(tries))
 }
 
+test "a contact is still one entry after its first entry is given another callsign" {
+  set_time_limit(2m)
+  renamed = UnsureTry { loss: :reply, meanwhile: :call_corrected, is_retyped: true }
+  unsure = UnsureTry { loss: :reply, meanwhile: :nothing_done, is_retyped: true }
+  play(() => expect_logged_once_after([renamed, unsure, unsure]))
+}
+
+test "a correction isn't undone by the next press, which says that it didn't log the contact" {
+  set_time_limit(2m)
+  play(() => {
+    (ann, tab) = ann_at_her_desk()
+    log_with_no_reply(tab)
+    tab.set_network(:ok)
+    change_entry(ann, :time_corrected)
+    wait(15s)
+    tab.click("Log it")
+    expect tab.has_text(css(".entry-form .form-error"), "This isn't logged as it's typed here")
+    expect tab.value(field("Callsign")) == "K2BO" and log_of(ann, 1) == ["08:55 K2BO 1 4"]
+    wait(1s)
+    tab.click("Log it")
+    expect tab.is_visible("Logged K2BO.") and log_of(ann, 1) == ["09:00 K2BO 1 4"]
+  })
+}
+
 test "a contact that's saved just before an outage is logged once" {
   set_time_limit(2m)
   play(() => {

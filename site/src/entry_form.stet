@@ -4,7 +4,7 @@ import calls
 import widgets/combobox
 import ../../share/callsign
 import ../../share/contest { Contest }
-import ../../share/entry { LoggedEntry, TypedEntry }
+import ../../share/entry { Entry, LoggedEntry, TypedEntry }
 import ../../share/utc
 import ../../src/logs
 import ./clock
@@ -17,11 +17,28 @@ const max_suggestions = 6
 // `serial` stays the suggestion, since a try whose reply was lost may already be in the log.
 data FirstPress { instant: Instant, serial: Int, at: Moment? = none }
 
+// A contact as it was sent to the server.
+data Try { typed: TypedEntry, first_press: Moment }
+
+// A contest is shorter than a day, so the time of day is enough to compare.
+fn Try.is_in(self, log: [LoggedEntry]) -> Bool {
+  time = utc.read_clock(if @typed.time.is_blank() { utc.clock(@first_press) } else { Text(@typed.time) })
+  log.any(it => {
+    Entry { at, worked, sent, heard } = it.entry
+    worked == callsign.tidy(@typed.call)
+      and (sent, heard) == (@typed.sent, @typed.heard)
+      and utc.read_clock(utc.clock(at)) == time
+  })
+}
+
+const was_corrected =
+  "This isn't logged as it's typed here, since you've corrected its entry. Press again to log it this way, or Escape to keep the correction."
+
 // `other_calls` are the callsigns of the other stations that have entered.
 pub view EntryForm(contest: Contest, log: List<LoggedEntry>, other_calls: List<Text>) {
   var typed_call = ""
   var is_typing_call = false
-  var just_logged: Text? = none
+  var just_logged: Try? = none
   var first_press: FirstPress? = none
   live call = callsign.tidy(@typed_call)
   live suggestions = suggested(other_calls, @call)
@@ -52,10 +69,27 @@ pub view EntryForm(contest: Contest, log: List<LoggedEntry>, other_calls: List<T
     if @first_press == press { @first_press = FirstPress { ..press, at } }
   }
 
-  fn send(typed: TypedEntry) {
+  fn send(is_repeat: Bool, typed: TypedEntry) -> Try {
     await date_first_press()
-    at = @first_press?.at else fail calls.invalid("That contact wasn't logged.")  // after Escape
+    press = @first_press else fail calls.invalid("That contact wasn't logged.")  // after Escape
+    var at = press.at else panic("it has just been dated")
+
+    // Tries find each other by this moment, so one that another callsign has taken won't do.
+    if log.any(it => it.number == at.micros() and it.entry.worked != @call) {
+      at += 1us
+      @first_press = FirstPress { ..press, at }
+    }
+
+    sent = Try { typed, first_press: at }
     await Server.logs.add(contest.id, typed, first_press: at)
+    if not is_repeat { return sent }
+
+    // That may only have been the reply to an earlier try, whose entry has been changed since.
+    saved = await Server.logs.mine(contest.id)
+    if sent.is_in(saved) { return sent }
+    if saved.any(it => it.number == at.micros()) { fail calls.invalid(was_corrected) }
+    await Server.logs.add(contest.id, typed, first_press: at)
+    sent
   }
 
   fn start_next() {
@@ -76,9 +110,9 @@ pub view EntryForm(contest: Contest, log: List<LoggedEntry>, other_calls: List<T
     class="entry-form dark"
     aria-label="Log a contact"
     on.submit={
+      is_repeat = @first_press is not none
       note_press(form)
-      await send(form)
-      @just_logged = @call
+      @just_logged = await send(is_repeat, form)
       form.reset()
       start_next()
     }
@@ -161,8 +195,8 @@ pub view EntryForm(contest: Contest, log: List<LoggedEntry>, other_calls: List<T
             "You logged {@call} at {utc.clock(at)}. A station scores only once."
           </span>
         }
-      } else if @call.is_empty() and @just_logged is some(logged) {
-        <span class="success">"Logged {logged}."</span>
+      } else if @call.is_empty() and @just_logged is some(sent) and sent.is_in(log) {
+        <span class="success">"Logged {callsign.tidy(sent.typed.call)}."</span>
       } else if clock.phase_of(contest) == :upcoming {
         "You can log contacts from {utc.clock(contest.details.starts)} UTC on the day."
       } else if @is_over {

@@ -4,8 +4,9 @@ import calls { Seen }
 import widgets/dialog
 import widgets/toasts
 import ../../share/shift { Direction, Shift, max_minutes, read_minutes }
-import ../../share/upload { LogFile, Mode, Preview, Snapshot }
+import ../../share/upload { Change, LogFile, Mode, OwnLog, Preview, Snapshot }
 import ../../src/log_uploads
+import ../../src/logs
 import ./upload_lists { EntryList, LeftOutList, MistimedList }
 
 const max_megabytes = 2
@@ -90,8 +91,7 @@ view PreviewAndChoice(
     done = "Added {entries(@change.added.size)}, and removed {entries(@change.removed.size)}."
     @was_outdated = false
 
-    // allow(unchecked-edit): no refresh changes the snapshot.
-    await Server.log_uploads.confirm(contest_id, Seen.of(@snapshot.log), @change) catch e {
+    await save(contest_id, @snapshot.log, @change) catch e {
       if e.code != "changed_elsewhere" { fail e }
       @snapshot = await Server.log_uploads.snapshot(contest_id)
       @was_outdated = true
@@ -178,6 +178,17 @@ view PreviewAndChoice(
       <button type="button" on.click={on.close()}>"Cancel"</button>
     </footer>
   </form>
+}
+
+fn save(contest_id: Int, seen: OwnLog, change: Change) {
+  // allow(unchecked-edit): no refresh changes the snapshot.
+  await Server.log_uploads.confirm(contest_id, Seen.of(seen), change)
+  if change.added.is_empty() and change.removed.is_empty() { return }
+
+  // That may only have been the reply to an earlier try, which has been undone since.
+  if await Server.logs.mine(contest_id) == seen.entries {
+    await Server.log_uploads.confirm(contest_id, Seen.of(seen), change)
+  }
 }
 
 // This is in no form, so that Enter in its box doesn't confirm the upload.
