@@ -1,4 +1,4 @@
-import ./log_file { overnight_file, summary }
+import ./log_file { joined_file, overnight_file, summary }
 
 fn summaries(file: [u8]) -> List<Text> { (contacts(file) else panic("it isn't ADIF")).map(summary) }
 
@@ -34,6 +34,13 @@ test "nothing in a header is taken for part of a contact" {
 test "two files that were joined keep the contacts of both" {
   expect summaries("{each("", "<EOH>")}{with_bo}<EOR> Exported <EOH>{with_bo}<EOR>")
     == ["1: {as_read}", "2: {as_read}"]
+}
+
+test "a contact with no <EOR> is unreadable, though another file's header follows it" {
+  expect summaries(joined_file)
+    == ["1: {as_read}", "2: unreadable", "3: 2027-03-01 08:50 - K4DI 3 9"]
+  expect summaries(joined_file.replace("<SRX:2>17", "<SRX:2>17 <EOR>"))
+    == ["1: {as_read}", "2: 2027-03-01 08:41 - N3CY 2 17", "3: 2027-03-01 08:50 - K4DI 3 9"]
 }
 
 test "a length counts bytes, so a name in UTF-8 or Latin-1 does no harm" {

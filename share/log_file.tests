@@ -67,3 +67,12 @@ pub const local_time_file = """
   <CALL:4>K2BO <QSO_DATE:8>20270228 <TIME_ON:6>185959 <STX:1>1 <SRX:1>4 <EOR>
   <CALL:4>N3CY <QSO_DATE:8>20270228 <TIME_ON:4>1905 <STX:1>2 <SRX:2>17 <EOR>
   """
+
+// Two ADIF files that were joined. The first one's last contact has no <EOR>.
+pub const joined_file = """
+  Log 1 <EOH>
+  <CALL:4>K2BO <QSO_DATE:8>20270301 <TIME_ON:4>0830 <STX:1>1 <SRX:1>4 <EOR>
+  <CALL:4>N3CY <QSO_DATE:8>20270301 <TIME_ON:4>0841 <STX:1>2 <SRX:2>17
+  Log 2 <ADIF_VER:5>3.1.4 <EOH>
+  <CALL:4>K4DI <QSO_DATE:8>20270301 <TIME_ON:4>0850 <STX:1>3 <SRX:1>9 <EOR>
+  """

@@ -4,7 +4,9 @@ import test_server { NetworkMode, every_time }
 import test_tabs { BrowserTab, css, open_blank_tab }
 import server/scenarios { TestClient, wait }
 import ../share/contest { Details, Minute }
-import ../share/log_file { faulty_file, file_a, file_b, local_time_file, overnight_file }
+import ../share/log_file {
+  faulty_file, file_a, file_b, joined_file, local_time_file, overnight_file,
+}
 import ./account { sign_in_by_form }
 import ./closing { closing_of, scores }
 import ./contests { today_at }
@@ -112,6 +114,16 @@ test "an ADIF file's contacts get their own dates, in a contest that runs past m
     expect rows_shown(tab, ".left-out") == ["3 It has no number heard."]
     tab.click("Confirm")
     expect log_of(ann, 1) == ["00:05 N3CY 2 17", "23:59 K2BO 1 4"]
+  })
+}
+
+test "a contact that has no end in joined ADIF files is listed as left out" {
+  play(() => {
+    (_, tab) = anns_page()
+    choose(tab, joined_file)
+    expect counts(tab) == "2 new, 0 already there, 1 left out"
+    expect rows_shown(tab, ".new") == ["08:30 K2BO 001 004", "08:50 K4DI Unknown station 003 009"]
+    expect rows_shown(tab, ".left-out") == ["2 It can't be read."]
   })
 }
 
