@@ -88,6 +88,49 @@ test "a contact that's cut off anywhere after its first tag is counted as unread
   }
 }
 
+type Header = bare | with_fields | with_own_call
+type Whole = good | no_call | no_number
+type Ending = ended | no_end | only_a_date | cut_in_a_tag | too_long_a_value
+type Part { header: Header, records: List<Whole>, ending: Ending }
+
+table header_text(header: Header) -> Str {
+  :bare          => "Log <EOH>"
+  :with_fields   => "Log <ADIF_VER:5>3.1.4 <PROGRAMID:5><EOH> <eoh>"
+  :with_own_call => "Log <STATION_CALLSIGN:4>K9ZZ <EOH>"
+}
+
+table record_text(record: Whole) -> Text {
+  :good      => "{with_bo}<EOR>"
+  :no_call   => "{when}<STX:1>1<SRX:1>4<EOR>"
+  :no_number => "{when}<CALL:4>N3CY<EOR>"
+}
+
+table ending_text(ending: Ending) -> Text {
+  :ended            => ""
+  :no_end           => with_bo
+  :only_a_date      => "<QSO_DATE:8>20270301"
+  :cut_in_a_tag     => "{when}<CAL"
+  :too_long_a_value => "{when}<CALL:99999999>K2BO"
+}
+
+test "joined files have just the contacts that each has alone, in order" (
+  parts: List<Part>,
+  first_has_header: Bool,
+) {
+  var joined = "", alone = List<Reading>()
+  for i, part in parts {
+    header = if i > 0 or first_has_header { header_text(part.header) } else { "" }
+    file = "{header}\n{part.records.map(record_text).join("\n")}{ending_text(part.ending)}\n"
+    found = contacts(file) else []
+    expect found.size == part.records.size + if part.ending is :ended { 0 } else { 1 }
+    alone += found.map(it => it.reading)
+    joined += file
+  }
+
+  expect (contacts(joined) else [])
+    == List.filled_by(alone.size, i => Contact { place: i + 1, reading: alone[i] })
+}
+
 type Piece = open | close | colon | digit | field | end_of_header | end_of_record
 
 test "any jumble of tags is read, and its contacts are numbered from 1" (pieces: List<Piece>) {
