@@ -21,6 +21,7 @@ Admins make people managers on the People screen, and can demote or disable each
 **ADIF** has fields such as `<CALL:4>K2BO`, whose length is in bytes and may be followed by a type. Any header ends at `<EOH>`, and each contact at `<EOR>`.
 - It uses QSO_DATE, TIME_ON without its seconds, CALL, STX (sent) and SRX (heard). STX_STRING and SRX_STRING stand in for an STX or SRX that's missing or blank. STATION_CALLSIGN, if the record gives it, is my callsign.
 - A record can't be read if it has no `<EOR>`, gives one of those fields two values, or has a length that runs past the file's end.
+- Files can be joined. A record with no `<EOR>` before the next file's header is listed as unreadable. Before the very first `<EOH>`, that takes a date, a time or a number, since a callsign alone may be the header's.
 
 "Download my log" saves a Cabrillo file, which can be uploaded again.
 

@@ -29,11 +29,17 @@ pub fn contacts(file: [u8]) -> List<Contact>? {
       }
     } else if tag.name == "eor" {
       found.push(Contact { place: found.size + 1, reading: record.reading() })
-      if record.values.has(:call) { may_be_header = false }
+      if record.is_contact() { may_be_header = false }
       record = Record {}
     } else if tag.name == "eoh" {
-      // A header's text may mention <EOR>. But if two files were joined, the first's contacts stay.
-      if may_be_header { found.clear() }
+      // A header's text may mention <EOR>. But if two files were joined, the first's contacts stay,
+      // even one that has no end.
+      if may_be_header and not record.has_time_or_number() {
+        found.clear()
+      } else if record.is_contact() or record.is_garbled {
+        found.push(Contact { place: found.size + 1, reading: :faulty(:unreadable) })
+      }
+
       (record, is_adif, may_be_header) = (Record {}, true, false)
     }
   }
@@ -66,6 +72,13 @@ fn Record.add(edit self, name: Str, value: [u8]) {
   if trimmed.is_empty() { return }
   if @values.get(field) is some(earlier) and earlier != trimmed { @is_garbled = true }
   @values[field] = trimmed
+}
+
+// A header may name the station, so that alone doesn't make a contact.
+fn Record.is_contact(self) -> Bool { @values.has(:call) or @has_time_or_number() }
+
+fn Record.has_time_or_number(self) -> Bool {
+  @values.any((field, _) => field is not :call | :station_callsign)
 }
 
 fn Record.reading(self) -> Reading {
