@@ -10,7 +10,7 @@ import ../share/log_file {
 import ./account { sign_in_by_form }
 import ./closing { closing_of, scores }
 import ./contests { today_at }
-import ./log_uploads { ann_after_the_contest, cabrillo_of, log_a, take_ann_out }
+import ./log_uploads { ann_after_the_contest, cabrillo_of, log_a, take_ann_out, uploading }
 import ./logs { log_of, logging, morning, rows_shown }
 import ./main { play }
 import ./manage { announced, manager }
@@ -721,5 +721,19 @@ test "the most contacts that a file can give times for are all moved" {
     expect counts(tab) == "55,555 new, 0 already there, 0 left out"
     expect rows_shown(tab, ".new")[0] == "08:00 K2B Unknown station 001 004"
     expect tab.is_disabled("Confirm")
+  })
+}
+
+test "a full log that the largest file has at other times is refused, and listed a page at a time" {
+  set_time_limit(2m)
+  play(() => {
+    (ann, tab) = anns_page()
+    log = List.filled_by(1_000, i => "0830 W1AW 1 K{i % 50}B 4")
+    ann.send(uploading(ann, 1, cabrillo_of(log), :add))
+    lines = List.filled_by(54_000, i => "QSO:0 X 2027-03-01 830 W1AW 1 K{i % 50}B 4\n")
+    choose(tab, "START-OF-LOG:\n" + lines.join(""))
+    move_times(tab, "1", "later")
+    expect refused_for(tab) == List.filled_by(25, i => "K{i}B sent 001, heard 004 08:30 08:31")
+    expect tab.is_visible("1–25 of 1,000")
   })
 }
