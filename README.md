@@ -71,7 +71,7 @@ Admins make people managers on the People screen, and can demote or disable each
 - The preview's three counts add up to the contacts that were read.
 - A contact is new if it was made under my callsign, the form would take it, and my log lacks it. An entry is listed for removal if the file lacks it. Equal ones are matched one for one, so if the file has a contact three times and my log has it once, two are new. A file of just my log's entries changes nothing.
 - A file that I've just uploaded has nothing new in it, if it's moved the same way. It may have later: once I've corrected or deleted one of its entries, or if a contact that was left out can now be logged.
-- However a file is moved, the preview refuses to add it if that would log a contact twice. That is, if it adds a contact, every entry with that callsign and those numbers then has a contact of its own in the file. The server can't check this, since it never sees the file.
+- However a file is moved, the preview refuses to add a contact unless every entry with that callsign and those numbers would then have a contact of its own in the file. So it isn't logged twice, apart from the open question in NOTES.md. That a refusal stops "Confirm" is only tested, and the server can't check this one, since it never sees the file.
 - Confirming succeeds only if my log and callsign are still as the page saw them. It then removes and adds just the entries that the page sends, and numbers the new ones in order, after all that were there.
 - What it adds is within the contest, at most 5 minutes ahead, and not with my own callsign. The log ends up with 1 to 1,000 entries, and at most 20 with one callsign.
 
@@ -90,6 +90,8 @@ Admins make people managers on the People screen, and can demote or disable each
 - With ambiguous numbers, a miscopy costs someone else only in the two cases under Limits, and never if it's the only slip.
 - Entries with the same minute in one log are checked in the order that they were made. Which reason is given, if several are true.
 - That the page gives every try at a contact the same first press, and that it's right by the server's clock, through outages, sleeps and a wrong clock on the device.
+- That the time box shows the minute that a contact gets, and that the form says "Logged" only when the log has the contact, even if its entry was deleted or corrected between tries.
+- That the page's clock, a contest's badge and the warning before closing go by the server's clock. The compiler checks that only site/src/server_clock.stet reads the device's date.
 - Reading a typed time or callsign, deleting an entry, never giving its number to another, listing my own log, and the limits on callsigns, typed logs and changes to a contest's hours.
 - Finding every contact in a file, reading its fields, and writing a download.
 - In a preview: reading the typed minutes and using them, whether a contact that isn't new is already there or left out, the reasons and their times, which entries and times a refusal to add lists, and that adding a moved download changes nothing.
