@@ -22,7 +22,8 @@ data Try { typed: TypedEntry, first_press: Moment }
 
 // A contest is shorter than a day, so the time of day is enough to compare.
 fn Try.is_in(self, log: [LoggedEntry]) -> Bool {
-  time = utc.read_clock(if @typed.time.is_blank() { utc.clock(@first_press) } else { Text(@typed.time) })
+  time =
+    utc.read_clock(if @typed.time.is_blank() { utc.clock(@first_press) } else { Text(@typed.time) })
   log.any(it => {
     Entry { at, worked, sent, heard } = it.entry
     worked == callsign.tidy(@typed.call)
@@ -31,8 +32,7 @@ fn Try.is_in(self, log: [LoggedEntry]) -> Bool {
   })
 }
 
-const was_corrected =
-  "This isn't logged as it's typed here, since you've corrected its entry. Press again to log it this way, or Escape to keep the correction."
+const was_corrected = "This isn't logged as it's typed here, since you've corrected its entry. Press again to log it this way, or Escape to keep the correction."
 
 // `other_calls` are the callsigns of the other stations that have entered.
 pub view EntryForm(contest: Contest, log: List<LoggedEntry>, other_calls: List<Text>) {

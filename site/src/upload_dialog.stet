@@ -180,14 +180,15 @@ view PreviewAndChoice(
   </form>
 }
 
-fn save(contest_id: Int, seen: OwnLog, change: Change) {
+fn save(contest_id: Int, log: OwnLog, change: Change) {
   // allow(unchecked-edit): no refresh changes the snapshot.
-  await Server.log_uploads.confirm(contest_id, Seen.of(seen), change)
+  seen = Seen.of(log)
+  await Server.log_uploads.confirm(contest_id, seen, change)
   if change.added.is_empty() and change.removed.is_empty() { return }
 
   // That may only have been the reply to an earlier try, which has been undone since.
-  if await Server.logs.mine(contest_id) == seen.entries {
-    await Server.log_uploads.confirm(contest_id, Seen.of(seen), change)
+  if await Server.logs.mine(contest_id) == log.entries {
+    await Server.log_uploads.confirm(contest_id, seen, change)
   }
 }
 
