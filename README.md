@@ -9,7 +9,7 @@ Open http://127.0.0.1:8081, sign in as that admin, and announce a contest. Other
 Admins make people managers on the People screen, and can demote or disable each other. To let in only those whom a manager invites, edit share/joining.stet. A station that a manager takes out can enter again, so disable the account of someone who shouldn't.
 
 ## Uploading a log
-"Upload a log" takes a Cabrillo or ADIF file of up to 2 MB (2,000,000 bytes), whatever its name. Case, Windows line ends, UTF-8's byte-order mark, and names in UTF-8 or Latin-1 do no harm. Times are UTC. The page reads the file, and the server gets only the entries that are confirmed. So a second contact on another band is still a repeat.
+"Upload a log" takes a Cabrillo or ADIF file of up to 2 MB (2,000,000 bytes), whatever its name. Case, Windows line ends, UTF-8's byte-order mark, and names in UTF-8 or Latin-1 do no harm. Times are UTC. Nothing is saved until you confirm its preview. "Add to my log" is the default, and "Replace my log" also removes the entries that the file lacks. The page reads the file, and the server gets only the entries that are confirmed. So a second contact on another band is still a repeat.
 
 **Cabrillo** begins with `START-OF-LOG:`, after any blank lines. Each line that begins with `QSO:` is a contact, and other lines are ignored. Its fields, between spaces or tabs, are frequency, mode, date, time, my callsign, number sent, their callsign and number heard.
 
@@ -37,6 +37,28 @@ Admins make people managers on the People screen, and can demote or disable each
 - One of them sent the other the same number twice, or logged it twice. A miscopy can then change which entries pair, and so which contact is the first.
 
 **An upload knows a contact by its callsign and both numbers.** An entry with another callsign or number is another contact. So if you correct one of those in an uploaded entry, and add the file again, your log has both.
+
+**A contact that was made under another callsign can stand for an entry,** since an entry doesn't say which contact it came from. If W1AW adds this file, her log gets K2BO at 08:30, and the second contact is left out.
+
+    START-OF-LOG: 3.0
+    QSO: 7030 CW 2027-03-01 0830 W1AW 1 K2BO 4
+    QSO: 7030 CW 2027-03-01 0823 W1AW/P 1 K2BO 4
+
+If she adds it again with its times moved 7 minutes later, the second contact stands for that entry, and the first is new. Her log then has K2BO at both 08:30 and 08:37.
+
+**A Cabrillo file that's cut off within its last number is read with the digits that remain,** so `01` in place of `017` is heard as 1. Signal reports are hardly checked either. A line with a zone after each number, such as `W1AW 001 05 K2BO 004 14`, is read as sent 5 and heard 14.
+
+**A preview's "now" stands still.** If you choose a file at 09:00, a contact at 09:06 "hasn't come yet" for as long as that preview is open. Choose the file again.
+
+**"Sent" can change in mid-contact, if the log changes.** Until you type in that box or press "Log it", it follows the highest number in your log. So if you delete an entry after giving a number on the air, check the box.
+
+**Only one contact can wait in the form.** While it's on its way, the form takes no other. Retyping its callsign starts a new contact, which gets the minute of its own first press. After a save that the page isn't sure of, a contact that you've changed can need two presses.
+
+**Setting a device's clock while a contact waits can misdate it.** A clock that's put forward makes the contact that much too early, if the device had also slept or been reset between its last word from the server and the first press.
+
+**Entering again suggests the callsign from the operator's newest contest,** which may not be the one that they had in this one.
+
+**A manager can disable a rival's account,** even during a contest. And if a manager changes their own name, it changes on a taking-out too, even after closing.
 
 **Stations aren't limited, but closing's memory is.** 400 stations that all work each other once are known to close in a moment. So are 100 that each log 50 others 20 times in one minute, but 150 of those can't be closed until a manager takes some out.
 
