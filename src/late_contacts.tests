@@ -271,6 +271,21 @@ test "a contact from the contest's last minutes can get through after its end" {
   })
 }
 
+test "after the contest's end, the time box asks for a time, and a contact needs one" {
+  play(() => {
+    move_clock(70m)
+    (ann, tab) = ann_at_her_desk()
+    expect time_box(tab) == "hhmm"
+    log_by_form(tab, "K2BO", "4")
+    expect tab.is_visible("Enter a time within the contest, 08:00–10:00 UTC.")
+    expect time_box(tab) == "10:10"
+    tab.type("Time (UTC)", "0930")
+    tab.click("Log it")
+    expect log_of(ann, 1) == ["09:30 K2BO 1 4"]
+    expect tab.is_visible("Logged K2BO.") and time_box(tab) == "hhmm"
+  })
+}
+
 const with_bo = TypedEntry { call: "K2BO", sent: 1, heard: 4 }
 
 test "a first press gets around neither the contest's hours nor its closing" {
@@ -448,6 +463,22 @@ test "a correction isn't undone by the next press, which says that it didn't log
     wait(1s)
     tab.click("Log it")
     expect tab.is_visible("Logged K2BO.") and log_of(ann, 1) == ["09:00 K2BO 1 4"]
+  })
+}
+
+test "Escape keeps a correction that the form has asked about, and starts the next contact" {
+  set_time_limit(2m)
+  play(() => {
+    (ann, tab) = ann_at_her_desk()
+    log_with_no_reply(tab)
+    change_entry(ann, :time_corrected)
+    tab.set_network(:ok)
+    wait(15s)
+    tab.click("Log it")
+    expect tab.has_text(css(".entry-form .form-error"), "This isn't logged as it's typed here")
+    tab.press("escape")
+    expect tab.value(field("Callsign")) == "" and tab.value(field("Sent")) == "002"
+    expect time_box(tab) == "now" and log_of(ann, 1) == ["08:55 K2BO 1 4"]
   })
 }
 

@@ -260,6 +260,34 @@ test "an operator logs from the keyboard, and the next serial number is ready" w
   })
 }
 
+test "the form suggests one more than the highest number sent, up to 9999" with test_tabs {
+  play(() => {
+    ann = entered("ann", announced(morning), "W1AW")
+    tab = ann.open_tab("/contests/1")
+    ann.send(logging(1, "08:30", "K2BO", 7, 4))
+    ann.send(logging(1, "08:40", "N3CY", 2, 4))
+    wait(15s)
+    expect tab.value(field("Sent")) == "008"
+    ann.send(logging(1, "08:45", "K4DI", 9999, 4))
+    wait(15s)
+    expect tab.value(field("Sent")) == "9999"
+  })
+}
+
+test "up to six callsigns are suggested for two characters, and none for a whole one"
+    with test_tabs {
+  play(() => {
+    id = announced(morning)
+    calls: List<TypedCall> = ["K7AA", "K1AA", "K2AA", "K3AA", "K4AA", "K5AA", "K6AA"]
+    for i, call in calls { _ = entered("other{i}", id, call) }
+    tab = entered("ann", id, "W1AW").open_tab("/contests/{id}")
+    for (typed, expected) in [("a", ""), ("aa", "K1AA K2AA K3AA K4AA K5AA K6AA"), ("k7aa", "")] {
+      tab.type(field("Callsign"), typed)
+      expect tab.texts(css("[role=option]")).join(" ") == expected
+    }
+  })
+}
+
 test "an operator is warned of a repeat and of a station that hasn't entered" with test_tabs {
   play(() => {
     tab = anns_desk()

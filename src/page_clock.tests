@@ -2,7 +2,7 @@
 import calls { Edit }
 import clock { FakeClock }
 import test_tabs { BrowserTab, css }
-import server/scenarios { TestClient, move_clock, wait }
+import server/scenarios { TestClient, becomes_true, move_clock, wait }
 import ../share/contest { Details, Phase }
 import ./closing { closing_of }
 import ./contests { sprint, today_at }
@@ -133,6 +133,22 @@ test "a device that sleeps or has its clock set shows no time until the server h
       wait(5s)
       expect clock_and_phase(tab) == shown and tab.is_visible("Close the logs")
     }
+  })
+}
+
+test "the question before closing isn't asked while the server can't give the time" {
+  play(() => {
+    tab = manager().open_tab("/contests/{announced(morning)}")
+    tab.set_network(:offline)
+    tab.click("Close the logs")
+    expect becomes_true(80s, () => tab.is_visible("The server can't be reached. Please try again."))
+    expect not tab.is_visible("Close the logs?")
+
+    tab.set_network(:ok)
+    wait(80s)
+    expect manager().send(Server.contests.one(1)).closed_at is none
+    expect not tab.is_visible("Close the logs?")
+    expect warns_before_closing(tab)
   })
 }
 

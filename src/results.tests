@@ -249,3 +249,18 @@ test "the first screen lists who won each closed contest, and the viewer's place
     expect tab.is_visible("No contest is coming up.")
   })
 }
+
+test "stations that tie both win, and one that logged nothing is still ranked" with test_tabs {
+  play(() => {
+    id = announced(logs.morning)
+    ann = station("ann", id, "W1AW", [("08:30", "K2BO", 1, 4)])
+    _ = (station("bo", id, "K2BO", [("08:30", "W1AW", 4, 1)]), station("cy", id, "N3CY", []))
+    manager().send(closing_of(id))
+
+    tab = ann.open_tab("/")
+    expect rows_shown(tab, ".past") == ["Morning Sprint Mar 1, 2027 K2BO, W1AW 3 1"]
+    tab.visit("/contests/{id}/logs/N3CY")
+    expect tab.texts(css(".scorecard dd"))[0] == "3 of 3"
+    expect tab.is_visible("This station logged no contacts.")
+  })
+}

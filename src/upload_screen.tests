@@ -402,6 +402,19 @@ test "a download has the whole log, oldest first, and uploading it changes nothi
   })
 }
 
+test "an empty log can be downloaded, but that file can't be uploaded" {
+  play(() => {
+    tab = entered("ann", announced(morning), "W1AW").open_tab("/contests/1")
+    tab.click("Download my log")
+    [download] = tab.downloads() else panic("there isn't just one")
+    expect download.text() == "START-OF-LOG: 3.0\nCALLSIGN: W1AW\nEND-OF-LOG:\n"
+    choose(tab, download.body)
+    expect counts(tab) == "0 new, 0 already there, 0 left out" and tab.is_disabled("Confirm")
+    expect alerts(tab)
+      == ["This can't be uploaded. None of the file's contacts is new or already in your log."]
+  })
+}
+
 test "the most contacts that a file can hold are all counted, and listed a page at a time" {
   set_time_limit(2m)
   play(() => {
@@ -610,6 +623,24 @@ test "an entry that a contact stands for stops nothing, and a moved download can
     tab.click("Replace my log")
     tab.click("Confirm")
     expect log_of(ann, 1) == ["09:10 K2BO 1 4", "08:50 K2BO 1 4"]
+  })
+}
+
+// This is one of the limits in README.md.
+test "a contact that was made under another callsign can stand for an entry, once it's moved" {
+  play(() => {
+    (ann, tab) = anns_page()
+    file = cabrillo_of(["0830 W1AW 1 K2BO 4", "0823 W1AW/P 1 K2BO 4"])
+    choose(tab, file)
+    expect counts(tab) == "1 new, 0 already there, 1 left out"
+    tab.click("Confirm")
+    expect log_of(ann, 1) == ["08:30 K2BO 1 4"]
+
+    choose(tab, file)
+    move_times(tab, "7", "later")
+    expect counts(tab) == "1 new, 1 already there, 0 left out"
+    tab.click("Confirm")
+    expect log_of(ann, 1) == ["08:37 K2BO 1 4", "08:30 K2BO 1 4"]
   })
 }
 
