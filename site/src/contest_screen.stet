@@ -17,6 +17,7 @@ import ./entry_form { EntryForm }
 import ./file_buttons { FileButtons }
 import ./layout { Shell }
 import ./log_table { LogTable }
+import ./other_stations { OtherStations }
 import ./own_station { EnterCard, StationBar }
 import ./roster { Roster }
 import ./standings { Standings }
@@ -31,7 +32,7 @@ view ContestScreen(id: Int) at "/contests/{id}" in Shell {
   live log = await Server.logs.mine(id)
   live ranking = await Server.results.standings(id)
   live is_closed = @contest.closed_at is not none
-  live other_calls = @entered.filter(it => not it.is_mine).map(it => Text(it.station.call))
+  live others = OtherStations(@entered)
   var chosen_file: File? = none
 
   <title>{@contest.details.title}</title>
@@ -57,7 +58,7 @@ view ContestScreen(id: Int) at "/contests/{id}" in Shell {
         entered={@entered}
         left={@left}
         log={@log}
-        other_calls={@other_calls}
+        others={@others}
         usual_call={@usual_call}
         is_manager={@me.is_manager}
         on.choose_file={@chosen_file = value}
@@ -65,12 +66,7 @@ view ContestScreen(id: Int) at "/contests/{id}" in Shell {
     }
     // This outlasts the desk, to say why it's refused if the logs close or the station leaves.
     if @chosen_file is some(file) {
-      <UploadDialog
-        contest_id={id}
-        file={file}
-        other_calls={@other_calls}
-        on.close={@chosen_file = none}
-      />
+      <UploadDialog contest_id={id} file={file} others={@others} on.close={@chosen_file = none}/>
     }
   </main>
 }
@@ -80,7 +76,7 @@ view Desk(
   entered: List<ListedStation>,
   left: List<Departure>,
   log: List<LoggedEntry>,
-  other_calls: List<Text>,
+  others: OtherStations,
   usual_call: Text,
   is_manager: Bool,
   on.choose_file: File,
@@ -91,9 +87,9 @@ view Desk(
     <div class="stack">
       if entered.first_where(it => it.is_mine) is some(mine) {
         <StationBar contest_id={contest.id} mine={mine}/>
-        <EntryForm contest={contest} log={log} other_calls={other_calls}/>
+        <EntryForm contest={contest} log={log} others={others}/>
         <FileButtons contest_id={contest.id} on.choose={on.choose_file(value)}/>
-        <LogTable contest_id={contest.id} log={log} other_calls={other_calls}/>
+        <LogTable contest_id={contest.id} log={log} others={others}/>
       } else {
         <EnterCard contest_id={contest.id} usual_call={usual_call} left={left}/>
       }

@@ -9,9 +9,8 @@ import ../../share/utc
 import ../../src/logs
 import ./clock
 import ./layout { Field }
+import ./other_stations { OtherStations }
 import ./server_clock { Instant }
-
-const max_suggestions = 6
 
 // The first press of "Log it" for a contact. `at` is by the server's clock, once that's known.
 // `serial` stays the suggestion, since a try whose reply was lost may already be in the log.
@@ -34,21 +33,21 @@ fn Try.is_in(self, log: [LoggedEntry]) -> Bool {
 
 const was_corrected = "This isn't logged as it's typed here, since you've corrected its entry. Press again to log it this way, or Escape to keep the correction."
 
-// `other_calls` are the callsigns of the other stations that have entered.
-pub view EntryForm(contest: Contest, log: List<LoggedEntry>, other_calls: List<Text>) {
+pub view EntryForm(contest: Contest, log: List<LoggedEntry>, others: OtherStations) {
   var typed_call = ""
   var is_typing_call = false
   var just_logged: Try? = none
   var first_press: FirstPress? = none
   live call = callsign.tidy(@typed_call)
-  live suggestions = suggested(other_calls, @call)
+  live suggestions = others.suggestions(@call)
   live next_serial = min((log.map(it => Int(it.entry.sent)).max() else 0) + 1, entry.max_serial)
   live is_over = clock.phase_of(contest) == :logs_due
   live earlier = log.last_where(it => it.entry.worked == @call)?.entry.at
 
   // Part of an entered callsign may only be unfinished, until its box has been left.
   live is_unknown = callsign.is_callsign(@call)
-    and not other_calls.any(other => other == @call or (@is_typing_call and other.contains(@call)))
+    and not others.has_entered(@call)
+    and (not @is_typing_call or others.containing(@call).is_empty())
 
   // Another callsign is another contact.
   fn set_call(typed: Str) {
@@ -206,12 +205,4 @@ pub view EntryForm(contest: Contest, log: List<LoggedEntry>, other_calls: List<T
       }
     </p>
   </form>
-}
-
-// The callsigns that have this fragment in them, for an operator who caught only part of one.
-fn suggested(calls: [Text], fragment: Str) -> List<Text> {
-  if fragment.size < 2 or calls.has(Text(fragment)) { return [] }
-  var found = calls.filter(call => call.contains(fragment))
-  found.truncate(max_suggestions)
-  found
 }

@@ -8,7 +8,9 @@ import widgets/dialog
 import ../../share/entry { Entry, LoggedEntry, serial_text }
 import ../../share/utc
 import ../../src/logs
+import ./entry_parts { EntryCell, UnknownStation }
 import ./layout { Field }
+import ./other_stations { OtherStations }
 
 data LogRow { number: Int, entry: Entry, is_repeat: Bool, has_entered: Bool }
 
@@ -24,7 +26,7 @@ const columns = [
 ]
 
 // The log has its newest entry first, so an earlier contact is further down.
-fn rows_of(log: [LoggedEntry], other_calls: [Text]) -> List<LogRow> {
+fn rows_of(log: [LoggedEntry], others: OtherStations) -> List<LogRow> {
   var rows = List<LogRow>(), seen = Set<Text>()
   for logged in reverse log {
     worked = Text(logged.entry.worked)
@@ -32,7 +34,7 @@ fn rows_of(log: [LoggedEntry], other_calls: [Text]) -> List<LogRow> {
       number: logged.number,
       entry: logged.entry,
       is_repeat: seen.has(worked),
-      has_entered: other_calls.has(worked),
+      has_entered: others.has_entered(worked),
     })
 
     seen.add(worked)
@@ -41,9 +43,9 @@ fn rows_of(log: [LoggedEntry], other_calls: [Text]) -> List<LogRow> {
   rows.reversed()
 }
 
-pub view LogTable(contest_id: Int, log: List<LoggedEntry>, other_calls: List<Text>) {
+pub view LogTable(contest_id: Int, log: List<LoggedEntry>, others: OtherStations) {
   var correcting: Int? = none
-  live rows = rows_of(log, other_calls)
+  live rows = rows_of(log, others)
   live table = data_table.table(@rows, row => "{row.number}", columns)
 
   <p class="log-summary muted">
@@ -82,15 +84,6 @@ pub view LogTable(contest_id: Int, log: List<LoggedEntry>, other_calls: List<Tex
   }
 }
 
-pub view EntryCell(entry: Entry, field: Str) {
-  match field {
-    "entry.at" => <span class="figure">{utc.clock(entry.at)}</span>
-    "entry.worked" => <span class="call">{entry.worked}</span>
-    "entry.sent" => <span class="figure">{serial_text(entry.sent)}</span>
-    else => <span class="figure">{serial_text(entry.heard)}</span>
-  }
-}
-
 view Note(row: LogRow) {
   if not row.has_entered {
     <UnknownStation/>
@@ -98,8 +91,6 @@ view Note(row: LogRow) {
     <span class="badge">"Repeat"</span>
   }
 }
-
-pub view UnknownStation() { <span class="badge warning">"Unknown station"</span> }
 
 view RowButtons(contest_id: Int, logged: LoggedEntry, on.correct) {
   live decision = calls.deciding_on(logged)

@@ -10,8 +10,8 @@ import ../../share/utc
 import ../../src/contests
 import ../../src/departures { Departure }
 import ../../src/results { Report }
+import ./entry_parts { EntryCell }
 import ./layout { Shell }
-import ./log_table { EntryCell }
 import ./reasons
 import ./verdict_parts { Scorecard, VerdictBadge, verdict_label }
 

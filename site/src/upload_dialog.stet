@@ -7,6 +7,7 @@ import ../../share/shift { Direction, Shift, max_minutes, read_minutes }
 import ../../share/upload { Change, LogFile, Mode, OwnLog, Preview, Snapshot }
 import ../../src/log_uploads
 import ../../src/logs
+import ./other_stations { OtherStations }
 import ./upload_lists { EntryList, LeftOutList, MistimedList }
 
 const max_megabytes = 2
@@ -14,7 +15,7 @@ const bad_minutes = "The minutes have to be a whole number from 0 to {max_minute
 
 type Stage = reading | refused(why: Text) | ready(contents: LogFile, snapshot: Snapshot)
 
-pub view UploadDialog(contest_id: Int, file: File, other_calls: List<Text>, on.close) {
+pub view UploadDialog(contest_id: Int, file: File, others: OtherStations, on.close) {
   var name = Files.name(file)
   var stage = Stage.reading
 
@@ -29,7 +30,7 @@ pub view UploadDialog(contest_id: Int, file: File, other_calls: List<Text>, on.c
         contest_id={contest_id}
         contents={contents}
         first_snapshot={snapshot}
-        other_calls={other_calls}
+        others={others}
         on.close={on.close()}
       />
     }
@@ -56,7 +57,7 @@ view PreviewAndChoice(
   contest_id: Int,
   contents: LogFile,
   first_snapshot: Snapshot,
-  other_calls: List<Text>,
+  others: OtherStations,
   on.close,
 ) {
   var snapshot = first_snapshot
@@ -127,7 +128,7 @@ view PreviewAndChoice(
       if not @removed.is_empty() {
         <div class="removed">
           <h3>"Entries to remove"</h3>
-          <EntryList label="Entries to remove" entries={@removed} other_calls={other_calls}/>
+          <EntryList label="Entries to remove" entries={@removed} others={others}/>
         </div>
       }
       if not @preview.left_out.is_empty() {
@@ -139,7 +140,7 @@ view PreviewAndChoice(
       if not @preview.new.is_empty() {
         <div class="new">
           <h3>"New contacts"</h3>
-          <EntryList label="New contacts" entries={@preview.new} other_calls={other_calls}/>
+          <EntryList label="New contacts" entries={@preview.new} others={others}/>
         </div>
       }
     </div>

@@ -7,7 +7,8 @@ import ../../share/log_file { Reason }
 import ../../share/upload { Format, LeftOut, Mistimed, Snapshot }
 import ../../share/utc
 import ./contest_parts { schedule }
-import ./log_table { EntryCell, UnknownStation }
+import ./entry_parts { EntryCell, UnknownStation }
+import ./other_stations { OtherStations }
 
 data EntryRow { position: Int, entry: Entry }
 
@@ -20,7 +21,7 @@ const entry_columns = [
   column("entry.heard", "Heard"),
 ]
 
-pub view EntryList(label: Str, entries: List<Entry>, other_calls: List<Text>) {
+pub view EntryList(label: Str, entries: List<Entry>, others: OtherStations) {
   live rows =
     List.filled_by(entries.size, position => EntryRow { position, entry: entries[position] })
   live table = data_table.table(@rows, row => "{row.position}", entry_columns)
@@ -28,7 +29,7 @@ pub view EntryList(label: Str, entries: List<Entry>, other_calls: List<Text>) {
   <data_table.Table table={@table} label={label} cards={false}>
     view cell(row, field) {
       <EntryCell entry={row.entry} field={field}/>
-      if field == "entry.worked" and not other_calls.has(Text(row.entry.worked)) {
+      if field == "entry.worked" and not others.has_entered(row.entry.worked) {
         <UnknownStation/>
       }
     }
