@@ -16,7 +16,14 @@ pub Entry is Json
 // An entry in its operator's own log, where its number identifies it.
 pub data LoggedEntry { key number: Int, entry: Entry }
 
-// A blank time means now.
+// A contact's entry is numbered by its first press of "Log it", so that a later try finds the entry
+// that an earlier one made.
+pub fn number_for(first_press: Moment) -> Int { first_press.micros() }
+
+// The soonest first press that has another number than this one.
+pub fn press_after(first_press: Moment) -> Moment { first_press + 1us }
+
+// If it's blank, a new contact gets the minute of its first press. A correction has to give a time.
 pub type TypedTime = Text
   where it.is_blank() or utc.read_clock(it) is not none, "Enter a time in UTC, such as 19:32."
 

@@ -4,14 +4,15 @@ import server/backend { Now, Tx, User }
 import server/private_rows { Private }
 import ../share/callsign
 import ../share/contest { Details, Minute }
-import ../share/entry { Entry, LoggedEntry, TypedEntry }
+import ../share/entry { Entry, LoggedEntry, TypedEntry, number_for }
 import ../share/log_rules { clock_allowance, max_entries, max_entries_per_callsign }
 import ../share/utc
 import ./access
 import ./state { EntryKey, State }
 
-// A later entry has a higher number, even than one that's been deleted, since a screen may still
-// show that one. So it goes by the clock. A shared counter would show how busy the other logs are.
+// A number that's higher than any in the log, for an entry that can't be numbered by a first press.
+// It goes by the clock so as not to be a deleted entry's, which a screen may still show. A shared
+// counter would show how busy the other logs are.
 pub fn next_number(log: Map<Int, Entry>, now: Moment) -> Int {
   max(now.micros(), (log.keys().max() else 0) + 1)
 }
@@ -63,8 +64,8 @@ export mutation add(
   entry = accepted(db, tx, contest_id, typed, first_press: first_press)
   log = access.own_log(db, user, contest_id)
 
-  // A contact is numbered by its first press, so that a later try finds an earlier one.
-  pressed = first_press?.micros() else next_number(log, tx.now)
+  // An earlier try's entry is replaced, unless it has been given another callsign since.
+  pressed = first_press.map(number_for) else next_number(log, tx.now)
   if first_press is not none
       and access.own_entry(db, user, contest_id, pressed)?.worked == entry.worked {
     db.entries.put((contest_id, tx.user_id, pressed), Private(tx.user_id, entry))

@@ -4,34 +4,18 @@ import calls
 import widgets/combobox
 import ../../share/callsign
 import ../../share/contest { Contest }
-import ../../share/entry { Entry, LoggedEntry, TypedEntry }
+import ../../share/entry { LoggedEntry, TypedEntry }
 import ../../share/utc
 import ../../src/logs
 import ./clock
 import ./layout { Field }
 import ./other_stations { OtherStations }
 import ./server_clock { Instant }
+import ./tries { Try }
 
 // The first press of "Log it" for a contact. `at` is by the server's clock, once that's known.
 // `serial` stays the suggestion, since a try whose reply was lost may already be in the log.
 data FirstPress { instant: Instant, serial: Int, at: Moment? = none }
-
-// A contact as it was sent to the server.
-data Try { typed: TypedEntry, first_press: Moment }
-
-// A contest is shorter than a day, so the time of day is enough to compare.
-fn Try.is_in(self, log: [LoggedEntry]) -> Bool {
-  time =
-    utc.read_clock(if @typed.time.is_blank() { utc.clock(@first_press) } else { Text(@typed.time) })
-  log.any(it => {
-    Entry { at, worked, sent, heard } = it.entry
-    worked == callsign.tidy(@typed.call)
-      and (sent, heard) == (@typed.sent, @typed.heard)
-      and utc.read_clock(utc.clock(at)) == time
-  })
-}
-
-const was_corrected = "This isn't logged as it's typed here, since you've corrected its entry. Press again to log it this way, or Escape to keep the correction."
 
 pub view EntryForm(contest: Contest, log: List<LoggedEntry>, others: OtherStations) {
   var typed_call = ""
@@ -68,26 +52,19 @@ pub view EntryForm(contest: Contest, log: List<LoggedEntry>, others: OtherStatio
     if @first_press == press { @first_press = FirstPress { ..press, at } }
   }
 
-  fn send(is_repeat: Bool, typed: TypedEntry) -> Try {
+  fn send(is_first_press: Bool, typed: TypedEntry) -> Try {
     await date_first_press()
     press = @first_press else fail calls.invalid("That contact wasn't logged.")  // after Escape
     var at = press.at else panic("it has just been dated")
 
     // Tries find each other by this moment, so one that another callsign has taken won't do.
-    if log.any(it => it.number == at.micros() and it.entry.worked != @call) {
-      at += 1us
+    if tries.entry_for(at, log) is some(made) and made.worked != @call {
+      at = entry.press_after(at)
       @first_press = FirstPress { ..press, at }
     }
 
-    sent = Try { typed, first_press: at }
-    await Server.logs.add(contest.id, typed, first_press: at)
-    if not is_repeat { return sent }
-
-    // That may only have been the reply to an earlier try, whose entry has been changed since.
-    saved = await Server.logs.mine(contest.id)
-    if sent.is_in(saved) { return sent }
-    if saved.any(it => it.number == at.micros()) { fail calls.invalid(was_corrected) }
-    await Server.logs.add(contest.id, typed, first_press: at)
+    sent = Try { contest_id: contest.id, typed, first_press: at }
+    if is_first_press { await sent.send() } else { await sent.resend() }
     sent
   }
 
@@ -109,9 +86,9 @@ pub view EntryForm(contest: Contest, log: List<LoggedEntry>, others: OtherStatio
     class="entry-form dark"
     aria-label="Log a contact"
     on.submit={
-      is_repeat = @first_press is not none
+      is_first_press = @first_press is none
       note_press(form)
-      @just_logged = await send(is_repeat, form)
+      @just_logged = await send(is_first_press, form)
       form.reset()
       start_next()
     }

@@ -7,6 +7,7 @@ import ../../share/shift { Direction, Shift, max_minutes, read_minutes }
 import ../../share/upload { Change, LogFile, Mode, OwnLog, Preview, Snapshot }
 import ../../src/log_uploads
 import ../../src/logs
+import ./old_replies
 import ./other_stations { OtherStations }
 import ./upload_lists { EntryList, LeftOutList, MistimedList }
 
@@ -184,13 +185,11 @@ view PreviewAndChoice(
 fn save(contest_id: Int, log: OwnLog, change: Change) {
   // allow(unchecked-edit): no refresh changes the snapshot.
   seen = Seen.of(log)
-  await Server.log_uploads.confirm(contest_id, seen, change)
-  if change.added.is_empty() and change.removed.is_empty() { return }
-
-  // That may only have been the reply to an earlier try, which has been undone since.
-  if await Server.logs.mine(contest_id) == log.entries {
-    await Server.log_uploads.confirm(contest_id, seen, change)
-  }
+  changes_log = not (change.added.is_empty() and change.removed.is_empty())
+  await old_replies.save_and_check(
+    () => await Server.log_uploads.confirm(contest_id, seen, change),
+    () => changes_log and await Server.logs.mine(contest_id) == log.entries,
+  )
 }
 
 // This is in no form, so that Enter in its box doesn't confirm the upload.
