@@ -1,4 +1,5 @@
-import ./log_file { joined_file, overnight_file, summary }
+import ./log_file { summary }
+import ./samples { joined_file, overnight_file }
 
 fn summaries(file: [u8]) -> List<Text> { (contacts(file) else panic("it isn't ADIF")).map(summary) }
 

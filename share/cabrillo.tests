@@ -1,4 +1,5 @@
-import ./log_file { file_a, summary }
+import ./log_file { summary }
+import ./samples { good_file }
 
 fn summaries(file: [u8]) -> List<Text> {
   (contacts(file) else panic("it isn't Cabrillo")).map(summary)
@@ -7,7 +8,7 @@ fn summaries(file: [u8]) -> List<Text> {
 fn read_line(line: Str) -> Text { summaries("START-OF-LOG: 3.0\n{line}").join("\n") }
 
 test "each QSO line is a contact, and other lines are ignored" {
-  expect summaries(file_a()) == [
+  expect summaries(good_file()) == [
     "4: 2027-03-01 08:30 W1AW K2BO 1 4",
     "5: 2027-03-01 08:41 W1AW N3CY 2 17",
     "7: 2027-03-01 10:00 W1AW K9ZZ 4 9",

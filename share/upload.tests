@@ -1,30 +1,18 @@
 import time
-import ./entry { Serial }
-import ./log_file { FileEntry, faulty_file, file_a, file_b, local_time_file, overnight_file }
+import ./log_file { FileEntry }
+import ./samples {
+  entry_of, fast_clock_file, faulty_file, good_file, local_time_file, many_entries, morning,
+  overnight_file, today_at,
+}
 import ./shift { Direction, Minutes }
 import ./utc
-
-fn today_at(clock: Str) -> Minute {
-  Minute.of(time.parse("2027-03-01T{clock}:00Z") else never) else never
-}
-
-// Reads an entry as the ticket writes it, such as "08:30 K2BO 1 4".
-pub fn entry_of(text: Str) -> Entry {
-  [clock, call, sent, heard] = text.words().list() else panic("not an entry")
-  Entry {
-    at: today_at(clock),
-    worked: Callsign.of(Text(call)) else never,
-    sent: Serial.of(sent.to_int() else never) else never,
-    heard: Serial.of(heard.to_int() else never) else never,
-  }
-}
 
 // Ann's log, whose entries are numbered from 0 in the order that they're given.
 fn anns(entries: [Entry], now: Str = "10:30") -> Snapshot {
   logged = List.filled_by(entries.size, number => LoggedEntry { number, entry: entries[number] })
   Snapshot {
     log: OwnLog { call: "W1AW", entries: logged.sorted_by(it => it.entry.at).reversed() },
-    details: Details { title: "Sprint", starts: today_at("08:00"), ends: today_at("10:00") },
+    details: morning,
     now: today_at(now),
   }
 }
@@ -47,22 +35,22 @@ const with_stranger = entry_of("10:00 K9ZZ 4 9")
 
 test "a file's kind goes by what's in it, after any byte-order mark" {
   mark = each("", "\u{FEFF}")
-  expect read_file(concat([mark, file_a(), "SOAPBOX: <CALL:4>K2BO<EOR>"]))?.format == :cabrillo
+  expect read_file(concat([mark, good_file(), "SOAPBOX: <CALL:4>K2BO<EOR>"]))?.format == :cabrillo
   expect read_file(concat([mark, overnight_file]))?.format == :adif
   expect read_file(concat([mark, each("", "time,call\n08:30,K2BO")])) is none
 }
 
 test "a file's contacts are new the first time, and already there the second" {
   all: List<Entry> = [with_bo, with_cy, with_stranger]
-  expect preview(contacts_in(file_a()), unmoved, anns([])) == Preview { new: all }
-  expect preview(contacts_in(file_a()), unmoved, anns(all)) == Preview { already_there: 3 }
+  expect preview(contacts_in(good_file()), unmoved, anns([])) == Preview { new: all }
+  expect preview(contacts_in(good_file()), unmoved, anns(all)) == Preview { already_there: 3 }
 }
 
 test "a contact is left out until its time is within five minutes" {
   early = [LeftOut { place: 7, reason: :bad_time(:yet_to_come, today_at("10:00")) }]
-  expect preview(contacts_in(file_a()), unmoved, anns([], now: each("09:00", "09:54"))).left_out
+  expect preview(contacts_in(good_file()), unmoved, anns([], now: each("09:00", "09:54"))).left_out
     == early
-  expect preview(contacts_in(file_a()), unmoved, anns([], now: "09:55")).left_out == []
+  expect preview(contacts_in(good_file()), unmoved, anns([], now: "09:55")).left_out == []
 }
 
 test "each contact that's left out has its reason, and a file of only those is refused" {
@@ -114,11 +102,6 @@ test "one entry stands for one contact, and replacing removes the later of two e
   expect found.change(:replace) == Change { added: [], removed: [1] }
 }
 
-// Twenty entries with each of as many callsigns as it takes.
-pub fn many_entries(count: Int) -> List<Entry> {
-  List.filled_by(count, i => entry_of("09:{(i % 60).zero_pad(2)} K{i / 20}AA {i + 1} {i % 7 + 1}"))
-}
-
 fn refusal_of(entries: [Entry], log: [Entry], mode: Mode) -> Text? {
   preview(as_contacts(entries), unmoved, anns(log)).refusal(anns(log).log, mode)
 }
@@ -148,7 +131,7 @@ fn outside(place: Int, at: Moment) -> LeftOut {
 }
 
 test "the contest's hours go by the moved times" {
-  contacts = contacts_in(file_b)
+  contacts = contacts_in(fast_clock_file)
   expect preview(contacts, each(earlier(0), later(0)), anns([])) == Preview {
     new: [entry_of("08:07 K2BO 1 4"), entry_of("08:48 N3CY 2 17")],
     left_out: [outside(4, today_at("10:07"))],
@@ -165,7 +148,7 @@ test "the contest's hours go by the moved times" {
 }
 
 test "a contact that's moved over five minutes ahead of the server's clock is left out" {
-  (contacts, at_nine) = (contacts_in(file_b), anns([], now: "09:00"))
+  (contacts, at_nine) = (contacts_in(fast_clock_file), anns([], now: "09:00"))
   expect preview(contacts, later(17), at_nine).new
     == [entry_of("08:24 K2BO 1 4"), entry_of("09:05 N3CY 2 17")]
   expect preview(contacts, later(18), at_nine) == Preview {
@@ -181,7 +164,7 @@ test "a time that's moved across midnight gets the other date, even into 1970" {
   midnight = today_at("00:00")
   expect preview(contacts_in(local_time_file), later(300), anns([])).left_out
     == [outside(1, midnight - 1m), outside(2, midnight + 5m)]
-  expect preview(contacts_in(file_b), earlier(488), anns([])).left_out[0]
+  expect preview(contacts_in(fast_clock_file), earlier(488), anns([])).left_out[0]
     == outside(2, midnight - 1m)
 
   (starts, ends) = (Minute.of(Moment.epoch()) else never, Minute.of(Moment.epoch() + 1h) else never)
@@ -193,7 +176,7 @@ test "a time that's moved across midnight gets the other date, even into 1970" {
 
 test "an entry stands for a contact at its moved time, and no longer at the file's" {
   log = [entry_of("08:00 K2BO 1 4"), entry_of("08:48 N3CY 2 17")]
-  expect preview(contacts_in(file_b), earlier(7), anns(log)) == Preview {
+  expect preview(contacts_in(fast_clock_file), earlier(7), anns(log)) == Preview {
     already_there: 1,
     new: [entry_of("08:41 N3CY 2 17"), entry_of("10:00 K9ZZ 3 9")],
     unmatched: [LoggedEntry { number: 1, entry: log[1] }],
@@ -258,7 +241,7 @@ test "a wrong clock's file, once it's moved back, has the right clock's preview"
     == preview(contacts_in(file_by_clock(minutes, 0s)), unmoved, snapshot)
 }
 
-// ## Against the ticket's words, with few enough kinds of contact that they often meet
+// ## Against a plain model, with few enough kinds of contact that they often meet
 
 type Kind = bo | bo_misheard | cy | herself | too_late
 type Written = mine(Kind) | unsigned(Kind) | portable(Kind) | garbled

@@ -5,17 +5,17 @@ import server/scenarios { Reply, TestClient, anonymous }
 import server/two_worlds
 import ../share/callsign { TypedCall }
 import ../share/entry { LoggedEntry, TypedEntry }
+import ../share/samples { cabrillo_of, sprint }
 import ./account { joined, signed_in }
 import ./closing { closing_of }
-import ./contests { sprint }
-import ./log_uploads { cabrillo_of, uploading }
+import ./departures
+import ./log_uploads { uploading }
 import ./logs { logging }
 import ./main { play }
 import ./manage { announced }
 import ./people { invited }
-import ./stations { Station, entered }
 import ./results
-import ./departures
+import ./stations { Station, entered }
 
 // This fails if a user can see or change what's another's, or use what's only for staff. It finds
 // each export by itself, so only what the app is meant to share is listed here.

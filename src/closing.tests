@@ -3,13 +3,14 @@ import tasks
 import server/scenarios { TestClient, anonymous, kill, start }
 import ../share/contest { Details }
 import ../share/entry { TypedEntry }
+import ../share/samples { sprint, today_at }
 import ./account { joined }
-import ./contests { sprint, today_at }
+import ./contests
 import ./logs { logging }
 import ./main { play }
 import ./manage { announced, manager }
 import ./results
-import ./stations { Station, entered }
+import ./stations { entered }
 
 with scenarios
 

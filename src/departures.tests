@@ -3,15 +3,16 @@ import calls { Edit, Seen }
 import test_tabs { css }
 import server/scenarios { TestClient, becomes_true, kill, start, wait }
 import ../share/callsign { Callsign, TypedCall }
+import ../share/samples { morning }
 import ./account { joined }
 import ./closing { closing_of }
-import ./logs { logging, morning, rows_shown }
+import ./contests
+import ./logs { logging, rows_shown }
 import ./main { play }
 import ./manage { announced, manager }
 import ./people { invited }
-import ./stations { Station, entered }
 import ./results
-import ./contests
+import ./stations { entered }
 
 with scenarios, test_tabs
 

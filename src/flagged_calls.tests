@@ -2,7 +2,8 @@
 import test_tabs { BrowserTab, css }
 import server/scenarios
 import ../share/callsign { TypedCall }
-import ./logs { field, log_by_form, morning }
+import ../share/samples { morning }
+import ./logs { field, log_by_form }
 import ./main { play }
 import ./manage { announced }
 import ./stations { entered }

@@ -6,10 +6,10 @@ import test_server { NetworkMode, every_time }
 import test_tabs { BrowserTab, css }
 import server/scenarios { TestClient, move_clock, wait }
 import ../share/entry { TypedEntry }
+import ../share/samples { morning, today_at }
 import ../share/utc
 import ./closing { closing_of, scores }
-import ./contests { today_at }
-import ./logs { field, log_by_form, log_of, logging, morning }
+import ./logs { field, log_by_form, log_of, logging }
 import ./main { play }
 import ./manage { announced, manager }
 import ./stations { entered }

@@ -3,23 +3,19 @@ import tasks
 import server/scenarios { TestClient, kill, move_clock, start }
 import ../share/contest { Details }
 import ../share/entry { TypedEntry }
-import ../share/log_file { file_a }
+import ../share/samples {
+  cabrillo_of, entry_of, good_file, good_log, many_entries, morning, today_at,
+}
 import ../share/shift { Shift }
-import ../share/upload { Mode, entry_of, many_entries }
+import ../share/upload { Mode }
 import ./account { joined }
 import ./closing { closing_of, scores }
-import ./contests { today_at }
-import ./logs { log_of, logging, morning }
+import ./logs { log_of, logging }
 import ./main { play }
 import ./manage { announced, manager }
 import ./stations { Station, entered }
 
 with scenarios
-
-// Each line is what follows the date, such as "0830 W1AW 1 K2BO 4".
-pub fn cabrillo_of(lines: [Text]) -> Text {
-  "START-OF-LOG: 3.0\n" + lines.map(line => "QSO: 7030 CW 2027-03-01 {line}\n").join("")
-}
 
 // Makes a preview now, as the page would, and returns the call that confirms it.
 pub fn uploading(operator: TestClient, contest_id: Int, file: [u8], mode: Mode) -> ExportCall<()> {
@@ -34,8 +30,6 @@ pub fn ann_after_the_contest() -> TestClient {
   entered("ann", announced(morning), "W1AW")
 }
 
-pub const log_a: List<Text> = ["10:00 K9ZZ 4 9", "08:41 N3CY 2 17", "08:30 K2BO 1 4"]
-
 // A change that no preview need have made.
 pub fn changing(operator: TestClient, change: Change) -> ExportCall<()> {
   Server.log_uploads.confirm(1, Seen.of(operator.send(Server.log_uploads.own_log(1))), change)
@@ -49,8 +43,8 @@ test "uploaded entries score as typed ones do, and a finished log stays finished
     ann.send(Server.stations.set_finished(1, each(false, true)))
     roster = manager().send(Server.stations.roster(1))
     for _ in 0..2 {
-      ann.send(uploading(ann, 1, file_a(), :add))
-      expect log_of(ann, 1) == log_a
+      ann.send(uploading(ann, 1, good_file(), :add))
+      expect log_of(ann, 1) == good_log
     }
 
     expect manager().send(Server.stations.roster(1)) == roster
@@ -81,13 +75,13 @@ test "a correction or a deletion of an entry that an upload has removed changes 
     ann = ann_after_the_contest()
     ann.send(uploading(ann, 1, cabrillo_of(["0841 W1AW 2 N3CY 71"]), :add))
     removed = copy ann.send(Server.logs.mine(1))[0]
-    ann.send(uploading(ann, 1, file_a(), :replace))
+    ann.send(uploading(ann, 1, good_file(), :replace))
     typed = removed.entry.typed()
     correction = Edit.of(typed, TypedEntry { ..typed, heard: 7 })
     expect ann.send(Server.logs.correct(1, removed.number, correction)) fails e
       and e.kind is :not_found
     ann.send(Server.logs.delete(1, Seen.of(removed)))
-    expect log_of(ann, 1) == log_a
+    expect log_of(ann, 1) == good_log
   })
 }
 
@@ -98,7 +92,7 @@ test "confirming saves nothing if the log, the station or the contest has change
     ann = ann_after_the_contest()
     ann.send(logging(1, "0900", "K4DI", 3, 1))
     logged = copy ann.send(Server.logs.mine(1))[0]
-    confirming = uploading(ann, 1, file_a(), each(Mode.add, Mode.replace))
+    confirming = uploading(ann, 1, good_file(), each(Mode.add, Mode.replace))
     meanwhile = each(Meanwhile.all)
     match meanwhile {
       :logged => ann.send(logging(1, "0930", "K4DI", 5, 2))
@@ -132,10 +126,10 @@ pub fn take_ann_out() {
 test "a contact that the preview left out stays out, though its time has come since" {
   play(() => {
     ann = entered("ann", announced(morning), "W1AW")
-    confirming = uploading(ann, 1, file_a(), :add)
+    confirming = uploading(ann, 1, good_file(), :add)
     move_clock(90m)
     ann.send(confirming)
-    expect log_of(ann, 1) == log_a[1..]
+    expect log_of(ann, 1) == good_log[1..]
   })
 }
 
@@ -180,11 +174,11 @@ test "a nearly full log refuses an addition whole, and can still be replaced" {
   play(() => {
     ann = ann_after_the_contest()
     ann.send(changing(ann, Change { added: many_entries(998), removed: [] }))
-    expect ann.send(uploading(ann, 1, file_a(), :add)) fails e
+    expect ann.send(uploading(ann, 1, good_file(), :add)) fails e
       and e.message == "Your log would have 1,001 entries, and the limit is 1,000."
     expect log_of(ann, 1).size == 998
-    ann.send(uploading(ann, 1, file_a(), :replace))
-    expect log_of(ann, 1) == log_a
+    ann.send(uploading(ann, 1, good_file(), :replace))
+    expect log_of(ann, 1) == good_log
   })
 }
 
@@ -193,15 +187,15 @@ test "two devices that confirm at once, while a third logs, save one upload at m
   play(() => {
     ann = ann_after_the_contest()
     sent = [
-      uploading(ann, 1, file_a(), :add),
-      uploading(ann, 1, file_a(), :replace),
+      uploading(ann, 1, good_file(), :add),
+      uploading(ann, 1, good_file(), :replace),
       logging(1, "0800", "K4DI", 5, 2),
     ]
 
     simulate(only: [], () => {
       are_saved = tasks.map_index(3, i => ann.post_call(sent[i]).status() == 200)
       expect are_saved[2] and not (are_saved[0] and are_saved[1])
-      uploaded = if are_saved[0] or are_saved[1] { copy log_a } else { [] }
+      uploaded = if are_saved[0] or are_saved[1] { copy good_log } else { [] }
       expect log_of(ann, 1) == uploaded + [Text("08:00 K4DI 5 2")]
     })
   })
@@ -212,11 +206,11 @@ test "an upload is saved whole or not at all, even if the server crashes or its 
   play(() => {
     ann = ann_after_the_contest()
     ann.send(logging(1, "0900", "K4DI", 3, 1))
-    confirming = uploading(ann, 1, file_a(), :replace)
+    confirming = uploading(ann, 1, good_file(), :replace)
     reply = simulate(() => ann.post_call(confirming))
     kill()
     start([])
     log = log_of(ann, 1)
-    expect log == log_a or (reply.end is not :status(200) and log == ["09:00 K4DI 3 1"])
+    expect log == good_log or (reply.end is not :status(200) and log == ["09:00 K4DI 3 1"])
   })
 }

@@ -3,8 +3,8 @@ import test_tabs { BrowserTab, css, role }
 import server/scenarios { TestClient, kill, start, wait }
 import ../share/callsign { TypedCall }
 import ../share/entry { Serial, TypedTime }
+import ../share/samples { morning, sprint, today_at }
 import ./account { joined }
-import ./contests { sprint, today_at }
 import ./main { play }
 import ./manage { announced, manager }
 import ./stations { entered }
@@ -20,13 +20,6 @@ pub fn logging(
   heard: Serial,
 ) -> calls.ExportCall<()> {
   Server.logs.add(contest_id, TypedEntry { call, sent, heard, time })
-}
-
-// This is on the air when a scene starts.
-pub const morning: Details = Details {
-  title: "Morning Sprint",
-  starts: today_at("08:00"),
-  ends: today_at("10:00"),
 }
 
 pub fn log_of(operator: TestClient, contest_id: Int) -> List<Text> {

@@ -1,7 +1,8 @@
 import test_tabs { css, open_blank_tab }
 import server/scenarios { TestClient, becomes_true, wait }
+import ../share/samples { sprint, today_at }
 import ./account { joined, sign_in_by_form, signed_in }
-import ./contests { sprint, today_at }
+import ./contests
 import ./main { play }
 
 with scenarios

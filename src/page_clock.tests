@@ -4,9 +4,9 @@ import clock { FakeClock }
 import test_tabs { BrowserTab, css }
 import server/scenarios { TestClient, becomes_true, move_clock, wait }
 import ../share/contest { Details, Phase }
+import ../share/samples { morning, sprint, today_at }
 import ./closing { closing_of }
-import ./contests { sprint, today_at }
-import ./logs { morning }
+import ./contests
 import ./main { play }
 import ./manage { announced, manager }
 import ./stations { entered }

@@ -4,8 +4,8 @@ import server/scenarios { TestClient, becomes_true, wait }
 import ../share/callsign { TypedCall }
 import ../share/contest { Details }
 import ../share/entry { Serial, TypedTime }
+import ../share/samples { morning, sprint }
 import ./closing { closing_of }
-import ./contests { sprint }
 import ./logs { log_by_form, logging, rows_shown }
 import ./main { play }
 import ./manage { announced, manager }
@@ -111,7 +111,7 @@ test "an operator whose contact arrives just after the closing is told so" with 
 test "a manager is warned before closing a contest that's on the air, even an empty one"
     with test_tabs {
   play(() => {
-    tab = manager().open_tab("/contests/{announced(logs.morning)}")
+    tab = manager().open_tab("/contests/{announced(morning)}")
     tab.click("Close the logs")
     expect tab.has_text(css("dialog"), "The contest is still on the air. Everyone will see")
     tab.click("Close and score")
@@ -239,7 +239,7 @@ test "the grid shows how each station's contact with each other turned out" with
 test "the first screen lists who won each closed contest, and the viewer's place" with test_tabs {
   play(() => {
     ann = closed_evening()
-    quiet = announced(logs.morning)
+    quiet = announced(morning)
     _ = entered("gus", quiet, "K6GUS")
     manager().send(closing_of(quiet))
 
@@ -252,7 +252,7 @@ test "the first screen lists who won each closed contest, and the viewer's place
 
 test "stations that tie both win, and one that logged nothing is still ranked" with test_tabs {
   play(() => {
-    id = announced(logs.morning)
+    id = announced(morning)
     ann = station("ann", id, "W1AW", [("08:30", "K2BO", 1, 4)])
     _ = (station("bo", id, "K2BO", [("08:30", "W1AW", 4, 1)]), station("cy", id, "N3CY", []))
     manager().send(closing_of(id))

@@ -1,12 +1,12 @@
 // These tests break each rule in `State.rules` on purpose. The mutations never do, so nothing else
 // would notice if a rule were weakened or removed.
-import ./contests { sprint }
+import ../share/samples { sprint }
 
 const open = 1
 const closed = 2
 const anns_station = SavedStation { call: "W1AW", status: :logging }
 
-fn entry_of(owner: Str, heard: entry.Serial = 2) -> Private<Entry> {
+fn owned_by(owner: Str, heard: entry.Serial = 2) -> Private<Entry> {
   Private(owner, Entry { at: sprint.starts, worked: "N3CY", sent: 1, heard })
 }
 
@@ -16,7 +16,7 @@ fn sample_state() -> State {
   sample.contests.insert(closed, SavedContest { details: sprint, closed_at: sprint.ends })
   for id in [open, closed] {
     sample.stations.insert((id, "ann"), anns_station)
-    sample.entries.insert((id, "ann", 1), entry_of("ann", heard: 1))
+    sample.entries.insert((id, "ann", 1), owned_by("ann", heard: 1))
   }
 
   sample
@@ -93,8 +93,8 @@ test "a contest that someone has entered isn't deleted" {
 test "no log changes after closing" {
   rule = "no log changes after closing"
   number = each(1, 2)
-  expect broken_rule("ann", db => db.entries.put((open, "ann", number), entry_of("ann"))) is none
-  expect broken_rule("ann", db => db.entries.put((closed, "ann", number), entry_of("ann"))) == rule
+  expect broken_rule("ann", db => db.entries.put((open, "ann", number), owned_by("ann"))) is none
+  expect broken_rule("ann", db => db.entries.put((closed, "ann", number), owned_by("ann"))) == rule
   expect broken_rule("ann", db => db.entries.remove((closed, "ann", 1))) == rule
 }
 
@@ -102,9 +102,9 @@ test "only its operator changes a log" {
   rule = "only its operator changes a log"
   other = each("bo", "meg")
   key: EntryKey = (open, "ann", each(1, 2))
-  expect broken_rule(other, db => db.entries.put(key, entry_of(each("ann", other)))) == rule
+  expect broken_rule(other, db => db.entries.put(key, owned_by(each("ann", other)))) == rule
   expect broken_rule(other, db => db.entries.remove((open, "ann", 1))) == rule
-  expect broken_rule("ann", db => db.entries.put(key, entry_of(other))) == rule
+  expect broken_rule("ann", db => db.entries.put(key, owned_by(other))) == rule
 }
 
 test "results are written only as a contest closes" {

@@ -1,10 +1,11 @@
-import calls { Edit, Seen }
+import calls { Seen }
 import tasks
 import test_tabs { css }
 import server/scenarios { TestClient, becomes_true, wait }
 import ../share/contest { Details }
+import ../share/samples { sprint, today_at }
 import ./account { joined }
-import ./contests { sprint, today_at }
+import ./contests
 import ./main { play }
 import ./manage { announced, manager }
 

@@ -3,15 +3,15 @@ import calls { Edit, Seen }
 import test_server { NetworkMode, every_time }
 import test_tabs { BrowserTab, css, open_blank_tab }
 import server/scenarios { TestClient, wait }
-import ../share/contest { Details, Minute }
-import ../share/log_file {
-  faulty_file, file_a, file_b, joined_file, local_time_file, overnight_file,
+import ../share/contest { Details }
+import ../share/samples {
+  cabrillo_of, fast_clock_file, faulty_file, good_file, good_log, joined_file, last_night,
+  local_time_file, morning, moved_log, overnight_file, today_at,
 }
 import ./account { sign_in_by_form }
 import ./closing { closing_of, scores }
-import ./contests { today_at }
-import ./log_uploads { ann_after_the_contest, cabrillo_of, log_a, take_ann_out, uploading }
-import ./logs { log_of, logging, morning, rows_shown }
+import ./log_uploads { ann_after_the_contest, take_ann_out, uploading }
+import ./logs { log_of, logging, rows_shown }
 import ./main { play }
 import ./manage { announced, manager }
 import ./stations { entered }
@@ -46,30 +46,30 @@ const outdated =
 test "nothing is saved until the preview is confirmed, and then it's all already there" {
   play(() => {
     (ann, tab) = anns_page()
-    choose(tab, file_a())
+    choose(tab, good_file())
     expect counts(tab) == "3 new, 0 already there, 0 left out" and tab.is_checked("Add to my log")
     expect rows_shown(tab, ".new")
       == ["08:30 K2BO 001 004", "08:41 N3CY 002 017", "10:00 K9ZZ Unknown station 004 009"]
     tab.click("Cancel")
     expect counts(tab) == "no preview" and log_of(ann, 1) == []
 
-    choose(tab, file_a())
+    choose(tab, good_file())
     tab.click("Confirm")
     expect counts(tab) == "no preview" and tab.is_visible("Added 3 entries, and removed nothing.")
     expect rows_shown(tab, ".log")
       == ["10:00 K9ZZ 004 009 Unknown station", "08:41 N3CY 002 017", "08:30 K2BO 001 004"]
 
-    choose(tab, file_a())
+    choose(tab, good_file())
     expect counts(tab) == "0 new, 3 already there, 0 left out"
     tab.click("Confirm")
-    expect log_of(ann, 1) == log_a
+    expect log_of(ann, 1) == good_log
   })
 }
 
 test "a contact whose time hasn't come is left out" {
   play(() => {
     tab = entered("ann", announced(morning), "W1AW").open_tab("/contests/1")
-    choose(tab, file_a())
+    choose(tab, good_file())
     expect counts(tab) == "2 new, 0 already there, 1 left out"
     expect rows_shown(tab, ".left-out")
       == ["7 10:00 on Mar 1, 2027 hasn't come yet. It's 09:00 UTC now."]
@@ -105,8 +105,7 @@ test "each contact that's left out is explained, even if that leaves none to upl
 
 test "an ADIF file's contacts get their own dates, in a contest that runs past midnight" {
   play(() => {
-    starts = Minute.of(today_at("00:00") - 30m) else never
-    ann = entered("ann", announced(Details { ..morning, starts, ends: today_at("01:30") }), "W1AW")
+    ann = entered("ann", announced(last_night), "W1AW")
     tab = ann.open_tab("/contests/1")
     choose(tab, overnight_file)
     expect counts(tab) == "2 new, 0 already there, 1 left out"
@@ -133,7 +132,7 @@ test "adding keeps what was typed, and replacing lists and removes what the file
     ann.send(logging(1, "0830", "K2BO", 1, 4))
     ann.send(logging(1, "0841", "N3CY", 2, 71))
     ann.send(logging(1, "0900", "K4DI", 3, 1))
-    choose(tab, file_a())
+    choose(tab, good_file())
     expect counts(tab) == "2 new, 1 already there, 0 left out"
     tab.click("Replace my log")
     expect rows_shown(tab, ".removed")
@@ -142,7 +141,8 @@ test "adding keeps what was typed, and replacing lists and removes what the file
 
     if each(false, true) {
       tab.click("Confirm")
-      expect log_of(ann, 1) == log_a and tab.is_visible("Added 2 entries, and removed 2 entries.")
+      expect log_of(ann, 1) == good_log
+        and tab.is_visible("Added 2 entries, and removed 2 entries.")
       return
     }
 
@@ -162,7 +162,7 @@ test "adding keeps what was typed, and replacing lists and removes what the file
 test "if the log has changed, confirming only gives a fresh preview, however long she waited" {
   play(() => {
     (ann, tab) = anns_page()
-    choose(tab, file_a())
+    choose(tab, good_file())
     tab.click("Replace my log")
     ann.send(logging(1, "0930", "K4DI", 5, 2))
     wait(each(0s, 15s))
@@ -170,14 +170,14 @@ test "if the log has changed, confirming only gives a fresh preview, however lon
     expect log_of(ann, 1) == ["09:30 K4DI 5 2"] and alerts(tab) == [Text(outdated)]
     expect rows_shown(tab, ".removed") == ["09:30 K4DI Unknown station 005 002"]
     tab.click("Confirm")
-    expect log_of(ann, 1) == log_a
+    expect log_of(ann, 1) == good_log
   })
 }
 
 test "if the callsign has changed, the fresh preview goes by the new one" {
   play(() => {
     (ann, tab) = anns_page()
-    choose(tab, file_a())
+    choose(tab, good_file())
     _ = ann.send(Server.stations.correct_call(1, Edit.of("W1AW", "W1AW/P")))
     tab.click("Confirm")
     expect log_of(ann, 1) == [] and counts(tab) == "0 new, 0 already there, 3 left out"
@@ -187,7 +187,7 @@ test "if the callsign has changed, the fresh preview goes by the new one" {
 test "confirming says why it's refused, once the logs have closed or the station has left" {
   play(() => {
     (ann, tab) = anns_page()
-    choose(tab, file_a())
+    choose(tab, good_file())
     expect tab.is_visible("Upload a log")
     is_closed = each(false, true)
     if is_closed { manager().send(closing_of(1)) } else { take_ann_out() }
@@ -203,7 +203,7 @@ test "an upload is saved once, whatever the network does and however often it's 
   set_time_limit(2m)
   play(() => {
     (ann, tab) = anns_page()
-    choose(tab, file_a())
+    choose(tab, good_file())
     tab.set_network(
       each(
         NetworkMode.lost_reply(1),
@@ -222,7 +222,7 @@ test "an upload is saved once, whatever the network does and however often it's 
       if tab.is_visible("Confirm") { tab.click("Confirm") }
     }
 
-    expect log_of(ann, 1) == log_a and counts(tab) == "no preview"
+    expect log_of(ann, 1) == good_log and counts(tab) == "no preview"
   })
 }
 
@@ -230,7 +230,7 @@ test "an upload that was saved with no reply and then deleted can be made again"
   set_time_limit(2m)
   play(() => {
     (ann, tab) = anns_page()
-    choose(tab, file_a())
+    choose(tab, good_file())
     tab.set_network(:lost_reply(every_time))
     tab.click("Confirm")
     wait(70s)
@@ -239,9 +239,9 @@ test "an upload that was saved with no reply and then deleted can be made again"
     tab.click("Cancel")
     for logged in ann.send(Server.logs.mine(1)) { ann.send(Server.logs.delete(1, Seen.of(logged))) }
     wait(15s)
-    choose(tab, file_a())
+    choose(tab, good_file())
     tab.click("Confirm")
-    expect tab.is_visible("Added 3 entries, and removed nothing.") and log_of(ann, 1) == log_a
+    expect tab.is_visible("Added 3 entries, and removed nothing.") and log_of(ann, 1) == good_log
   })
 }
 
@@ -321,10 +321,10 @@ test "each upload starts at adding, and the choice can't change while one is on 
   play(() => {
     tab = ann_after_the_contest().open_tab("/")
     tab.click("Morning Sprint")
-    choose(tab, file_a())
+    choose(tab, good_file())
     tab.click("Replace my log")
     interrupt(tab, each(Interruption.all))
-    choose(tab, file_a())
+    choose(tab, good_file())
     expect tab.is_checked("Add to my log") and not tab.is_disabled("Replace my log")
     tab.set_network(:offline)
     tab.click("Confirm")
@@ -437,15 +437,13 @@ fn move_shown(tab: BrowserTab) -> Text {
   "{tab.value("Move its times")} {tab.value("Earlier or later")}"
 }
 
-const log_b: List<Text> = ["10:00 K9ZZ 3 9", "08:41 N3CY 2 17", "08:00 K2BO 1 4"]
-
 test "a file whose clock was fast scores for everyone, but only if its times are moved" {
   play(() => {
     ann = ann_after_the_contest()
     entered("bo", 1, "K2BO").send(logging(1, "08:00", "W1AW", 4, 1))
     entered("cy", 1, "N3CY").send(logging(1, "08:41", "W1AW", 17, 2))
     tab = ann.open_tab("/contests/1")
-    choose(tab, file_b)
+    choose(tab, fast_clock_file)
     expect move_shown(tab) == "0 earlier" and counts(tab) == "2 new, 0 already there, 1 left out"
     expect rows_shown(tab, ".left-out") == ["4 10:07 on Mar 1, 2027 {is_outside}"]
     expect tab.is_visible("Confirming adds 2 entries, and removes nothing.")
@@ -464,7 +462,7 @@ test "a file whose clock was fast scores for everyone, but only if its times are
     tab.click("Confirm")
     manager().send(closing_of(1))
     if is_moved {
-      expect log_of(ann, 1) == log_b and scores(1) == ["W1AW 2", "K2BO 1", "N3CY 1"]
+      expect log_of(ann, 1) == moved_log and scores(1) == ["W1AW 2", "K2BO 1", "N3CY 1"]
     } else {
       expect scores(1) == ["K2BO 0", "N3CY 0", "W1AW 0"]
     }
@@ -475,7 +473,7 @@ test "the preview follows the move as it's changed, and Enter doesn't confirm" {
   play(() => {
     ann = entered("ann", announced(morning), "W1AW")
     tab = ann.open_tab("/contests/1")
-    choose(tab, file_b)
+    choose(tab, fast_clock_file)
     move_times(tab, "1", "later")
     expect tab.has_text(css(".upload [role=status]"), "Times are moved 1 minute later.")
     move_times(tab, "8", "earlier")
@@ -498,8 +496,7 @@ test "the preview follows the move as it's changed, and Enter doesn't confirm" {
 
 test "an ADIF file on local time is moved to UTC, whatever the device's zone" {
   play(() => {
-    starts = Minute.of(today_at("00:00") - 30m) else never
-    ann = entered("ann", announced(Details { ..morning, starts, ends: today_at("01:30") }), "W1AW")
+    ann = entered("ann", announced(last_night), "W1AW")
     tab = open_blank_tab()
     tab.set_time_zone("Asia/Tokyo")
     tab.visit("/contests/1")
@@ -511,7 +508,7 @@ test "an ADIF file on local time is moved to UTC, whatever the device's zone" {
     move_times(tab, "300", "later")
     tab.click("Confirm")
     expect log_of(ann, 1) == ["00:05 N3CY 2 17", "23:59 K2BO 1 4"]
-    expect ann.send(Server.logs.mine(1)).map(it => it.entry.at - starts) == [35m, 29m]
+    expect ann.send(Server.logs.mine(1)).map(it => it.entry.at - last_night.starts) == [35m, 29m]
   })
 }
 
@@ -520,19 +517,19 @@ test "only the file's times are moved, whether it's added or replaces the log" {
     (ann, tab) = anns_page()
     ann.send(logging(1, "0800", "K2BO", 1, 4))
     ann.send(logging(1, "0900", "K4DI", 5, 2))
-    choose(tab, file_b)
+    choose(tab, fast_clock_file)
     move_times(tab, "7", "earlier")
     expect counts(tab) == "2 new, 1 already there, 0 left out"
     if each(false, true) {
       tab.click("Confirm")
-      expect log_of(ann, 1) == [log_b[0], "09:00 K4DI 5 2", log_b[1], log_b[2]]
+      expect log_of(ann, 1) == [moved_log[0], "09:00 K4DI 5 2", moved_log[1], moved_log[2]]
       return
     }
 
     tab.click("Replace my log")
     expect rows_shown(tab, ".removed") == ["09:00 K4DI Unknown station 005 002"]
     tab.click("Confirm")
-    expect log_of(ann, 1) == log_b
+    expect log_of(ann, 1) == moved_log
   })
 }
 
@@ -549,10 +546,10 @@ fn refused_for(tab: BrowserTab) -> List<Text> {
 test "adding a file again with another move is refused, and replacing puts its times right" {
   play(() => {
     (ann, tab) = anns_page()
-    choose(tab, file_b)
+    choose(tab, fast_clock_file)
     tab.click("Confirm")
     expect log_of(ann, 1) == ["08:48 N3CY 2 17", "08:07 K2BO 1 4"]
-    choose(tab, file_b)
+    choose(tab, fast_clock_file)
     expect alerts(tab) == []
     move_times(tab, "7", "earlier")
     expect counts(tab) == "3 new, 0 already there, 0 left out"
@@ -561,16 +558,16 @@ test "adding a file again with another move is refused, and replacing puts its t
     tab.click("Replace my log")
     expect alerts(tab) == [] and not tab.is_visible(css(".mistimed"))
     tab.click("Confirm")
-    expect log_of(ann, 1) == log_b
+    expect log_of(ann, 1) == moved_log
 
     // The next time, she forgets the move at first.
-    choose(tab, file_b)
+    choose(tab, fast_clock_file)
     expect refused_for(tab)
       == ["K2BO sent 001, heard 004 08:00 08:07", "N3CY sent 002, heard 017 08:41 08:48"]
     move_times(tab, "7", "earlier")
     expect counts(tab) == "0 new, 3 already there, 0 left out" and alerts(tab) == []
     tab.click("Confirm")
-    expect log_of(ann, 1) == log_b
+    expect log_of(ann, 1) == moved_log
   })
 }
 
@@ -578,7 +575,7 @@ test "a typed entry that's a minute off stops an addition, until it's corrected"
   play(() => {
     (ann, tab) = anns_page()
     ann.send(logging(1, "0801", "K2BO", 1, 4))
-    choose(tab, file_b)
+    choose(tab, fast_clock_file)
     move_times(tab, "7", "earlier")
     expect refused_for(tab) == ["K2BO sent 001, heard 004 08:01 08:00"]
     tab.click("Cancel")
@@ -587,11 +584,11 @@ test "a typed entry that's a minute off stops an addition, until it's corrected"
     tab.type("Time in UTC", "0800")
     tab.click("Save")
 
-    choose(tab, file_b)
+    choose(tab, fast_clock_file)
     move_times(tab, "7", "earlier")
     expect counts(tab) == "2 new, 1 already there, 0 left out"
     tab.click("Confirm")
-    expect log_of(ann, 1) == log_b
+    expect log_of(ann, 1) == moved_log
   })
 }
 
@@ -599,10 +596,10 @@ test "an entry with another number is another contact, and doesn't stop an addit
   play(() => {
     (ann, tab) = anns_page()
     ann.send(logging(1, "0801", "K2BO", 1, 14))
-    choose(tab, file_b)
+    choose(tab, fast_clock_file)
     move_times(tab, "7", "earlier")
     tab.click("Confirm")
-    expect log_of(ann, 1) == [log_b[0], log_b[1], "08:01 K2BO 1 14", log_b[2]]
+    expect log_of(ann, 1) == [moved_log[0], moved_log[1], "08:01 K2BO 1 14", moved_log[2]]
   })
 }
 
@@ -660,14 +657,14 @@ test "a log that was typed by a wrong clock is put right by replacing it with it
 test "a fresh preview keeps the move" {
   play(() => {
     (ann, tab) = anns_page()
-    choose(tab, file_b)
+    choose(tab, fast_clock_file)
     move_times(tab, "7", "earlier")
     ann.send(logging(1, "0930", "K4DI", 5, 2))
     tab.click("Confirm")
     expect log_of(ann, 1) == ["09:30 K4DI 5 2"] and alerts(tab) == [Text(outdated)]
     expect move_shown(tab) == "7 earlier"
     tab.click("Confirm")
-    expect log_of(ann, 1) == [log_b[0], "09:30 K4DI 5 2", log_b[1], log_b[2]]
+    expect log_of(ann, 1) == [moved_log[0], "09:30 K4DI 5 2", moved_log[1], moved_log[2]]
   })
 }
 
@@ -675,11 +672,11 @@ test "each upload starts unmoved, and the move can't change while one is on its 
   play(() => {
     tab = ann_after_the_contest().open_tab("/")
     tab.click("Morning Sprint")
-    choose(tab, file_b)
+    choose(tab, fast_clock_file)
     move_times(tab, each("0", "7"), each("earlier", "later"))
     interrupt(tab, each(Interruption.all))
     expect not tab.is_visible(css("#notices *"))
-    choose(tab, file_b)
+    choose(tab, fast_clock_file)
     wait(2s)
     expect move_shown(tab) == "0 earlier" and not tab.is_disabled("Move its times")
     expect tab.is_visible("Confirming adds 2 entries, and removes nothing.")
@@ -692,7 +689,7 @@ test "each upload starts unmoved, and the move can't change while one is on its 
 test "only a whole number of minutes up to a day's can be confirmed, and blank is 0" {
   play(() => {
     (_, tab) = anns_page()
-    choose(tab, file_b)
+    choose(tab, fast_clock_file)
     at_zero = tab.texts(css(".lists, .upload [role=status]"))
     for wrong in ["1441", "1.5", "-7"] {
       move_times(tab, wrong, "earlier")
