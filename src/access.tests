@@ -7,15 +7,15 @@ import ../share/callsign { TypedCall }
 import ../share/entry { LoggedEntry, TypedEntry }
 import ../share/samples { cabrillo_of, sprint }
 import ./account { joined, signed_in }
-import ./closing { closing_of }
 import ./departures
-import ./log_uploads { uploading }
-import ./logs { logging }
+import ./log_uploads
+import ./logs
 import ./main { play }
-import ./manage { announced }
+import ./manage
 import ./people { invited }
 import ./results
-import ./stations { Station, entered }
+import ./stations
+import ./testing/club { announced, closing_of, entered, logging, taking_out, uploading }
 
 // This fails if a user can see or change what's another's, or use what's only for staff. It finds
 // each export by itself, so only what the app is meant to share is listed here.
@@ -139,10 +139,7 @@ test "a withdrawn station's log stays secret after closing, whoever took it out"
 
     upload_contact(bo, id)
     if is_taken_out {
-      admin.send(Server.manage.remove_station(id, Seen.of(Station {
-        call: "W1AW",
-        operator: "ann",
-      })))
+      admin.send(taking_out(id, "W1AW", "ann"))
     } else {
       ann.send(Server.stations.withdraw(id))
     }

@@ -1,4 +1,4 @@
-import calls { Edit, ExportCall }
+import calls { Edit }
 import tasks
 import server/scenarios { TestClient, anonymous, kill, start }
 import ../share/contest { Details }
@@ -6,26 +6,13 @@ import ../share/entry { TypedEntry }
 import ../share/samples { sprint, today_at }
 import ./account { joined }
 import ./contests
-import ./logs { logging }
+import ./logs
 import ./main { play }
-import ./manage { announced, manager }
+import ./manage
 import ./results
-import ./stations { entered }
+import ./testing/club { announced, closing_of, entered, logging, manager, scores, taking_out }
 
 with scenarios
-
-// The call that closes a contest as it stands now.
-pub fn closing_of(contest_id: Int) -> ExportCall<()> {
-  meg = manager()
-  unfinished = meg.send(Server.stations.roster(contest_id))
-    .filter(it => not it.is_finished)
-    .map(it => it.station.call)
-  Server.closing.close(Seen.of(Closing {
-    contest: meg.send(Server.contests.one(contest_id)),
-    unfinished,
-    left: meg.send(Server.departures.list(contest_id)).map(it => it.station),
-  }))
-}
 
 // Ann and Bo have each logged one contact with the other.
 fn one_contact() -> (Int, TestClient, TestClient) {
@@ -34,12 +21,6 @@ fn one_contact() -> (Int, TestClient, TestClient) {
   ann.send(logging(id, "07:10", "K2BO", 1, 5))
   bo.send(logging(id, "07:13", "W1AW", 5, 1))
   (id, ann, bo)
-}
-
-pub fn scores(contest_id: Int) -> List<Text> {
-  manager()
-    .send(Server.results.standings(contest_id))
-    .map(it => "{it.standing.call} {it.standing.tally.scored}")
 }
 
 test "a log can be read by other operators only once a manager has closed it" {
@@ -82,10 +63,7 @@ test "nothing in a closed contest can be changed, even after a restart" {
       ann.post_call(Server.stations.withdraw(id)),
       joined("cy").post_call(Server.stations.enter(id, "N3CY")),
       meg.post_call(Server.manage.update(id, Edit.of(sprint, Details { ..sprint, tolerance: 1 }))),
-      meg.post_call(Server.manage.remove_station(id, Seen.of(Station {
-        call: "W1AW",
-        operator: "ann",
-      }))),
+      meg.post_call(taking_out(id, "W1AW", "ann")),
       meg.post_call(Server.manage.delete(Seen.of(meg.send(Server.contests.one(id))))),
       meg.post_call(second_close),
     ] {

@@ -1,18 +1,16 @@
 // Stations that have left a contest.
-import calls { Edit, Seen }
+import calls { Edit }
 import test_tabs { css }
 import server/scenarios { TestClient, becomes_true, kill, start, wait }
 import ../share/callsign { Callsign, TypedCall }
 import ../share/samples { morning }
 import ./account { joined }
-import ./closing { closing_of }
 import ./contests
-import ./logs { logging, rows_shown }
 import ./main { play }
-import ./manage { announced, manager }
 import ./people { invited }
 import ./results
-import ./stations { entered }
+import ./testing/club { announced, closing_of, entered, logging, manager, taking_out }
+import ./testing/desk { rows_shown }
 
 with scenarios, test_tabs
 
@@ -70,18 +68,14 @@ test "a station that a manager takes out is named in the results, and to its par
   })
 }
 
-fn take_out(mo: TestClient, call: Callsign, operator: Str) {
-  mo.send(Server.manage.remove_station(1, Seen.of(Station { call, operator })))
-}
-
 test "only a station's last leaving counts, and one that came back isn't listed" {
   play(() => {
     Club { ann, bo: _, cy, mo } = ann_is_winning()
-    take_out(mo, "W1AW", "ann")
+    mo.send(taking_out(1, "W1AW", "ann"))
     ann.send(Server.stations.enter(1, "W1AW"))
     cy.send(Server.stations.withdraw(1))
     dee = entered("dee", 1, "K4DI")
-    take_out(mo, "K4DI", "dee")
+    mo.send(taking_out(1, "K4DI", "dee"))
     dee.send(Server.stations.enter(1, "K4DI"))
     dee.send(Server.stations.withdraw(1))
     mo.send(closing_of(1))
@@ -98,7 +92,7 @@ test "a callsign can be in the standings and, with other operators, among those 
     zed = entered("zed", id, "K2BO")
     zed.send(Server.stations.withdraw(id))
     _ = entered("dee", id, "K2BO")
-    take_out(mo, "K2BO", "dee")
+    mo.send(taking_out(1, "K2BO", "dee"))
     work(entered("bo", id, "K2BO"), "K2BO", entered("ann", id, "W1AW"), "W1AW")
     mo.send(closing_of(id))
     _ = zed.send(Server.account.rename(Edit.of("zed", "Zed")))
@@ -119,7 +113,7 @@ test "nobody knows how a station left, if that was before it was recorded" {
 test "while the logs are open, only its operator and the managers are told how a station left" {
   play(() => {
     Club { ann, bo, cy: _, mo } = ann_is_winning()
-    take_out(mo, "W1AW", "ann")
+    mo.send(taking_out(1, "W1AW", "ann"))
     expect [ann, mo, bo].map(it => it.send(Server.departures.list(1)).size) == [1, 1, 0]
   })
 }
@@ -161,7 +155,7 @@ test "everyone who entered is shown once, as they last were, whoever came and we
         :take_out(person, by_mo) => {
           Entrant { call, left: none } = entrants.get(person.name) else continue
           (remover, name) = if by_mo { (copy mo, "mo") } else { (copy admin, "Admin") }
-          take_out(remover, call, person.name)
+          remover.send(taking_out(1, call, person.name))
           entrants[person.name] = Entrant { call, left: "taken out by {name}" }
         }
       }
@@ -188,7 +182,7 @@ test "an operator is told who took them out, and isn't once they've entered agai
   play(() => {
     club = ann_is_winning()
     tab = club.ann.open_tab("/contests/1")
-    take_out(club.mo, "W1AW", "ann")
+    club.mo.send(taking_out(1, "W1AW", "ann"))
     told: Text =
       "Your station W1AW was taken out by mo. Your log is kept, and comes back if you enter again."
     expect becomes_true(15s, () => tab.texts(css(".enter .alert")) == [told])
@@ -216,7 +210,7 @@ test "the question before closing names who has left, and is refused if that cha
       operator.send(Server.stations.set_finished(1, true))
     }
 
-    take_out(mo, "W1AW", "ann")
+    mo.send(taking_out(1, "W1AW", "ann"))
     tab = mo.open_tab("/contests/1")
     tab.click("Close the logs")
     expect tab.has_text(

@@ -3,10 +3,9 @@ import test_tabs { BrowserTab, css }
 import server/scenarios
 import ../share/callsign { TypedCall }
 import ../share/samples { morning }
-import ./logs { field, log_by_form }
 import ./main { play }
-import ./manage { announced }
-import ./stations { entered }
+import ./testing/club { announced, entered }
+import ./testing/desk { field, log_by_form }
 
 with scenarios, test_tabs
 

@@ -8,11 +8,10 @@ import server/scenarios { TestClient, move_clock, wait }
 import ../share/entry { TypedEntry }
 import ../share/samples { morning, today_at }
 import ../share/utc
-import ./closing { closing_of, scores }
-import ./logs { field, log_by_form, log_of, logging }
+import ./logs
 import ./main { play }
-import ./manage { announced, manager }
-import ./stations { entered }
+import ./testing/club { announced, closing_of, entered, log_of, logging, manager, scores }
+import ./testing/desk { field, log_by_form, time_box }
 
 with scenarios, test_tabs
 
@@ -145,8 +144,6 @@ test "Escape or another callsign starts a new contact, and a typed time wins" {
     expect log_of(ann, 1) == [Text(expected)]
   })
 }
-
-fn time_box(tab: BrowserTab) -> Text { tab.attribute("Time (UTC)", "placeholder") else "" }
 
 test "a press with nothing heard yet isn't the first, so the contact scores when it's made" {
   set_time_limit(2m)

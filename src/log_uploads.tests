@@ -6,23 +6,15 @@ import ../share/entry { TypedEntry }
 import ../share/samples {
   cabrillo_of, entry_of, good_file, good_log, many_entries, morning, today_at,
 }
-import ../share/shift { Shift }
 import ../share/upload { Mode }
 import ./account { joined }
-import ./closing { closing_of, scores }
-import ./logs { log_of, logging }
 import ./main { play }
-import ./manage { announced, manager }
-import ./stations { Station, entered }
+import ./stations
+import ./testing/club {
+  announced, closing_of, entered, log_of, logging, manager, scores, taking_out, uploading,
+}
 
 with scenarios
-
-// Makes a preview now, as the page would, and returns the call that confirms it.
-pub fn uploading(operator: TestClient, contest_id: Int, file: [u8], mode: Mode) -> ExportCall<()> {
-  current = operator.send(Server.log_uploads.snapshot(contest_id))
-  preview = upload.preview(upload.read_file(file)?.contacts else never, Shift {}, current)
-  Server.log_uploads.confirm(contest_id, Seen.of(current.log), preview.change(mode))
-}
 
 // It's 10:30, and Ann has entered contest 1, which ran from 08:00 to 10:00.
 pub fn ann_after_the_contest() -> TestClient {
@@ -104,7 +96,7 @@ test "confirming saves nothing if the log, the station or the contest has change
       :deleted => ann.send(Server.logs.delete(1, Seen.of(logged)))
       :renamed => _ = ann.send(Server.stations.correct_call(1, Edit.of("W1AW", "W1AW/P")))
       :withdrew => ann.send(Server.stations.withdraw(1))
-      :taken_out => take_ann_out()
+      :taken_out => manager().send(taking_out(1, "W1AW", "ann"))
       :closed => manager().send(closing_of(1))
     }
 
@@ -116,11 +108,6 @@ test "confirming saves nothing if the log, the station or the contest has change
 
     expect log_of(ann, 1) == before
   })
-}
-
-pub fn take_ann_out() {
-  manager()
-    .send(Server.manage.remove_station(1, Seen.of(Station { call: "W1AW", operator: "ann" })))
 }
 
 test "a contact that the preview left out stays out, though its time has come since" {

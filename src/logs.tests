@@ -1,33 +1,15 @@
 import tasks
 import test_tabs { BrowserTab, css, role }
-import server/scenarios { TestClient, kill, start, wait }
+import server/scenarios { kill, start, wait }
 import ../share/callsign { TypedCall }
-import ../share/entry { Serial, TypedTime }
 import ../share/samples { morning, sprint, today_at }
 import ./account { joined }
 import ./main { play }
-import ./manage { announced, manager }
-import ./stations { entered }
+import ./stations
+import ./testing/club { announced, entered, log_of, logging, manager }
+import ./testing/desk { field, log_by_form, rows_shown }
 
 with scenarios
-
-// The call that logs a contact.
-pub fn logging(
-  contest_id: Int,
-  time: TypedTime,
-  call: TypedCall,
-  sent: Serial,
-  heard: Serial,
-) -> calls.ExportCall<()> {
-  Server.logs.add(contest_id, TypedEntry { call, sent, heard, time })
-}
-
-pub fn log_of(operator: TestClient, contest_id: Int) -> List<Text> {
-  operator.send(Server.logs.mine(contest_id)).map(logged => {
-    Entry { at, worked, sent, heard } = logged.entry
-    "{utc.clock(at)} {worked} {sent} {heard}"
-  })
-}
 
 test "a log is listed by time, newest first, and a blank time is the server's" {
   play(() => {
@@ -201,23 +183,6 @@ pub fn anns_desk() -> BrowserTab {
   id = announced(morning)
   _ = (entered("bo", id, "K2BO"), entered("cy", id, "N3CY"))
   entered("ann", id, "W1AW").open_tab("/contests/{id}")
-}
-
-// The log's columns have the same names as the form's fields.
-pub fn field(label: Str) -> Text { role(:field, label) }
-
-pub fn log_by_form(tab: BrowserTab, call: Str, heard: Str, time: Str = "") {
-  tab.type(field("Callsign"), call)
-  tab.type(field("Heard"), heard)
-  tab.type("Time (UTC)", time)
-  tab.click("Log it")
-}
-
-// Each row of a table, with a space between its cells.
-pub fn rows_shown(tab: BrowserTab, table: Str) -> List<Text> {
-  width = tab.count(css("{table} thead th"))
-  cells = tab.texts(css("{table} tbody :is(th, td)"))
-  cells.chunks(width).map(row => row.filter(cell => not cell.is_empty()).join(" "))
 }
 
 test "an operator logs from the keyboard, and the next serial number is ready" with test_tabs {

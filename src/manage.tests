@@ -1,19 +1,12 @@
 import test_tabs { css, open_blank_tab }
-import server/scenarios { TestClient, becomes_true, wait }
+import server/scenarios { becomes_true, wait }
 import ../share/samples { sprint, today_at }
-import ./account { joined, sign_in_by_form, signed_in }
+import ./account { joined, sign_in_by_form }
 import ./contests
 import ./main { play }
+import ./testing/club { announced, manager }
 
 with scenarios
-
-// The admin is a manager too.
-pub fn manager() -> TestClient { signed_in("admin") }
-
-// Returns the contest's id.
-pub fn announced(details: Details = sprint) -> Int {
-  manager().send(Server.manage.announce(details))
-}
 
 test "a manager announces a contest in their own time zone, and operators see it in UTC"
     with test_tabs {

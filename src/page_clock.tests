@@ -5,11 +5,12 @@ import test_tabs { BrowserTab, css }
 import server/scenarios { TestClient, becomes_true, move_clock, wait }
 import ../share/contest { Details, Phase }
 import ../share/samples { morning, sprint, today_at }
-import ./closing { closing_of }
 import ./contests
 import ./main { play }
-import ./manage { announced, manager }
-import ./stations { entered }
+import ./manage
+import ./stations
+import ./testing/club { announced, closing_of, entered, manager }
+import ./testing/desk { time_box }
 
 with scenarios, test_tabs
 
@@ -47,7 +48,7 @@ test "an operator's list and form go by the server's clock" {
       tab = ann.open_tab("/")
       expect clock_and_phase(tab) == "09:00 UTC, On the air"
       tab.click("Morning Sprint")
-      expect tab.attribute("Time (UTC)", "placeholder") == "now"
+      expect time_box(tab) == "now"
       expect not tab.has_text(css(".advice"), is_over)
     }
   })
@@ -84,10 +85,7 @@ fn screens(mo: TestClient) -> List<Text> {
   var shown: List<Text> = [tab.screen()]
   tab.click("Morning Sprint")
   shown.push(tab.screen())
-  if tab.is_visible("Log it") {
-    shown.push(tab.attribute("Time (UTC)", "placeholder") else "")
-  }
-
+  if tab.is_visible("Log it") { shown.push(time_box(tab)) }
   if tab.is_visible("Close the logs") { tab.click("Close the logs") }
   shown.push(tab.screen())
   tab.close()

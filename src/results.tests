@@ -5,11 +5,10 @@ import ../share/callsign { TypedCall }
 import ../share/contest { Details }
 import ../share/entry { Serial, TypedTime }
 import ../share/samples { morning, sprint }
-import ./closing { closing_of }
-import ./logs { log_by_form, logging, rows_shown }
 import ./main { play }
-import ./manage { announced, manager }
-import ./stations { entered }
+import ./stations
+import ./testing/club { announced, closing_of, entered, logging, manager }
+import ./testing/desk { log_by_form, rows_shown }
 
 with scenarios
 

@@ -1,22 +1,16 @@
 import calls { Seen }
 import tasks
 import test_tabs { css }
-import server/scenarios { TestClient, becomes_true, wait }
+import server/scenarios { becomes_true, wait }
 import ../share/contest { Details }
 import ../share/samples { sprint, today_at }
 import ./account { joined }
 import ./contests
 import ./main { play }
-import ./manage { announced, manager }
+import ./manage
+import ./testing/club { announced, entered, manager, taking_out }
 
 with scenarios
-
-// Has someone join the club and enter a contest.
-pub fn entered(name: Str, contest_id: Int, call: TypedCall) -> TestClient {
-  operator = joined(name)
-  operator.send(Server.stations.enter(contest_id, call))
-  operator
-}
 
 fn calls_in(contest_id: Int) -> List<Text> {
   manager().send(Server.stations.roster(contest_id)).map(it => Text(it.station.call))
@@ -59,7 +53,7 @@ test "a manager takes out a station, which frees its callsign" {
   play(() => {
     id = announced()
     (mal, ann) = (entered("mal", id, "W1AW"), joined("ann"))
-    removal = Server.manage.remove_station(id, Seen.of(Station { call: "W1AW", operator: "mal" }))
+    removal = taking_out(id, "W1AW", "mal")
     expect ann.send(removal) fails e and e.kind is :forbidden
     manager().send(removal)
     expect mal.send(Server.stations.set_finished(id, true)) fails e

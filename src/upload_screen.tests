@@ -9,12 +9,14 @@ import ../share/samples {
   local_time_file, morning, moved_log, overnight_file, today_at,
 }
 import ./account { sign_in_by_form }
-import ./closing { closing_of, scores }
-import ./log_uploads { ann_after_the_contest, take_ann_out, uploading }
-import ./logs { log_of, logging, rows_shown }
+import ./log_uploads { ann_after_the_contest }
+import ./logs
 import ./main { play }
-import ./manage { announced, manager }
-import ./stations { entered }
+import ./stations
+import ./testing/club {
+  announced, closing_of, entered, log_of, logging, manager, scores, taking_out, uploading,
+}
+import ./testing/desk { rows_shown }
 
 with scenarios, test_tabs
 
@@ -190,7 +192,7 @@ test "confirming says why it's refused, once the logs have closed or the station
     choose(tab, good_file())
     expect tab.is_visible("Upload a log")
     is_closed = each(false, true)
-    if is_closed { manager().send(closing_of(1)) } else { take_ann_out() }
+    manager().send(if is_closed { closing_of(1) } else { taking_out(1, "W1AW", "ann") })
     wait(each(0s, 15s))
     tab.click("Confirm")
     why = if is_closed { "The logs have been closed" } else { "your station has been withdrawn" }

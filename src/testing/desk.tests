@@ -1,0 +1,22 @@
+// What an operator does and sees on a contest's page.
+import test_tabs { BrowserTab, css, role }
+
+// The log's columns have the same names as the form's fields.
+pub fn field(label: Str) -> Text { role(:field, label) }
+
+pub fn log_by_form(tab: BrowserTab, call: Str, heard: Str, time: Str = "") {
+  tab.type(field("Callsign"), call)
+  tab.type(field("Heard"), heard)
+  tab.type("Time (UTC)", time)
+  tab.click("Log it")
+}
+
+// What the time box shows while nothing is typed in it.
+pub fn time_box(tab: BrowserTab) -> Text { tab.attribute("Time (UTC)", "placeholder") else "" }
+
+// Each row of a table, with a space between its cells.
+pub fn rows_shown(tab: BrowserTab, table: Str) -> List<Text> {
+  width = tab.count(css("{table} thead th"))
+  cells = tab.texts(css("{table} tbody :is(th, td)"))
+  cells.chunks(width).map(row => row.filter(cell => not cell.is_empty()).join(" "))
+}
