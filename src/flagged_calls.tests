@@ -1,22 +1,10 @@
 // How the form and the log flag a callsign that won't score.
 import test_tabs { BrowserTab, css }
 import server/scenarios
-import ../share/callsign { TypedCall }
-import ../share/samples { morning }
 import ./main { play }
-import ./testing/club { announced, entered }
-import ./testing/desk { field, log_by_form }
+import ./testing/desk { anns_desk, field, log_by_form }
 
 with scenarios, test_tabs
-
-// Ann has entered as W1AW, with these other stations.
-fn anns_screen(others: [TypedCall], width: Int = 390) -> BrowserTab {
-  id = announced(morning)
-  for i, call in others { _ = entered("other{i}", id, call) }
-  tab = entered("ann", id, "W1AW").open_tab("/contests/{id}")
-  tab.resize(width, 800)
-  tab
-}
 
 fn warns_of(tab: BrowserTab, call: Str) -> Bool {
   tab.is_visible("No other station has entered as {call}. Check the callsign.")
@@ -24,7 +12,8 @@ fn warns_of(tab: BrowserTab, call: Str) -> Bool {
 
 test "the form warns of part of an entered callsign, once its box has been left" {
   play(() => {
-    tab = anns_screen(["VE3DI/P"])
+    (_, tab) = anns_desk(others: ["VE3DI/P"])
+    tab.resize(390, 800)
     tab.type(field("Callsign"), "VE3DI")
     expect not warns_of(tab, "VE3DI")
     tab.focus(field("Heard"))
@@ -34,7 +23,8 @@ test "the form warns of part of an entered callsign, once its box has been left"
 
 test "a phone's log marks an unknown station and a repeat" {
   play(() => {
-    tab = anns_screen(["VE3DI/P"])
+    (_, tab) = anns_desk(others: ["VE3DI/P"])
+    tab.resize(390, 800)
     for call in ["VE3DI", "VE3DI/P", "VE3DI/P"] { log_by_form(tab, call, "4") }
     expect tab.texts(css(".log :is(.call, .badge)"))
       == ["VE3DI/P", "Repeat", "VE3DI/P", "VE3DI", "Unknown station"]
@@ -46,7 +36,8 @@ type Exit = space | tab_key | tap
 test "however its box is left, the form warns of just the callsigns that no other station has" {
   set_time_limit(2m)
   play(() => {
-    tab = anns_screen(["VE3DI/P", "K2BO", "K2BOB"])
+    (_, tab) = anns_desk(others: ["VE3DI/P", "K2BO", "K2BOB"])
+    tab.resize(390, 800)
     exit = each(Exit.space, Exit.tab_key, Exit.tap)
     right: List<Text> = ["VE3DI/P", "ve3di/p", "K2BO", "K2BOB"]
     wrong: List<Text> = ["VE3DI", "3DI/P", "E3D", "k2b", "K2BO/P", "K9ZZ", "W1AW"]
@@ -74,7 +65,8 @@ test "however its box is left, the form warns of just the callsigns that no othe
 test "on any screen, the widest entries and their marks show with no sideways scrolling" {
   set_time_limit(2m)
   play(() => {
-    tab = anns_screen(["VP2E/W2WW/MM"])
+    (_, tab) = anns_desk(others: ["VP2E/W2WW/MM"])
+    tab.resize(390, 800)
     for call in ["VP2E/W3WW/MM", "VP2E/W2WW/MM", "VP2E/W2WW/MM"] {
       tab.type(field("Sent"), "9999")
       log_by_form(tab, call, "9999")

@@ -10,8 +10,10 @@ import ../share/samples { morning, today_at }
 import ../share/utc
 import ./logs
 import ./main { play }
-import ./testing/club { announced, closing_of, entered, log_of, logging, manager, scores }
-import ./testing/desk { field, log_by_form, time_box }
+import ./testing/club {
+  ann_entered, announced, closing_of, entered, log_of, logging, manager, scores,
+}
+import ./testing/desk { anns_desk, field, log_by_form, time_box }
 
 with scenarios, test_tabs
 
@@ -40,13 +42,6 @@ test "a contact that's sent again keeps the time of its first press, and scores"
   })
 }
 
-// Ann has entered contest 1, and has its page open.
-fn ann_at_her_desk() -> (TestClient, BrowserTab) {
-  ann = entered("ann", announced(morning), "W1AW")
-  tab = ann.open_tab("/contests/1")
-  (ann, tab)
-}
-
 // The network comes back, and she presses again unless the page has got through by itself.
 fn reconnect_and_press(tab: BrowserTab) {
   tab.set_network(:ok)
@@ -59,7 +54,7 @@ fn reconnect_and_press(tab: BrowserTab) {
 test "a contact has the minute of its first press, whatever holds it up and for how long" {
   set_time_limit(2m)
   play(() => {
-    (ann, tab) = ann_at_her_desk()
+    (ann, tab) = anns_desk()
     wait(55s)
     tab.set_network(
       each(NetworkMode.offline, :lost_request(every_time), :lost_reply(1), :late_request(30s))
@@ -78,7 +73,7 @@ test "a device's clock makes no difference, even if it's put right between two p
   set_time_limit(2m)
   error = each(7m, -7m)
   play(() => {
-    ann = entered("ann", announced(morning), "W1AW")
+    ann = ann_entered()
     with Clock = FakeClock { ms: (Clock.now() + error).ms() } {
       tab = ann.open_tab("/contests/1")
       tab.set_network(:offline)
@@ -98,7 +93,7 @@ test "a device that sleeps before a press, or between two, still gives the first
   set_time_limit(2m)
   (before, expected) = each((0m, "09:00 K2BO 1 4"), (20m, "09:20 K2BO 1 4"))
   play(() => {
-    (ann, tab) = ann_at_her_desk()
+    (ann, tab) = anns_desk()
     tab.set_network(:offline)
     move_clock(before)
     wait(1s)
@@ -123,7 +118,7 @@ test "Escape or another callsign starts a new contact, and a typed time wins" {
     (Retyping.number, "09:00 K2BO 1 14"),
   )
   play(() => {
-    (ann, tab) = ann_at_her_desk()
+    (ann, tab) = anns_desk()
     tab.set_network(:offline)
     log_by_form(tab, "K2BO", "4")
     wait(5m)
@@ -148,7 +143,7 @@ test "Escape or another callsign starts a new contact, and a typed time wins" {
 test "a press with nothing heard yet isn't the first, so the contact scores when it's made" {
   set_time_limit(2m)
   play(() => {
-    (ann, tab) = ann_at_her_desk()
+    (ann, tab) = anns_desk()
     tab.type(field("Callsign"), "K2BO")
     tab.press("enter")
     expect time_box(tab) == "now"
@@ -167,7 +162,7 @@ test "a press that's stopped by a mistyped number is still the first, and the ti
   set_time_limit(2m)
   (time, expected) = each(("", "09:00 K2BO 1 4"), ("0910", "09:10 K2BO 1 4"))
   play(() => {
-    (ann, tab) = ann_at_her_desk()
+    (ann, tab) = anns_desk()
     log_by_form(tab, "K2BO", "0")
     expect time_box(tab) == "09:00"
     wait(10m)
@@ -182,7 +177,7 @@ test "a press that's stopped by a mistyped number is still the first, and the ti
 test "the time box stops saying now at the first press, even if that minute isn't known yet" {
   set_time_limit(2m)
   play(() => {
-    (ann, tab) = ann_at_her_desk()
+    (ann, tab) = anns_desk()
     tab.set_network(:offline)
     move_clock(20m)
     wait(1s)
@@ -226,7 +221,7 @@ test "whatever presses came before, a contact is logged at the time that its box
 ) {
   set_time_limit(3m)
   play(() => {
-    (ann, tab) = ann_at_her_desk()
+    (ann, tab) = anns_desk()
     for press in presses + [Press { slip: :none_made, is_offline: false }] {
       tab.set_network(if press.is_offline { :offline } else { :ok })
       typed = typed_with(press.slip)
@@ -255,8 +250,7 @@ test "whatever presses came before, a contact is logged at the time that its box
 test "a contact from the contest's last minutes can get through after its end" {
   set_time_limit(2m)
   play(() => {
-    move_clock(59m)
-    (ann, tab) = ann_at_her_desk()
+    (ann, tab) = anns_desk(at: "09:59")
     tab.set_network(:offline)
     log_by_form(tab, "K2BO", "4")
     wait(5m)
@@ -270,8 +264,7 @@ test "a contact from the contest's last minutes can get through after its end" {
 
 test "after the contest's end, the time box asks for a time, and a contact needs one" {
   play(() => {
-    move_clock(70m)
-    (ann, tab) = ann_at_her_desk()
+    (ann, tab) = anns_desk(at: "10:10")
     expect time_box(tab) == "hhmm"
     log_by_form(tab, "K2BO", "4")
     expect tab.is_visible("Enter a time within the contest, 08:00–10:00 UTC.")
@@ -287,7 +280,7 @@ const with_bo = TypedEntry { call: "K2BO", sent: 1, heard: 4 }
 
 test "a first press gets around neither the contest's hours nor its closing" {
   play(() => {
-    ann = entered("ann", announced(morning), "W1AW")
+    ann = ann_entered()
     for (press, refusal) in [
       (today_at("08:00") - 1s, "Enter a time within the contest, 08:00–10:00 UTC."),
       (today_at("09:06") + 0s, "That time hasn't come yet. It's 09:00 UTC now."),
@@ -325,7 +318,7 @@ fn press_until_logged(tab: BrowserTab) {
 
 test "a contact whose replies are all lost is logged once, though it's pressed again" {
   play(() => {
-    (ann, tab) = ann_at_her_desk()
+    (ann, tab) = anns_desk()
     log_with_no_reply(tab)
     press_until_logged(tab)
     expect log_of(ann, 1) == ["09:00 K2BO 1 4"]
@@ -335,7 +328,7 @@ test "a contact whose replies are all lost is logged once, though it's pressed a
 test "a contact that was saved with no reply and then deleted is logged by the next press" {
   set_time_limit(2m)
   play(() => {
-    (ann, tab) = ann_at_her_desk()
+    (ann, tab) = anns_desk()
     log_with_no_reply(tab)
     tab.set_network(:ok)
     wait(50s)
@@ -352,7 +345,7 @@ test "a contact that was saved with no reply and then deleted is logged by the n
 
 test "the form stops saying that a contact is logged once its entry is deleted" {
   play(() => {
-    (_, tab) = ann_at_her_desk()
+    (_, tab) = anns_desk()
     log_by_form(tab, "K2BO", "4")
     expect tab.is_visible("Logged K2BO.")
     tab.click("Delete K2BO at 09:00")
@@ -370,7 +363,7 @@ test "one contact is one entry, as last typed, whichever tries were saved and wh
     ("Time (UTC)", "0858", "08:58 K2BO 1 4"),
   )
   play(() => {
-    (ann, tab) = ann_at_her_desk()
+    (ann, tab) = anns_desk()
     tab.set_network(each(NetworkMode.lost_reply(every_time), :lost_request(every_time)))
     log_by_form(tab, "K2BO", "4")
     wait(70s)
@@ -406,7 +399,7 @@ fn change_entry(ann: TestClient, meanwhile: Meanwhile) {
 }
 
 fn expect_logged_once_after(tries: [UnsureTry]) {
-  (ann, tab) = ann_at_her_desk()
+  (ann, tab) = anns_desk()
   var heard = 4
   fill_in(tab, ["K2BO", "1", "4", ""])
   for UnsureTry { loss, meanwhile, is_retyped } in tries {
@@ -449,7 +442,7 @@ test "a contact is still one entry after its first entry is given another callsi
 test "a correction isn't undone by the next press, which says that it didn't log the contact" {
   set_time_limit(2m)
   play(() => {
-    (ann, tab) = ann_at_her_desk()
+    (ann, tab) = anns_desk()
     log_with_no_reply(tab)
     tab.set_network(:ok)
     change_entry(ann, :time_corrected)
@@ -466,7 +459,7 @@ test "a correction isn't undone by the next press, which says that it didn't log
 test "Escape keeps a correction that the form has asked about, and starts the next contact" {
   set_time_limit(2m)
   play(() => {
-    (ann, tab) = ann_at_her_desk()
+    (ann, tab) = anns_desk()
     log_with_no_reply(tab)
     change_entry(ann, :time_corrected)
     tab.set_network(:ok)
@@ -482,7 +475,7 @@ test "Escape keeps a correction that the form has asked about, and starts the ne
 test "a contact that's saved just before an outage is logged once" {
   set_time_limit(2m)
   play(() => {
-    (ann, tab) = ann_at_her_desk()
+    (ann, tab) = anns_desk()
     tab.set_network(:lost_reply(every_time))
     log_by_form(tab, "K2BO", "4")
     tab.set_network(:offline)
@@ -496,7 +489,7 @@ test "a contact that's saved just before an outage is logged once" {
 test "tries that arrive at once make one entry, and another callsign's is never replaced" {
   play(() => {
     simulate(only: [], () => {
-      ann = entered("ann", announced(morning), "W1AW")
+      ann = ann_entered()
       press = today_at("08:30")
       _ = tasks.map_index(3, _ => ann.post_call(Server.logs.add(1, with_bo, press)))
       ann.send(Server.logs.add(1, TypedEntry { ..with_bo, call: "N3CY" }, press))
@@ -507,7 +500,7 @@ test "tries that arrive at once make one entry, and another callsign's is never 
 
 test "a typed time wins over any first press, and the log can still be kept" (press: Moment) {
   play(() => {
-    ann = entered("ann", announced(morning), "W1AW")
+    ann = ann_entered()
     ann.send(Server.logs.add(1, TypedEntry { ..with_bo, time: "0830" }, press))
     ann.send(logging(1, "0840", "N3CY", 2, 7))
     expect log_of(ann, 1) == ["08:40 N3CY 2 7", "08:30 K2BO 1 4"]

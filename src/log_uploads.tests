@@ -11,25 +11,19 @@ import ./account { joined }
 import ./main { play }
 import ./stations
 import ./testing/club {
-  announced, closing_of, entered, log_of, logging, manager, scores, taking_out, uploading,
+  ann_entered, closing_of, entered, log_of, logging, manager, scores, taking_out, uploading,
 }
 
 with scenarios
 
-// It's 10:30, and Ann has entered contest 1, which ran from 08:00 to 10:00.
-pub fn ann_after_the_contest() -> TestClient {
-  move_clock(90m)
-  entered("ann", announced(morning), "W1AW")
-}
-
 // A change that no preview need have made.
-pub fn changing(operator: TestClient, change: Change) -> ExportCall<()> {
+fn changing(operator: TestClient, change: Change) -> ExportCall<()> {
   Server.log_uploads.confirm(1, Seen.of(operator.send(Server.log_uploads.own_log(1))), change)
 }
 
 test "uploaded entries score as typed ones do, and a finished log stays finished" {
   play(() => {
-    ann = ann_after_the_contest()
+    ann = ann_entered(at: "10:30")
     entered("bo", 1, "K2BO").send(logging(1, "08:31", "W1AW", 4, 1))
     entered("cy", 1, "N3CY").send(logging(1, "08:41", "W1AW", 17, 3))
     ann.send(Server.stations.set_finished(1, each(false, true)))
@@ -47,7 +41,7 @@ test "uploaded entries score as typed ones do, and a finished log stays finished
 
 test "within a minute, uploaded entries follow those already there, in the file's order" {
   play(() => {
-    ann = ann_after_the_contest()
+    ann = ann_entered(at: "10:30")
 
     // The page may put a first press a little ahead of the server's clock.
     typed = TypedEntry { call: "N3CY", sent: 9, heard: 9, time: "0830" }
@@ -64,7 +58,7 @@ test "within a minute, uploaded entries follow those already there, in the file'
 
 test "a correction or a deletion of an entry that an upload has removed changes nothing" {
   play(() => {
-    ann = ann_after_the_contest()
+    ann = ann_entered(at: "10:30")
     ann.send(uploading(ann, 1, cabrillo_of(["0841 W1AW 2 N3CY 71"]), :add))
     removed = copy ann.send(Server.logs.mine(1))[0]
     ann.send(uploading(ann, 1, good_file(), :replace))
@@ -81,7 +75,7 @@ type Meanwhile = logged | corrected | deleted | renamed | withdrew | taken_out |
 
 test "confirming saves nothing if the log, the station or the contest has changed" {
   play(() => {
-    ann = ann_after_the_contest()
+    ann = ann_entered(at: "10:30")
     ann.send(logging(1, "0900", "K4DI", 3, 1))
     logged = copy ann.send(Server.logs.mine(1))[0]
     confirming = uploading(ann, 1, good_file(), each(Mode.add, Mode.replace))
@@ -112,7 +106,7 @@ test "confirming saves nothing if the log, the station or the contest has change
 
 test "a contact that the preview left out stays out, though its time has come since" {
   play(() => {
-    ann = entered("ann", announced(morning), "W1AW")
+    ann = ann_entered()
     confirming = uploading(ann, 1, good_file(), :add)
     move_clock(90m)
     ann.send(confirming)
@@ -122,7 +116,7 @@ test "a contact that the preview left out stays out, though its time has come si
 
 test "uploading takes a station, and a contest that has started" {
   play(() => {
-    ann = entered("ann", announced(Details { ..morning, starts: today_at("09:03") }), "W1AW")
+    ann = ann_entered(Details { ..morning, starts: today_at("09:03") })
     confirming = changing(ann, Change { added: [entry_of("09:03 K2BO 1 1")], removed: [] })
     not_started = "The contest hasn't started yet. It runs 09:03–10:00 UTC."
     expect ann.send(Server.log_uploads.snapshot(1)) fails e and e.message == not_started
@@ -137,7 +131,7 @@ test "uploading takes a station, and a contest that has started" {
 
 test "whatever a caller sends, the server takes only what the form would" {
   play(() => {
-    ann = entered("ann", announced(morning), "W1AW")
+    ann = ann_entered()
     ann.send(logging(1, "0830", "K2BO", 1, 4))
     number = ann.send(Server.logs.mine(1))[0].number
     good = entry_of("08:40 N3CY 2 2")
@@ -159,7 +153,7 @@ test "whatever a caller sends, the server takes only what the form would" {
 test "a nearly full log refuses an addition whole, and can still be replaced" {
   set_time_limit(2m)
   play(() => {
-    ann = ann_after_the_contest()
+    ann = ann_entered(at: "10:30")
     ann.send(changing(ann, Change { added: many_entries(998), removed: [] }))
     expect ann.send(uploading(ann, 1, good_file(), :add)) fails e
       and e.message == "Your log would have 1,001 entries, and the limit is 1,000."
@@ -172,7 +166,7 @@ test "a nearly full log refuses an addition whole, and can still be replaced" {
 test "two devices that confirm at once, while a third logs, save one upload at most" {
   set_time_limit(2m)
   play(() => {
-    ann = ann_after_the_contest()
+    ann = ann_entered(at: "10:30")
     sent = [
       uploading(ann, 1, good_file(), :add),
       uploading(ann, 1, good_file(), :replace),
@@ -191,7 +185,7 @@ test "two devices that confirm at once, while a third logs, save one upload at m
 test "an upload is saved whole or not at all, even if the server crashes or its disk fails" {
   set_time_limit(2m)
   play(() => {
-    ann = ann_after_the_contest()
+    ann = ann_entered(at: "10:30")
     ann.send(logging(1, "0900", "K4DI", 3, 1))
     confirming = uploading(ann, 1, good_file(), :replace)
     reply = simulate(() => ann.post_call(confirming))

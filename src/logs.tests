@@ -1,5 +1,5 @@
 import tasks
-import test_tabs { BrowserTab, css, role }
+import test_tabs { css, role }
 import server/scenarios { kill, start, wait }
 import ../share/callsign { TypedCall }
 import ../share/samples { morning, sprint, today_at }
@@ -7,7 +7,7 @@ import ./account { joined }
 import ./main { play }
 import ./stations
 import ./testing/club { announced, entered, log_of, logging, manager }
-import ./testing/desk { field, log_by_form, rows_shown }
+import ./testing/desk { anns_desk, bo_and_cy, field, log_by_form, rows_shown }
 
 with scenarios
 
@@ -178,16 +178,9 @@ test "a contact is logged once, even if the server crashes or its disk fails" {
 
 // ## Through the page
 
-// Ann has entered as W1AW, and two other stations have too.
-pub fn anns_desk() -> BrowserTab {
-  id = announced(morning)
-  _ = (entered("bo", id, "K2BO"), entered("cy", id, "N3CY"))
-  entered("ann", id, "W1AW").open_tab("/contests/{id}")
-}
-
 test "an operator logs from the keyboard, and the next serial number is ready" with test_tabs {
   play(() => {
-    tab = anns_desk()
+    (_, tab) = anns_desk(others: bo_and_cy)
     expect tab.is_visible("Your contacts will be listed here.")
       and tab.value(field("Sent")) == "001"
     tab.type(field("Callsign"), "k2bo")
@@ -220,8 +213,7 @@ test "an operator logs from the keyboard, and the next serial number is ready" w
 
 test "the form suggests one more than the highest number sent, up to 9999" with test_tabs {
   play(() => {
-    ann = entered("ann", announced(morning), "W1AW")
-    tab = ann.open_tab("/contests/1")
+    (ann, tab) = anns_desk()
     ann.send(logging(1, "08:30", "K2BO", 7, 4))
     ann.send(logging(1, "08:40", "N3CY", 2, 4))
     wait(15s)
@@ -235,10 +227,7 @@ test "the form suggests one more than the highest number sent, up to 9999" with 
 test "up to six callsigns are suggested for two characters, and none for a whole one"
     with test_tabs {
   play(() => {
-    id = announced(morning)
-    calls: List<TypedCall> = ["K7AA", "K1AA", "K2AA", "K3AA", "K4AA", "K5AA", "K6AA"]
-    for i, call in calls { _ = entered("other{i}", id, call) }
-    tab = entered("ann", id, "W1AW").open_tab("/contests/{id}")
+    (_, tab) = anns_desk(others: ["K7AA", "K1AA", "K2AA", "K3AA", "K4AA", "K5AA", "K6AA"])
     for (typed, expected) in [("a", ""), ("aa", "K1AA K2AA K3AA K4AA K5AA K6AA"), ("k7aa", "")] {
       tab.type(field("Callsign"), typed)
       expect tab.texts(css("[role=option]")).join(" ") == expected
@@ -248,7 +237,7 @@ test "up to six callsigns are suggested for two characters, and none for a whole
 
 test "an operator is warned of a repeat and of a station that hasn't entered" with test_tabs {
   play(() => {
-    tab = anns_desk()
+    (_, tab) = anns_desk(others: bo_and_cy)
     log_by_form(tab, "K2BO", "4", time: "0830")
     tab.type(field("Callsign"), "k2bo")
     expect tab.is_visible("You logged K2BO at 08:30. A station scores only once.")
@@ -268,7 +257,7 @@ test "an operator is warned of a repeat and of a station that hasn't entered" wi
 
 test "a mistake in an entry is explained, and what was typed stays" with test_tabs {
   play(() => {
-    tab = anns_desk()
+    (_, tab) = anns_desk(others: bo_and_cy)
     for (call, heard, time, reason) in [
       ("bo", "4", "", "Enter a callsign, such as W1AW."),
       ("W1AW", "4", "", "That's your own callsign."),
@@ -286,7 +275,7 @@ test "a mistake in an entry is explained, and what was typed stays" with test_ta
 
 test "an operator corrects one entry and deletes another" with test_tabs {
   play(() => {
-    tab = anns_desk()
+    (_, tab) = anns_desk(others: bo_and_cy)
     log_by_form(tab, "K2BO", "4", time: "0830")
     log_by_form(tab, "N3CY", "6", time: "0840")
     tab.click("Correct K2BO at 08:30")
@@ -304,7 +293,7 @@ test "an operator corrects one entry and deletes another" with test_tabs {
 
 test "a correction whose time is blank is refused, and doesn't move the contact" with test_tabs {
   play(() => {
-    tab = anns_desk()
+    (_, tab) = anns_desk(others: bo_and_cy)
     log_by_form(tab, "K2BO", "4", time: "0830")
     tab.click("Correct K2BO at 08:30")
     tab.type("Time in UTC", " ")
@@ -336,7 +325,7 @@ test "a correction to an entry that's been deleted elsewhere doesn't pass to the
 
 test "a contact is logged once, whatever the network does" with test_tabs {
   play(() => {
-    tab = anns_desk()
+    (_, tab) = anns_desk(others: bo_and_cy)
     tab.set_network(each(:lost_request(1), :lost_reply(1), :repeat(5s)))
     log_by_form(tab, "K2BO", "4", time: "0830")
     wait(45s)

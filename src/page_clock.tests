@@ -9,7 +9,7 @@ import ./contests
 import ./main { play }
 import ./manage
 import ./stations
-import ./testing/club { announced, closing_of, entered, manager }
+import ./testing/club { ann_entered, announced, closing_of, manager }
 import ./testing/desk { time_box }
 
 with scenarios, test_tabs
@@ -43,7 +43,7 @@ const is_over = "The contest is over."
 
 test "an operator's list and form go by the server's clock" {
   play(() => {
-    ann = entered("ann", announced(morning), "W1AW")
+    ann = ann_entered()
     with Clock = FakeClock { ms: (Clock.now() + 65m).ms() } {
       tab = ann.open_tab("/")
       expect clock_and_phase(tab) == "09:00 UTC, On the air"

@@ -2,31 +2,22 @@
 import calls { Edit, Seen }
 import test_server { NetworkMode, every_time }
 import test_tabs { BrowserTab, css, open_blank_tab }
-import server/scenarios { TestClient, wait }
+import server/scenarios { wait }
 import ../share/contest { Details }
 import ../share/samples {
   cabrillo_of, fast_clock_file, faulty_file, good_file, good_log, joined_file, last_night,
   local_time_file, morning, moved_log, overnight_file, today_at,
 }
 import ./account { sign_in_by_form }
-import ./log_uploads { ann_after_the_contest }
 import ./logs
 import ./main { play }
 import ./stations
 import ./testing/club {
-  announced, closing_of, entered, log_of, logging, manager, scores, taking_out, uploading,
+  ann_entered, closing_of, entered, log_of, logging, manager, scores, taking_out, uploading,
 }
-import ./testing/desk { rows_shown }
+import ./testing/desk { anns_desk, bo_and_cy, rows_shown }
 
 with scenarios, test_tabs
-
-// It's 10:30, and Ann has her page open. Bo and Cy have entered too.
-fn anns_page() -> (TestClient, BrowserTab) {
-  ann = ann_after_the_contest()
-  _ = (entered("bo", 1, "K2BO"), entered("cy", 1, "N3CY"))
-  tab = ann.open_tab("/contests/1")
-  (ann, tab)
-}
 
 fn choose(tab: BrowserTab, file: [u8]) {
   tab.add_file("log.txt", "text/plain", file)
@@ -47,7 +38,7 @@ const outdated =
 
 test "nothing is saved until the preview is confirmed, and then it's all already there" {
   play(() => {
-    (ann, tab) = anns_page()
+    (ann, tab) = anns_desk(at: "10:30", others: bo_and_cy)
     choose(tab, good_file())
     expect counts(tab) == "3 new, 0 already there, 0 left out" and tab.is_checked("Add to my log")
     expect rows_shown(tab, ".new")
@@ -70,7 +61,7 @@ test "nothing is saved until the preview is confirmed, and then it's all already
 
 test "a contact whose time hasn't come is left out" {
   play(() => {
-    tab = entered("ann", announced(morning), "W1AW").open_tab("/contests/1")
+    (_, tab) = anns_desk()
     choose(tab, good_file())
     expect counts(tab) == "2 new, 0 already there, 1 left out"
     expect rows_shown(tab, ".left-out")
@@ -80,7 +71,7 @@ test "a contact whose time hasn't come is left out" {
 
 test "each contact that's left out is explained, even if that leaves none to upload" {
   play(() => {
-    (ann, tab) = anns_page()
+    (ann, tab) = anns_desk(at: "10:30", others: bo_and_cy)
     reasons: List<Text> = [
       "08:30 on Feb 28, 2027 {is_outside}",
       "10:01 on Mar 1, 2027 {is_outside}",
@@ -107,8 +98,7 @@ test "each contact that's left out is explained, even if that leaves none to upl
 
 test "an ADIF file's contacts get their own dates, in a contest that runs past midnight" {
   play(() => {
-    ann = entered("ann", announced(last_night), "W1AW")
-    tab = ann.open_tab("/contests/1")
+    (ann, tab) = anns_desk(last_night)
     choose(tab, overnight_file)
     expect counts(tab) == "2 new, 0 already there, 1 left out"
     expect tab.texts(css(".left-out th"))[0] == "Record"
@@ -120,7 +110,7 @@ test "an ADIF file's contacts get their own dates, in a contest that runs past m
 
 test "a contact that has no end in joined ADIF files is listed as left out" {
   play(() => {
-    (_, tab) = anns_page()
+    (_, tab) = anns_desk(at: "10:30", others: bo_and_cy)
     choose(tab, joined_file)
     expect counts(tab) == "2 new, 0 already there, 1 left out"
     expect rows_shown(tab, ".new") == ["08:30 K2BO 001 004", "08:50 K4DI Unknown station 003 009"]
@@ -130,7 +120,7 @@ test "a contact that has no end in joined ADIF files is listed as left out" {
 
 test "adding keeps what was typed, and replacing lists and removes what the file lacks" {
   play(() => {
-    (ann, tab) = anns_page()
+    (ann, tab) = anns_desk(at: "10:30", others: bo_and_cy)
     ann.send(logging(1, "0830", "K2BO", 1, 4))
     ann.send(logging(1, "0841", "N3CY", 2, 71))
     ann.send(logging(1, "0900", "K4DI", 3, 1))
@@ -163,7 +153,7 @@ test "adding keeps what was typed, and replacing lists and removes what the file
 
 test "if the log has changed, confirming only gives a fresh preview, however long she waited" {
   play(() => {
-    (ann, tab) = anns_page()
+    (ann, tab) = anns_desk(at: "10:30", others: bo_and_cy)
     choose(tab, good_file())
     tab.click("Replace my log")
     ann.send(logging(1, "0930", "K4DI", 5, 2))
@@ -178,7 +168,7 @@ test "if the log has changed, confirming only gives a fresh preview, however lon
 
 test "if the callsign has changed, the fresh preview goes by the new one" {
   play(() => {
-    (ann, tab) = anns_page()
+    (ann, tab) = anns_desk(at: "10:30", others: bo_and_cy)
     choose(tab, good_file())
     _ = ann.send(Server.stations.correct_call(1, Edit.of("W1AW", "W1AW/P")))
     tab.click("Confirm")
@@ -188,7 +178,7 @@ test "if the callsign has changed, the fresh preview goes by the new one" {
 
 test "confirming says why it's refused, once the logs have closed or the station has left" {
   play(() => {
-    (ann, tab) = anns_page()
+    (ann, tab) = anns_desk(at: "10:30", others: bo_and_cy)
     choose(tab, good_file())
     expect tab.is_visible("Upload a log")
     is_closed = each(false, true)
@@ -204,7 +194,7 @@ test "confirming says why it's refused, once the logs have closed or the station
 test "an upload is saved once, whatever the network does and however often it's confirmed" {
   set_time_limit(2m)
   play(() => {
-    (ann, tab) = anns_page()
+    (ann, tab) = anns_desk(at: "10:30", others: bo_and_cy)
     choose(tab, good_file())
     tab.set_network(
       each(
@@ -231,7 +221,7 @@ test "an upload is saved once, whatever the network does and however often it's 
 test "an upload that was saved with no reply and then deleted can be made again" {
   set_time_limit(2m)
   play(() => {
-    (ann, tab) = anns_page()
+    (ann, tab) = anns_desk(at: "10:30", others: bo_and_cy)
     choose(tab, good_file())
     tab.set_network(:lost_reply(every_time))
     tab.click("Confirm")
@@ -251,7 +241,7 @@ test "a file is refused if it's of neither kind, or over 2 MB, or the contest ha
   set_time_limit(2m)
   play(() => {
     hours = Details { ..morning, starts: today_at("09:03") }
-    tab = entered("ann", announced(hours), "W1AW").open_tab("/contests/1")
+    (_, tab) = anns_desk(hours)
     largest = cabrillo_of(["0903 W1AW 1 K2BO 4"]).pad_end(2_000_000)
     for (file, why) in [
       (Text("08:30,K2BO,1,4"), "That file is neither Cabrillo nor ADIF."),
@@ -271,7 +261,7 @@ test "a file is refused if it's of neither kind, or over 2 MB, or the contest ha
 
 test "too many contacts with one callsign are refused whole, unless replacing makes room" {
   play(() => {
-    (ann, tab) = anns_page()
+    (ann, tab) = anns_desk(at: "10:30", others: bo_and_cy)
     lines = List.filled_by(21, i => "0830 W1AW {i + 1} K2BO 4")
     too_many =
       "This can't be uploaded. Your log would have 21 entries with K2BO, and the limit is 20."
@@ -291,7 +281,7 @@ test "too many contacts with one callsign are refused whole, unless replacing ma
 test "a thousand contacts go into an empty log, in either format" {
   set_time_limit(2m)
   play(() => {
-    (ann, tab) = anns_page()
+    (ann, tab) = anns_desk(at: "10:30", others: bo_and_cy)
     as_cabrillo = cabrillo_of(List.filled_by(1_000, i => "0830 W1AW {i + 1} K{i % 50 + 10}A 4"))
     as_adif = List.filled_by(1_000, i => {
       sent = (i + 1).zero_pad(4)
@@ -321,7 +311,7 @@ fn interrupt(tab: BrowserTab, how: Interruption) {
 
 test "each upload starts at adding, and the choice can't change while one is on its way" {
   play(() => {
-    tab = ann_after_the_contest().open_tab("/")
+    tab = ann_entered(at: "10:30").open_tab("/")
     tab.click("Morning Sprint")
     choose(tab, good_file())
     tab.click("Replace my log")
@@ -337,7 +327,7 @@ test "each upload starts at adding, and the choice can't change while one is on 
 test "on a phone, the widest preview fits, and its buttons stay in view" {
   set_time_limit(2m)
   play(() => {
-    (ann, tab) = anns_page()
+    (ann, tab) = anns_desk(at: "10:30", others: bo_and_cy)
     ann.send(logging(1, "0900", "VP2E/W3WW/MM", 9999, 9999))
     tab.resize(360, 640)
     wide = List.filled_by(30, i => "0830 W1AW 9999 VP2E/W{i + 10}W/MM 9999")
@@ -361,7 +351,7 @@ test "on a phone, the widest preview fits, and its buttons stay in view" {
 test "on a phone, the widest refusal for other times fits too" {
   set_time_limit(2m)
   play(() => {
-    (ann, tab) = anns_page()
+    (ann, tab) = anns_desk(at: "10:30", others: bo_and_cy)
     ann.send(logging(1, "0900", "VP2E/W3WW/MM", 9999, 9999))
     tab.resize(360, 640)
     choose(tab, cabrillo_of(["0830 W1AW 9999 VP2E/W3WW/MM 9999"]))
@@ -375,7 +365,7 @@ test "on a phone, the widest refusal for other times fits too" {
 
 test "a download has the whole log, oldest first, and uploading it changes nothing" {
   play(() => {
-    (ann, tab) = anns_page()
+    (ann, tab) = anns_desk(at: "10:30", others: bo_and_cy)
     ann.send(logging(1, "0841", "N3CY", 2, 17))
     for _ in 0..2 { ann.send(logging(1, "0830", "K2BO", 1, 4)) }
     tab.click("Download my log")
@@ -406,7 +396,7 @@ test "a download has the whole log, oldest first, and uploading it changes nothi
 
 test "an empty log can be downloaded, but that file can't be uploaded" {
   play(() => {
-    tab = entered("ann", announced(morning), "W1AW").open_tab("/contests/1")
+    (_, tab) = anns_desk()
     tab.click("Download my log")
     [download] = tab.downloads() else panic("there isn't just one")
     expect download.text() == "START-OF-LOG: 3.0\nCALLSIGN: W1AW\nEND-OF-LOG:\n"
@@ -420,7 +410,7 @@ test "an empty log can be downloaded, but that file can't be uploaded" {
 test "the most contacts that a file can hold are all counted, and listed a page at a time" {
   set_time_limit(2m)
   play(() => {
-    (_, tab) = anns_page()
+    (_, tab) = anns_desk(at: "10:30", others: bo_and_cy)
     choose(tab, "START-OF-LOG:\n" + "QSO:\n".repeat(399_997))
     expect counts(tab) == "0 new, 0 already there, 399,997 left out"
     expect rows_shown(tab, ".left-out") == List.filled_by(25, i => "{i + 2} It can't be read.")
@@ -441,7 +431,7 @@ fn move_shown(tab: BrowserTab) -> Text {
 
 test "a file whose clock was fast scores for everyone, but only if its times are moved" {
   play(() => {
-    ann = ann_after_the_contest()
+    ann = ann_entered(at: "10:30")
     entered("bo", 1, "K2BO").send(logging(1, "08:00", "W1AW", 4, 1))
     entered("cy", 1, "N3CY").send(logging(1, "08:41", "W1AW", 17, 2))
     tab = ann.open_tab("/contests/1")
@@ -473,8 +463,7 @@ test "a file whose clock was fast scores for everyone, but only if its times are
 
 test "the preview follows the move as it's changed, and Enter doesn't confirm" {
   play(() => {
-    ann = entered("ann", announced(morning), "W1AW")
-    tab = ann.open_tab("/contests/1")
+    (ann, tab) = anns_desk()
     choose(tab, fast_clock_file)
     move_times(tab, "1", "later")
     expect tab.has_text(css(".upload [role=status]"), "Times are moved 1 minute later.")
@@ -498,7 +487,7 @@ test "the preview follows the move as it's changed, and Enter doesn't confirm" {
 
 test "an ADIF file on local time is moved to UTC, whatever the device's zone" {
   play(() => {
-    ann = entered("ann", announced(last_night), "W1AW")
+    ann = ann_entered(last_night)
     tab = open_blank_tab()
     tab.set_time_zone("Asia/Tokyo")
     tab.visit("/contests/1")
@@ -516,7 +505,7 @@ test "an ADIF file on local time is moved to UTC, whatever the device's zone" {
 
 test "only the file's times are moved, whether it's added or replaces the log" {
   play(() => {
-    (ann, tab) = anns_page()
+    (ann, tab) = anns_desk(at: "10:30", others: bo_and_cy)
     ann.send(logging(1, "0800", "K2BO", 1, 4))
     ann.send(logging(1, "0900", "K4DI", 5, 2))
     choose(tab, fast_clock_file)
@@ -547,7 +536,7 @@ fn refused_for(tab: BrowserTab) -> List<Text> {
 
 test "adding a file again with another move is refused, and replacing puts its times right" {
   play(() => {
-    (ann, tab) = anns_page()
+    (ann, tab) = anns_desk(at: "10:30", others: bo_and_cy)
     choose(tab, fast_clock_file)
     tab.click("Confirm")
     expect log_of(ann, 1) == ["08:48 N3CY 2 17", "08:07 K2BO 1 4"]
@@ -575,7 +564,7 @@ test "adding a file again with another move is refused, and replacing puts its t
 
 test "a typed entry that's a minute off stops an addition, until it's corrected" {
   play(() => {
-    (ann, tab) = anns_page()
+    (ann, tab) = anns_desk(at: "10:30", others: bo_and_cy)
     ann.send(logging(1, "0801", "K2BO", 1, 4))
     choose(tab, fast_clock_file)
     move_times(tab, "7", "earlier")
@@ -596,7 +585,7 @@ test "a typed entry that's a minute off stops an addition, until it's corrected"
 
 test "an entry with another number is another contact, and doesn't stop an addition" {
   play(() => {
-    (ann, tab) = anns_page()
+    (ann, tab) = anns_desk(at: "10:30", others: bo_and_cy)
     ann.send(logging(1, "0801", "K2BO", 1, 14))
     choose(tab, fast_clock_file)
     move_times(tab, "7", "earlier")
@@ -607,7 +596,7 @@ test "an entry with another number is another contact, and doesn't stop an addit
 
 test "an entry that a contact stands for stops nothing, and a moved download can only replace" {
   play(() => {
-    (ann, tab) = anns_page()
+    (ann, tab) = anns_desk(at: "10:30", others: bo_and_cy)
     ann.send(logging(1, "0830", "K2BO", 1, 4))
     choose(tab, cabrillo_of(["0830 W1AW 1 K2BO 4", "0850 W1AW 1 K2BO 4"]))
     expect counts(tab) == "1 new, 1 already there, 0 left out"
@@ -628,7 +617,7 @@ test "an entry that a contact stands for stops nothing, and a moved download can
 // This is one of the limits in README.md.
 test "a contact that was made under another callsign can stand for an entry, once it's moved" {
   play(() => {
-    (ann, tab) = anns_page()
+    (ann, tab) = anns_desk(at: "10:30", others: bo_and_cy)
     file = cabrillo_of(["0830 W1AW 1 K2BO 4", "0823 W1AW/P 1 K2BO 4"])
     choose(tab, file)
     expect counts(tab) == "1 new, 0 already there, 1 left out"
@@ -645,7 +634,7 @@ test "a contact that was made under another callsign can stand for an entry, onc
 
 test "a log that was typed by a wrong clock is put right by replacing it with its download" {
   play(() => {
-    (ann, tab) = anns_page()
+    (ann, tab) = anns_desk(at: "10:30", others: bo_and_cy)
     ann.send(logging(1, "0807", "K2BO", 1, 4))
     tab.click("Download my log")
     choose(tab, tab.downloads()[0].body)
@@ -658,7 +647,7 @@ test "a log that was typed by a wrong clock is put right by replacing it with it
 
 test "a fresh preview keeps the move" {
   play(() => {
-    (ann, tab) = anns_page()
+    (ann, tab) = anns_desk(at: "10:30", others: bo_and_cy)
     choose(tab, fast_clock_file)
     move_times(tab, "7", "earlier")
     ann.send(logging(1, "0930", "K4DI", 5, 2))
@@ -672,7 +661,7 @@ test "a fresh preview keeps the move" {
 
 test "each upload starts unmoved, and the move can't change while one is on its way" {
   play(() => {
-    tab = ann_after_the_contest().open_tab("/")
+    tab = ann_entered(at: "10:30").open_tab("/")
     tab.click("Morning Sprint")
     choose(tab, fast_clock_file)
     move_times(tab, each("0", "7"), each("earlier", "later"))
@@ -690,7 +679,7 @@ test "each upload starts unmoved, and the move can't change while one is on its 
 
 test "only a whole number of minutes up to a day's can be confirmed, and blank is 0" {
   play(() => {
-    (_, tab) = anns_page()
+    (_, tab) = anns_desk(at: "10:30", others: bo_and_cy)
     choose(tab, fast_clock_file)
     at_zero = tab.texts(css(".lists, .upload [role=status]"))
     for wrong in ["1441", "1.5", "-7"] {
@@ -719,7 +708,7 @@ test "only a whole number of minutes up to a day's can be confirmed, and blank i
 
 test "a time at either end of the calendar can be moved, and is still left out" {
   play(() => {
-    (_, tab) = anns_page()
+    (_, tab) = anns_desk(at: "10:30", others: bo_and_cy)
     lines =
       ["0000-01-01", "1970-01-01", "9999-12-31"].map(day => "QSO: 0 XX {day} 0830 W1AW 1 K2BO 4")
     choose(tab, "START-OF-LOG:\n" + lines.join("\n"))
@@ -733,7 +722,7 @@ test "a time at either end of the calendar can be moved, and is still left out" 
 
 test "a list that a move has shortened shows its rows, though a later page was open" {
   play(() => {
-    (_, tab) = anns_page()
+    (_, tab) = anns_desk(at: "10:30", others: bo_and_cy)
     choose(tab, cabrillo_of(List.filled_by(30, i => "10{i + 10} W1AW 1 K{i}A 4")))
     tab.click("Next page")
     move_times(tab, "38", "earlier")
@@ -744,7 +733,7 @@ test "a list that a move has shortened shows its rows, though a later page was o
 test "the most contacts that a file can give times for are all moved" {
   set_time_limit(2m)
   play(() => {
-    (_, tab) = anns_page()
+    (_, tab) = anns_desk(at: "10:30", others: bo_and_cy)
     choose(tab, "START-OF-LOG:\n" + "QSO:0 X 2027-03-01 759 W1AW 1 K2B 4\n".repeat(55_555))
     expect counts(tab) == "0 new, 0 already there, 55,555 left out"
     move_times(tab, "1", "later")
@@ -757,7 +746,7 @@ test "the most contacts that a file can give times for are all moved" {
 test "a full log that the largest file has at other times is refused, and listed a page at a time" {
   set_time_limit(2m)
   play(() => {
-    (ann, tab) = anns_page()
+    (ann, tab) = anns_desk(at: "10:30", others: bo_and_cy)
     log = List.filled_by(1_000, i => "0830 W1AW 1 K{i % 50}B 4")
     ann.send(uploading(ann, 1, cabrillo_of(log), :add))
     lines = List.filled_by(54_000, i => "QSO:0 X 2027-03-01 830 W1AW 1 K{i % 50}B 4\n")

@@ -1,11 +1,11 @@
 // What the club's people do in a scene, by calling the server. Their accounts come from
 // account.tests and people.tests.
 import calls { ExportCall, Seen }
-import server/scenarios { TestClient }
+import server/scenarios { TestClient, move_clock }
 import ../../share/callsign { Callsign, TypedCall }
 import ../../share/contest { Details }
 import ../../share/entry { Entry, Serial, TypedEntry, TypedTime }
-import ../../share/samples { sprint }
+import ../../share/samples { morning, sprint, today_at }
 import ../../share/shift { Shift }
 import ../../share/upload { Mode }
 import ../../share/utc
@@ -32,6 +32,12 @@ pub fn entered(name: Str, contest_id: Int, call: TypedCall) -> TestClient {
   operator = joined(name)
   operator.send(Server.stations.enter(contest_id, call))
   operator
+}
+
+// Announces contest 1, and has Ann enter it as W1AW. A scene starts at 09:00, and `at` skips ahead.
+pub fn ann_entered(details: Details = morning, at: Str = "09:00") -> TestClient {
+  move_clock(today_at(at) - today_at("09:00"))
+  entered("ann", announced(details), "W1AW")
 }
 
 // The call that takes out a station.

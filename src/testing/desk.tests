@@ -1,5 +1,24 @@
 // What an operator does and sees on a contest's page.
 import test_tabs { BrowserTab, css, role }
+import server/scenarios { TestClient }
+import ../../share/callsign { TypedCall }
+import ../../share/contest { Details }
+import ../../share/samples { morning }
+import ./club { ann_entered, entered }
+
+pub const bo_and_cy: List<TypedCall> = ["K2BO", "N3CY"]
+
+// Ann has entered contest 1, as have the stations in `others`, and she has its page open.
+pub fn anns_desk(
+  details: Details = morning,
+  at: Str = "09:00",
+  others: [TypedCall] = [],
+) -> (TestClient, BrowserTab) {
+  ann = ann_entered(details, at: at)
+  for i, call in others { _ = entered("other{i}", 1, call) }
+  tab = ann.open_tab("/contests/1")
+  (ann, tab)
+}
 
 // The log's columns have the same names as the form's fields.
 pub fn field(label: Str) -> Text { role(:field, label) }
