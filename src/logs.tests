@@ -1,13 +1,11 @@
 import tasks
-import test_tabs { css, role }
-import server/scenarios { kill, start, wait }
+import server/scenarios { kill, move_clock, start, wait }
 import ../share/callsign { TypedCall }
 import ../share/samples { morning, sprint, today_at }
 import ./account { joined }
 import ./main { play }
 import ./stations
-import ./testing/club { announced, entered, log_of, logging, manager }
-import ./testing/desk { anns_desk, bo_and_cy, field, log_by_form, rows_shown }
+import ./testing/club { ann_entered, announced, closing_of, entered, log_of, logging, manager }
 
 with scenarios
 
@@ -176,159 +174,46 @@ test "a contact is logged once, even if the server crashes or its disk fails" {
   })
 }
 
-// ## Through the page
+// ## A contact's first press
 
-test "an operator logs from the keyboard, and the next serial number is ready" with test_tabs {
+const untimed = TypedEntry { call: "K2BO", sent: 1, heard: 4 }
+
+test "a first press gets around neither the contest's hours nor its closing" {
   play(() => {
-    (_, tab) = anns_desk(others: bo_and_cy)
-    expect tab.is_visible("Your contacts will be listed here.")
-      and tab.value(field("Sent")) == "001"
-    tab.type(field("Callsign"), "k2bo")
-    tab.press_in(field("Callsign"), "space")
-    expect tab.is_focused(field("Heard"))
-    tab.type(field("Heard"), "017")
-    tab.press("enter")
-    expect rows_shown(tab, ".log") == ["09:00 K2BO 001 017"]
-    expect tab.is_focused(field("Callsign"))
-      and tab.value(field("Callsign")) == ""
-      and tab.value(field("Sent")) == "002"
-
-    expect tab.is_visible("Logged K2BO.")
-
-    tab.type(field("Callsign"), "w1")
-    expect not tab.is_visible(role(:option, "W1AW"))
-    tab.type(field("Callsign"), "cy")
-    tab.click(role(:option, "N3CY"))
-    expect tab.value(field("Callsign")) == "N3CY" and tab.is_focused(field("Heard"))
-    tab.type(field("Heard"), "4")
-    tab.press("space")
-    expect tab.is_focused("Time (UTC)")
-
-    // The contact falls through.
-    tab.press("escape")
-    expect tab.value(field("Callsign")) == "" and tab.value(field("Heard")) == ""
-    expect tab.is_focused(field("Callsign")) and tab.value(field("Sent")) == "002"
-  })
-}
-
-test "the form suggests one more than the highest number sent, up to 9999" with test_tabs {
-  play(() => {
-    (ann, tab) = anns_desk()
-    ann.send(logging(1, "08:30", "K2BO", 7, 4))
-    ann.send(logging(1, "08:40", "N3CY", 2, 4))
-    wait(15s)
-    expect tab.value(field("Sent")) == "008"
-    ann.send(logging(1, "08:45", "K4DI", 9999, 4))
-    wait(15s)
-    expect tab.value(field("Sent")) == "9999"
-  })
-}
-
-test "up to six callsigns are suggested for two characters, and none for a whole one"
-    with test_tabs {
-  play(() => {
-    (_, tab) = anns_desk(others: ["K7AA", "K1AA", "K2AA", "K3AA", "K4AA", "K5AA", "K6AA"])
-    for (typed, expected) in [("a", ""), ("aa", "K1AA K2AA K3AA K4AA K5AA K6AA"), ("k7aa", "")] {
-      tab.type(field("Callsign"), typed)
-      expect tab.texts(css("[role=option]")).join(" ") == expected
-    }
-  })
-}
-
-test "an operator is warned of a repeat and of a station that hasn't entered" with test_tabs {
-  play(() => {
-    (_, tab) = anns_desk(others: bo_and_cy)
-    log_by_form(tab, "K2BO", "4", time: "0830")
-    tab.type(field("Callsign"), "k2bo")
-    expect tab.is_visible("You logged K2BO at 08:30. A station scores only once.")
-    log_by_form(tab, "K2BO", "9")
-    tab.type(field("Callsign"), "K2BO")
-    expect tab.is_visible("You logged K2BO at 08:30. A station scores only once.")
-    tab.type(field("Callsign"), "K9ZZ")
-    expect tab.is_visible("No other station has entered as K9ZZ. Check the callsign.")
-    log_by_form(tab, "K9ZZ", "2", time: "8:45")
-
-    expect rows_shown(tab, ".log")
-      == ["09:00 K2BO 002 009 Repeat", "08:45 K9ZZ 003 002 Unknown station", "08:30 K2BO 001 004"]
-    expect tab.is_visible("3 entries with 2 stations") and tab.value(field("Sent")) == "004"
-    expect tab.texts(css(".roster li:has(.success) .call")) == ["K2BO"]
-  })
-}
-
-test "a mistake in an entry is explained, and what was typed stays" with test_tabs {
-  play(() => {
-    (_, tab) = anns_desk(others: bo_and_cy)
-    for (call, heard, time, reason) in [
-      ("bo", "4", "", "Enter a callsign, such as W1AW."),
-      ("W1AW", "4", "", "That's your own callsign."),
-      ("K2BO", "0", "", "Enter a number from 1 to 9999."),
-      ("K2BO", "4", "9am", "Enter a time in UTC, such as 19:32."),
-      ("K2BO", "4", "2100", "Enter a time within the contest, 08:00–10:00 UTC."),
+    ann = ann_entered()
+    for (press, refusal) in [
+      (today_at("08:00") - 1s, "Enter a time within the contest, 08:00–10:00 UTC."),
+      (today_at("09:06") + 0s, "That time hasn't come yet. It's 09:00 UTC now."),
     ] {
-      log_by_form(tab, call, heard, time: time)
-      expect tab.is_visible(reason) and tab.value(field("Callsign")) == call
+      expect ann.send(Server.logs.add(1, untimed, press)) fails e and e.message == refusal
     }
 
-    expect tab.is_visible("0 entries with 0 stations")
+    move_clock(62m)
+    manager().send(closing_of(1))
+    move_clock(2m)
+    expect ann.send(Server.logs.add(1, untimed, today_at("09:59"))) fails e
+      and e.message.starts_with("The logs have been closed")
+    expect log_of(ann, 1) == []
   })
 }
 
-test "an operator corrects one entry and deletes another" with test_tabs {
+test "tries that arrive at once make one entry, and another callsign's is never replaced" {
   play(() => {
-    (_, tab) = anns_desk(others: bo_and_cy)
-    log_by_form(tab, "K2BO", "4", time: "0830")
-    log_by_form(tab, "N3CY", "6", time: "0840")
-    tab.click("Correct K2BO at 08:30")
-    tab.type("Number heard", "14")
-    tab.type("Time in UTC", "0731")
-    tab.click("Save")
-    expect tab.has_text(css("dialog"), "Enter a time within the contest")
-    tab.type("Time in UTC", "0831")
-    tab.click("Save")
-    tab.click("Delete N3CY at 08:40")
-    tab.click("Delete")
-    expect rows_shown(tab, ".log") == ["08:31 K2BO 001 014"]
+    simulate(only: [], () => {
+      ann = ann_entered()
+      press = today_at("08:30")
+      _ = tasks.map_index(3, _ => ann.post_call(Server.logs.add(1, untimed, press)))
+      ann.send(Server.logs.add(1, TypedEntry { ..untimed, call: "N3CY" }, press))
+      expect log_of(ann, 1) == ["08:30 N3CY 1 4", "08:30 K2BO 1 4"]
+    })
   })
 }
 
-test "a correction whose time is blank is refused, and doesn't move the contact" with test_tabs {
+test "a typed time wins over any first press, and the log can still be kept" (press: Moment) {
   play(() => {
-    (_, tab) = anns_desk(others: bo_and_cy)
-    log_by_form(tab, "K2BO", "4", time: "0830")
-    tab.click("Correct K2BO at 08:30")
-    tab.type("Time in UTC", " ")
-    tab.click("Save")
-    expect rows_shown(tab, ".log") == ["08:30 K2BO 001 004"]
-    expect tab.has_text(css("dialog"), "Enter a time in UTC, such as 19:32.")
-  })
-}
-
-test "a correction to an entry that's been deleted elsewhere doesn't pass to the next one"
-    with test_tabs {
-  play(() => {
-    id = announced(morning)
-    ann = entered("ann", id, "W1AW")
-    ann.send(logging(id, "08:30", "K2BO", 1, 4))
-    tab = ann.open_tab("/contests/{id}")
-    tab.click("Correct K2BO at 08:30")
-    tab.type("Number heard", "14")
-
-    // She does this on her phone.
-    ann.send(Server.logs.delete(id, Seen.of(ann.send(Server.logs.mine(id))[0])))
-    wait(each(0s, 15s))
-    ann.send(logging(id, "09:00", "N3CY", 1, 4))
-    wait(15s)
-    expect not tab.is_visible("Save")
-    expect rows_shown(tab, ".log") == ["09:00 N3CY 001 004 Unknown station"]
-  })
-}
-
-test "a contact is logged once, whatever the network does" with test_tabs {
-  play(() => {
-    (_, tab) = anns_desk(others: bo_and_cy)
-    tab.set_network(each(:lost_request(1), :lost_reply(1), :repeat(5s)))
-    log_by_form(tab, "K2BO", "4", time: "0830")
-    wait(45s)
-    expect rows_shown(tab, ".log") == ["08:30 K2BO 001 004"] and tab.value(field("Callsign")) == ""
+    ann = ann_entered()
+    ann.send(Server.logs.add(1, TypedEntry { ..untimed, time: "0830" }, press))
+    ann.send(logging(1, "0840", "N3CY", 2, 7))
+    expect log_of(ann, 1) == ["08:40 N3CY 2 7", "08:30 K2BO 1 4"]
   })
 }

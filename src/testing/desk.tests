@@ -1,6 +1,6 @@
 // What an operator does and sees on a contest's page.
 import test_tabs { BrowserTab, css, role }
-import server/scenarios { TestClient }
+import server/scenarios { TestClient, wait }
 import ../../share/callsign { TypedCall }
 import ../../share/contest { Details }
 import ../../share/samples { morning }
@@ -28,6 +28,21 @@ pub fn log_by_form(tab: BrowserTab, call: Str, heard: Str, time: Str = "") {
   tab.type(field("Heard"), heard)
   tab.type("Time (UTC)", time)
   tab.click("Log it")
+}
+
+// Types the callsign, both numbers and the time, but leaves any field that already has its text.
+pub fn fill_in(tab: BrowserTab, typed: [Str]) {
+  for i, label in ["Callsign", "Sent", "Heard", "Time (UTC)"] {
+    if tab.value(field(label)) != typed[i] { tab.type(field(label), typed[i]) }
+  }
+}
+
+// The network comes back, and she presses again unless the page has got through by itself.
+pub fn reconnect_and_press(tab: BrowserTab) {
+  tab.set_network(:ok)
+  wait(15s)
+  if tab.value(field("Callsign")) != "" { tab.click("Log it") }
+  expect tab.value(field("Callsign")) == ""
 }
 
 // What the time box shows while nothing is typed in it.
