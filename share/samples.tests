@@ -47,6 +47,10 @@ pub fn entry_of(text: Str) -> Entry {
   }
 }
 
+pub const with_bo = entry_of("08:30 K2BO 1 4")
+pub const with_cy = entry_of("08:41 N3CY 2 17")
+pub const with_stranger = entry_of("10:00 K9ZZ 4 9")
+
 // Twenty entries with each of as many callsigns as it takes.
 pub fn many_entries(count: Int) -> List<Entry> {
   List.filled_by(count, i => entry_of("09:{(i % 60).zero_pad(2)} K{i / 20}AA {i + 1} {i % 7 + 1}"))

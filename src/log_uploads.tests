@@ -3,10 +3,10 @@ import tasks
 import server/scenarios { TestClient, kill, move_clock, start }
 import ../share/contest { Details }
 import ../share/entry { TypedEntry }
+import ../share/previews { Mode }
 import ../share/samples {
   cabrillo_of, entry_of, good_file, good_log, many_entries, morning, today_at,
 }
-import ../share/upload { Mode }
 import ./account { joined }
 import ./main { play }
 import ./stations

@@ -2,13 +2,14 @@
 import browser
 import icons { Icon }
 import uploads
+import ../../share/file_formats
 import ../../src/log_uploads
 
 pub view FileButtons(contest_id: Int, on.choose: File) {
   // This asks the server, since the screen may be behind what another device has logged.
   fn download() {
     log = await Server.log_uploads.own_log(contest_id)
-    Files.download(File([log.download()], "{log.call}.log"))
+    Files.download(File([file_formats.download(log)], "{log.call}.log"))
   }
 
   <div class="row">

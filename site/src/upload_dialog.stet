@@ -3,8 +3,11 @@
 import calls { Seen }
 import widgets/dialog
 import widgets/toasts
+import ../../share/file_formats { LogFile }
+import ../../share/previews { Mode, Preview }
+import ../../share/refusals
 import ../../share/shift { Direction, Shift, max_minutes, read_minutes }
-import ../../share/upload { Change, LogFile, Mode, OwnLog, Preview, Snapshot }
+import ../../share/upload { Change, OwnLog, Snapshot }
 import ../../src/log_uploads
 import ../../src/logs
 import ./old_replies
@@ -48,7 +51,8 @@ fn prepared(contest_id: Int, file: File) -> Stage {
 
   bytes = await Files.read_bytes(file)
     else return :refused("That file couldn't be opened. Choose it again.")
-  contents = upload.read_file(bytes) else return :refused("That file is neither Cabrillo nor ADIF.")
+  contents =
+    file_formats.read_file(bytes) else return :refused("That file is neither Cabrillo nor ADIF.")
   snapshot = await Server.log_uploads.snapshot(contest_id) catch e { return :refused(e.message) }
   :ready(contents, snapshot)
 }
@@ -68,11 +72,12 @@ view PreviewAndChoice(
   var was_outdated = false
   live is_saving = not Server.log_uploads.confirm.pending.is_empty()
   live shift = read_minutes(@typed_minutes).map(minutes => Shift { minutes, direction: @direction })
-  live preview = @shift.map(it => upload.preview(contents.contacts, it, @snapshot)) else Preview {}
+  live preview = @shift.map(it => previews.preview(contents.contacts, it, @snapshot))
+    else Preview {}
   live refusal = if @shift is none {
     some(Text(bad_minutes))
   } else {
-    @preview.refusal(@snapshot.log, @mode)
+    refusals.refusal(@preview, @snapshot.log, @mode)
   }
 
   live how_moved = if @shift is some(shift) and shift.minutes > 0 {
@@ -81,7 +86,7 @@ view PreviewAndChoice(
     ""
   }
 
-  live mistimed = if @mode is :add { @preview.mistimed() } else { [] }
+  live mistimed = if @mode is :add { refusals.mistimed(@preview) } else { [] }
   live change = @preview.change(@mode)
   live removed = if @mode is :replace and @refusal is none {
     @preview.unmatched.map(it => it.entry).reversed()

@@ -3,8 +3,11 @@ import fields
 import locale
 import extra/data_table { column }
 import ../../share/entry { Entry, max_serial, serial_text }
+import ../../share/file_formats { Format }
 import ../../share/log_file { Reason }
-import ../../share/upload { Format, LeftOut, Mistimed, Snapshot }
+import ../../share/previews { LeftOut }
+import ../../share/refusals { Mistimed }
+import ../../share/upload { Snapshot }
 import ../../share/utc
 import ./contest_parts { schedule }
 import ./entry_parts { EntryCell, UnknownStation }

@@ -5,9 +5,10 @@ import server/scenarios { TestClient, move_clock }
 import ../../share/callsign { Callsign, TypedCall }
 import ../../share/contest { Details }
 import ../../share/entry { Entry, Serial, TypedEntry, TypedTime }
+import ../../share/file_formats { contacts_in }
+import ../../share/previews { Mode }
 import ../../share/samples { morning, sprint, today_at }
 import ../../share/shift { Shift }
-import ../../share/upload { Mode }
 import ../../share/utc
 import ../account { joined, signed_in }
 import ../closing { Closing }
@@ -67,7 +68,7 @@ pub fn log_of(operator: TestClient, contest_id: Int) -> List<Text> {
 // Makes a preview now, as the page would, and returns the call that confirms it.
 pub fn uploading(operator: TestClient, contest_id: Int, file: [u8], mode: Mode) -> ExportCall<()> {
   current = operator.send(Server.log_uploads.snapshot(contest_id))
-  preview = upload.preview(upload.read_file(file)?.contacts else never, Shift {}, current)
+  preview = previews.preview(contacts_in(file), Shift {}, current)
   Server.log_uploads.confirm(contest_id, Seen.of(current.log), preview.change(mode))
 }
 

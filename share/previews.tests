@@ -1,14 +1,20 @@
 import time
+import ./callsign { Callsign }
+import ./contest { Details }
+import ./entry { Serial }
+import ./file_formats { contacts_in }
 import ./log_file { FileEntry }
+import ./refusals { refusal }
 import ./samples {
-  entry_of, fast_clock_file, faulty_file, good_file, local_time_file, many_entries, morning,
-  overnight_file, today_at,
+  entry_of, fast_clock_file, faulty_file, good_file, local_time_file, morning, today_at, with_bo,
+  with_cy, with_stranger,
 }
-import ./shift { Direction, Minutes }
+import ./shift { Minutes }
+import ./upload { OwnLog, nothing_usable }
 import ./utc
 
 // Ann's log, whose entries are numbered from 0 in the order that they're given.
-fn anns(entries: [Entry], now: Str = "10:30") -> Snapshot {
+pub fn anns(entries: [Entry], now: Str = "10:30") -> Snapshot {
   logged = List.filled_by(entries.size, number => LoggedEntry { number, entry: entries[number] })
   Snapshot {
     log: OwnLog { call: "W1AW", entries: logged.sorted_by(it => it.entry.at).reversed() },
@@ -17,28 +23,16 @@ fn anns(entries: [Entry], now: Str = "10:30") -> Snapshot {
   }
 }
 
-fn contacts_in(file: [u8]) -> List<Contact> { read_file(file)?.contacts else never }
-
 fn read_as(entry: Entry, made_under: Text?) -> Reading {
   Entry { at, worked, sent, heard } = entry
   :read(FileEntry { at, worked, sent, heard }, made_under)
 }
 
-fn as_contacts(entries: [Entry]) -> List<Contact> {
+pub fn as_contacts(entries: [Entry]) -> List<Contact> {
   List.filled_by(entries.size, i => Contact { place: i + 1, reading: read_as(entries[i], none) })
 }
 
-const unmoved = Shift {}
-const with_bo = entry_of("08:30 K2BO 1 4")
-const with_cy = entry_of("08:41 N3CY 2 17")
-const with_stranger = entry_of("10:00 K9ZZ 4 9")
-
-test "a file's kind goes by what's in it, after any byte-order mark" {
-  mark = each("", "\u{FEFF}")
-  expect read_file(concat([mark, good_file(), "SOAPBOX: <CALL:4>K2BO<EOR>"]))?.format == :cabrillo
-  expect read_file(concat([mark, overnight_file]))?.format == :adif
-  expect read_file(concat([mark, each("", "time,call\n08:30,K2BO")])) is none
-}
+pub const unmoved = Shift {}
 
 test "a file's contacts are new the first time, and already there the second" {
   all: List<Entry> = [with_bo, with_cy, with_stranger]
@@ -67,7 +61,7 @@ test "each contact that's left out has its reason, and a file of only those is r
   ]
 
   kept = anns([with_bo])
-  expect preview(contacts[1..], unmoved, kept).refusal(kept.log, each(Mode.add, Mode.replace))
+  expect refusal(preview(contacts[1..], unmoved, kept), kept.log, each(Mode.add, Mode.replace))
     == nothing_usable
 }
 
@@ -102,29 +96,10 @@ test "one entry stands for one contact, and replacing removes the later of two e
   expect found.change(:replace) == Change { added: [], removed: [1] }
 }
 
-fn refusal_of(entries: [Entry], log: [Entry], mode: Mode) -> Text? {
-  preview(as_contacts(entries), unmoved, anns(log)).refusal(anns(log).log, mode)
-}
-
-test "the limits are on the log that would result" {
-  three = [with_bo, with_cy, with_stranger]
-  expect refusal_of(three, many_entries(998), :add)
-    == "Your log would have 1,001 entries, and the limit is 1,000."
-  expect refusal_of(three, many_entries(998), :replace) is none
-  expect refusal_of(three, many_entries(997), :add) is none
-  expect refusal_of(many_entries(1_000), many_entries(each(0, 1_000)), :add) is none
-
-  too_many = "Your log would have 21 entries with K2BO, and the limit is 20."
-  twenty = List.filled(20, entry_of("08:00 K2BO 1 1"))
-  expect refusal_of(List.filled(21, with_bo), [], :replace) == too_many
-  expect refusal_of([with_bo], twenty, :add) == too_many
-  expect refusal_of([with_bo], twenty, :replace) is none
-}
-
 // ## Moving a file's times
 
 fn earlier(minutes: Minutes) -> Shift { Shift { minutes, direction: :earlier } }
-fn later(minutes: Minutes) -> Shift { Shift { minutes, direction: :later } }
+pub fn later(minutes: Minutes) -> Shift { Shift { minutes, direction: :later } }
 
 fn outside(place: Int, at: Moment) -> LeftOut {
   LeftOut { place, reason: :bad_time(:outside_contest, at) }
@@ -181,44 +156,6 @@ test "an entry stands for a contact at its moved time, and no longer at the file
     new: [entry_of("08:41 N3CY 2 17"), entry_of("10:00 K9ZZ 3 9")],
     unmatched: [LoggedEntry { number: 1, entry: log[1] }],
   }
-}
-
-test "adding is refused only if a spare entry has a new contact's callsign and numbers" {
-  for (logged, is_refused) in [
-    ("08:31 K2BO 1 4", true),
-    ("08:30 K2BO 1 4", false),
-    ("08:31 N3CY 1 4", false),
-    ("08:31 K2BO 2 4", false),
-    ("08:31 K2BO 1 5", false),
-  ] {
-    expected: Text? = if is_refused { logged_at_other_times } else { none }
-    expect refusal_of([with_bo, with_cy], [entry_of(logged)], :add) == expected
-    expect refusal_of([with_bo, with_cy], [entry_of(logged)], :replace) is none
-  }
-
-  expect refusal_of([with_bo, entry_of("08:31 K2BO 1 4")], [with_bo], :add) is none
-}
-
-fn times_listed(in_file: [Str], in_log: [Str]) -> List<Text> {
-  contacts = as_contacts(in_file.map(clock => entry_of("{clock} K2BO 1 4")))
-  log = in_log.map(clock => entry_of("{clock} K2BO 1 4"))
-  preview(contacts, unmoved, anns(log))
-    .mistimed()
-    .map(it => "{utc.clock(it.entry.at)} {utc.clock(it.in_file)}")
-}
-
-test "each such entry is listed once, with a new contact's time, and like ones pair in order" {
-  expect times_listed(["08:55", "08:50"], ["08:30", "08:35"]) == ["08:30 08:50", "08:35 08:55"]
-  expect times_listed(["08:50"], ["08:30", "08:35"]) == ["08:30 08:50", "08:35 08:50"]
-  expect times_listed(["08:50", "08:55"], ["08:30"]) == ["08:30 08:50"]
-  expect times_listed(["07:59"], ["08:30"]) == []
-}
-
-test "a large file that's added again is refused for its times, and not for the log's size" {
-  log = many_entries(1_000)
-  found = preview(as_contacts(log), later(1), anns(log))
-  expect found.refusal(anns(log).log, :add) == logged_at_other_times
-  expect found.mistimed().size == 1_000
 }
 
 // The contacts are from 07:30 to 11:45, so some are outside the contest and some are yet to come.
@@ -290,48 +227,6 @@ test "a preview counts as a plain model does, and a second upload changes nothin
   expect again.change(mode) == Change { added: [], removed: [] }
 }
 
-// These are whole tens of minutes, so that one contact is often moved to another's time.
-type Tens = Int where 0 <= it <= 5
-type Timed { tens: Tens, is_with_cy: Bool }
-type Move { tens: Tens, direction: Direction }
-
-fn Move.shift(self) -> Shift { Shift { minutes: @tens * 10, direction: @direction } }
-
-fn Timed.entry(self) -> Entry {
-  at = Minute.of(today_at("08:00") + @tens * 10m) else never
-  Entry { ..if @is_with_cy { with_cy } else { with_bo }, at }
-}
-
-// The log after a file is confirmed, or as it was if that's refused.
-fn uploaded(log: [Entry], contacts: [Contact], shift: Shift, mode: Mode) -> List<Entry> {
-  before = anns(log)
-  found = preview(contacts, shift, before)
-  if found.refusal(before.log, mode) is not none { return log }
-  change = found.change(mode)
-  before.log.entries.filter(it => not change.removed.has(it.number)).map(it => it.entry)
-    + change.added
-}
-
-test "however often a file is uploaded and moved, no station has more entries than it has contacts" (
-  file: List<Timed>,
-  uploads: List<(Move, Mode)>,
-) {
-  written = file.map(it => it.entry())
-  var log = List<Entry>()
-  for (move, mode) in uploads {
-    log = uploaded(log, as_contacts(written), move.shift(), mode)
-    for call in [with_bo.worked, with_cy.worked] {
-      expect log.count(it => it.worked == call) <= written.count(it => it.worked == call)
-    }
-  }
-}
-
-test "adding a download changes nothing, however it's moved" (log: List<Timed>, move: Move) {
-  entries = log.map(it => it.entry())
-  download = contacts_in(anns(entries).log.download())
-  expect uploaded(entries, download, move.shift(), :add).size == entries.size
-}
-
 type Drawn { minute: u32, call: u8, sent: Serial, heard: Serial }
 
 // A log can have entries that the form would now refuse, as after a callsign is corrected.
@@ -345,7 +240,7 @@ test "uploading a download changes nothing, whatever the log holds" (log: List<D
   })
 
   before = anns(entries + entries[..entries.size / 2] + [with_bo])
-  found = preview(contacts_in(before.log.download()), unmoved, before)
+  found = preview(contacts_in(file_formats.download(before.log)), unmoved, before)
   expect found == Preview { already_there: before.log.entries.size }
   expect found.change(mode) == Change { added: [], removed: [] }
 }
