@@ -61,7 +61,7 @@ test "each contact that's left out has its reason, and a file of only those is r
   ]
 
   kept = anns([with_bo])
-  expect refusal(preview(contacts[1..], unmoved, kept), kept.log, each(Mode.add, Mode.replace))
+  expect refusal(preview(contacts[1..], unmoved, kept), kept.log, each(Mode.add, Mode.replace))?.why
     == nothing_usable
 }
 

@@ -5,13 +5,25 @@ import ./entry { Entry, Serial }
 import ./previews { Mode, Preview }
 import ./upload { OwnLog, nothing_usable }
 
+// `mistimed` has the entries to list, if they're the reason.
+pub data Refusal { why: Text, mistimed: List<Mistimed> = [] }
+
 const logged_at_other_times = "It would log a contact twice. Either time may be the wrong one, so move the file's times, correct the entries or replace your log."
 
 // Why the whole upload is refused, if it is.
-pub fn refusal(preview: Preview, log: OwnLog, mode: Mode) -> Text? {
-  if preview.already_there == 0 and preview.new.is_empty() { return nothing_usable }
-  if mode is :add and not mistimed(preview).is_empty() { return logged_at_other_times }
-  preview.change(mode).refusal(log)
+pub fn refusal(preview: Preview, log: OwnLog, mode: Mode) -> Refusal? {
+  if preview.already_there == 0 and preview.new.is_empty() {
+    return Refusal { why: nothing_usable }
+  }
+
+  if mode is :add {
+    found = mistimed(preview)
+    if not found.is_empty() {
+      return Refusal { why: logged_at_other_times, mistimed: found }
+    }
+  }
+
+  Refusal { why: try preview.change(mode).refusal(log) }
 }
 
 // `in_file` is the moved time of a new contact that has the entry's callsign and both numbers.
@@ -19,7 +31,7 @@ pub data Mistimed { entry: Entry, in_file: Minute }
 
 // The entries that no contact stands for, and that differ from a new one only in time, as when the
 // file was uploaded before with another move. The oldest comes first.
-pub fn mistimed(preview: Preview) -> List<Mistimed> {
+fn mistimed(preview: Preview) -> List<Mistimed> {
   claim result.is_empty() == every logged in preview.unmatched {
     every added in preview.new { not is_same_exchange(logged.entry, added) }
   }

@@ -6,7 +6,7 @@ import ./shift { Direction, Shift }
 import ./utc
 
 fn refusal_of(entries: [Entry], log: [Entry], mode: Mode) -> Text? {
-  refusal(preview(as_contacts(entries), unmoved, anns(log)), anns(log).log, mode)
+  refusal(preview(as_contacts(entries), unmoved, anns(log)), anns(log).log, mode)?.why
 }
 
 test "the limits are on the log that would result" {
@@ -57,8 +57,8 @@ test "each such entry is listed once, with a new contact's time, and like ones p
 test "a large file that's added again is refused for its times, and not for the log's size" {
   log = many_entries(1_000)
   found = preview(as_contacts(log), later(1), anns(log))
-  expect refusal(found, anns(log).log, :add) == logged_at_other_times
-  expect mistimed(found).size == 1_000
+  refused = refusal(found, anns(log).log, :add)
+  expect refused?.why == logged_at_other_times and refused?.mistimed.size == 1_000
 }
 
 // These are whole tens of minutes, so that one contact is often moved to another's time.

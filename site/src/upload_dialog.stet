@@ -1,21 +1,19 @@
 // Reads the file that an operator has chosen, shows what it would do to their log, and does just
 // that if they confirm.
-import calls { Seen }
+import page
 import widgets/dialog
 import widgets/toasts
 import ../../share/file_formats { LogFile }
-import ../../share/previews { Mode, Preview }
-import ../../share/refusals
-import ../../share/shift { Direction, Shift, max_minutes, read_minutes }
-import ../../share/upload { Change, OwnLog, Snapshot }
+import ../../share/previews { Mode }
+import ../../share/shift { Direction, Shift, read_minutes }
+import ../../share/upload { Snapshot }
 import ../../src/log_uploads
-import ../../src/logs
-import ./old_replies
 import ./other_stations { OtherStations }
-import ./upload_lists { EntryList, LeftOutList, MistimedList }
+import ./upload_lists { PreviewLists }
+import ./upload_plan { Plan, plan_for }
+import ./upload_saver
 
 const max_megabytes = 2
-const bad_minutes = "The minutes have to be a whole number from 0 to {max_minutes}."
 
 type Stage = reading | refused(why: Text) | ready(contents: LogFile, snapshot: Snapshot)
 
@@ -57,7 +55,6 @@ fn prepared(contest_id: Int, file: File) -> Stage {
   :ready(contents, snapshot)
 }
 
-// The snapshot doesn't follow the server, so only the operator can change the preview.
 view PreviewAndChoice(
   contest_id: Int,
   contents: LogFile,
@@ -65,136 +62,56 @@ view PreviewAndChoice(
   others: OtherStations,
   on.close,
 ) {
-  var snapshot = first_snapshot
+  // Stet puts back what was in a field after Back or a reload. With this for the fields' key, a
+  // move or a choice to replace doesn't come back for the next file.
+  var upload_id = page.uuid()
   var mode = Mode.add
   var typed_minutes = "0"
   var direction = Direction.earlier
-  var was_outdated = false
-  live is_saving = not Server.log_uploads.confirm.pending.is_empty()
+  live saver = upload_saver.saver(contest_id, first_snapshot)
   live shift = read_minutes(@typed_minutes).map(minutes => Shift { minutes, direction: @direction })
-  live preview = @shift.map(it => previews.preview(contents.contacts, it, @snapshot))
-    else Preview {}
-  live refusal = if @shift is none {
-    some(Text(bad_minutes))
-  } else {
-    refusals.refusal(@preview, @snapshot.log, @mode)
-  }
-
-  live how_moved = if @shift is some(shift) and shift.minutes > 0 {
-    "Times are moved {shift.minutes.with_noun("minute")} {shift.direction.name}. "
-  } else {
-    ""
-  }
-
-  live mistimed = if @mode is :add { refusals.mistimed(@preview) } else { [] }
-  live change = @preview.change(@mode)
-  live removed = if @mode is :replace and @refusal is none {
-    @preview.unmatched.map(it => it.entry).reversed()
-  } else {
-    []
-  }
+  live preview = @shift.map(it => previews.preview(contents.contacts, it, @saver.snapshot))
+  live plan = plan_for(@preview, @saver.snapshot.log, @mode)
 
   fn confirm() {
-    done = "Added {entries(@change.added.size)}, and removed {entries(@change.removed.size)}."
-    @was_outdated = false
-
-    await save(contest_id, @snapshot.log, @change) catch e {
-      if e.code != "changed_elsewhere" { fail e }
-      @snapshot = await Server.log_uploads.snapshot(contest_id)
-      @was_outdated = true
-      return
-    }
-
+    :allowed(change, _) = @plan else return
+    if not await @saver.save(change) { return }
+    done = "Added {entries(change.added.size)}, and removed {entries(change.removed.size)}."
     toasts.show(done, kind: :success)
     await on.close()
   }
 
-  // Without keys, these and a choice to replace would come back for the next file, after Back or a
-  // reload.
   <MoveRow
-    key={first_snapshot.now.micros()}
+    key={@upload_id}
     typed_minutes={edit @typed_minutes}
     direction={edit @direction}
-    is_locked={@is_saving}
+    is_locked={@saver.is_saving}
   />
-  if @shift is not none {
+  if @preview is some(preview) {
     // The key scrolls a fresh preview back to its top.
-    <div class="lists" key={@snapshot.now.micros()}>
-      <dl class="stats">
-        <div><dt>"New"</dt><dd>{@preview.new.size.with_commas()}</dd></div>
-        <div><dt>"Already there"</dt><dd>{@preview.already_there.with_commas()}</dd></div>
-        <div><dt>"Left out"</dt><dd>{@preview.left_out.size.with_commas()}</dd></div>
-      </dl>
-      if not @mistimed.is_empty() {
-        <div class="mistimed">
-          <h3>"In your log at another time"</h3>
-          <MistimedList mistimed={@mistimed}/>
-        </div>
-      }
-      if not @removed.is_empty() {
-        <div class="removed">
-          <h3>"Entries to remove"</h3>
-          <EntryList label="Entries to remove" entries={@removed} others={others}/>
-        </div>
-      }
-      if not @preview.left_out.is_empty() {
-        <div class="left-out">
-          <h3>"Contacts left out"</h3>
-          <LeftOutList left_out={@preview.left_out} format={contents.format} snapshot={@snapshot}/>
-        </div>
-      }
-      if not @preview.new.is_empty() {
-        <div class="new">
-          <h3>"New contacts"</h3>
-          <EntryList label="New contacts" entries={@preview.new} others={others}/>
-        </div>
-      }
-    </div>
+    <PreviewLists
+      key={@saver.snapshots_taken}
+      preview={preview}
+      plan={@plan}
+      format={contents.format}
+      snapshot={@saver.snapshot}
+      others={others}
+    />
   }
 
-  <form key={first_snapshot.now.micros()} on.submit={await confirm()}>
-    if @was_outdated {
+  <form key={@upload_id} on.submit={await confirm()}>
+    if @saver.was_outdated {
       <p class="alert warning" role="alert">
         "Your log or your callsign had changed, so that press saved nothing. This is a fresh preview."
       </p>
     }
-    <div class="row" role="radiogroup" aria-label="What to do with your log">
-      for choice in Mode.all {
-        <label>
-          <input
-            type="radio"
-            name="mode"
-            value={choice.name}
-            checked={@mode == choice}
-            disabled={@is_saving}
-            on.change={@mode = choice}
-          />
-          {mode_label(choice)}
-        </label>
-      }
-    </div>
-    if @refusal is some(why) {
-      <p class="alert danger" role="alert">"{@how_moved}This can't be uploaded. {why}"</p>
-    } else {
-      <p role="status">
-        "{@how_moved}Confirming adds {entries(@change.added.size)}, and removes {entries(@change.removed.size)}."
-      </p>
-    }
+    <ModeChoice mode={edit @mode} is_locked={@saver.is_saving}/>
+    <Outcome plan={@plan} shift={@shift}/>
     <footer>
-      <button class="primary" disabled={@refusal is not none}>"Confirm"</button>
+      <button class="primary" disabled={@plan is :refused(_)}>"Confirm"</button>
       <button type="button" on.click={on.close()}>"Cancel"</button>
     </footer>
   </form>
-}
-
-fn save(contest_id: Int, log: OwnLog, change: Change) {
-  // allow(unchecked-edit): no refresh changes the snapshot.
-  seen = Seen.of(log)
-  changes_log = not (change.added.is_empty() and change.removed.is_empty())
-  await old_replies.save_and_check(
-    () => await Server.log_uploads.confirm(contest_id, seen, change),
-    () => changes_log and await Server.logs.mine(contest_id) == log.entries,
-  )
 }
 
 // This is in no form, so that Enter in its box doesn't confirm the upload.
@@ -225,9 +142,45 @@ view MoveRow(edit typed_minutes: Text, edit direction: Direction, is_locked: Boo
   </div>
 }
 
+view ModeChoice(edit mode: Mode, is_locked: Bool) {
+  <div class="row" role="radiogroup" aria-label="What to do with your log">
+    for choice in Mode.all {
+      <label>
+        <input
+          type="radio"
+          name="mode"
+          value={choice.name}
+          checked={@mode == choice}
+          disabled={is_locked}
+          on.change={@mode = choice}
+        />
+        {mode_label(choice)}
+      </label>
+    }
+  </div>
+}
+
 table mode_label(mode: Mode) -> Str {
   :add     => "Add to my log"
   :replace => "Replace my log"
+}
+
+// What confirming would do, or why it can't be done.
+view Outcome(plan: Plan, shift: Shift?) {
+  live how_moved = if shift is some(move) and move.minutes > 0 {
+    "Times are moved {move.minutes.with_noun("minute")} {move.direction.name}. "
+  } else {
+    ""
+  }
+
+  match plan {
+    :refused(refusal) => <p class="alert danger" role="alert">
+      "{@how_moved}This can't be uploaded. {refusal.why}"
+    </p>
+    :allowed(change, _) => <p role="status">
+      "{@how_moved}Confirming adds {entries(change.added.size)}, and removes {entries(change.removed.size)}."
+    </p>
+  }
 }
 
 fn entries(count: Int) -> Text {

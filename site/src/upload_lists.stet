@@ -1,17 +1,58 @@
-// The lists in an upload's preview.
+// The counts and the lists in an upload's preview.
 import fields
 import locale
 import extra/data_table { column }
 import ../../share/entry { Entry, max_serial, serial_text }
 import ../../share/file_formats { Format }
 import ../../share/log_file { Reason }
-import ../../share/previews { LeftOut }
+import ../../share/previews { LeftOut, Preview }
 import ../../share/refusals { Mistimed }
 import ../../share/upload { Snapshot }
 import ../../share/utc
 import ./contest_parts { schedule }
 import ./entry_parts { EntryCell, UnknownStation }
 import ./other_stations { OtherStations }
+import ./upload_plan { Plan }
+
+pub view PreviewLists(
+  preview: Preview,
+  plan: Plan,
+  format: Format,
+  snapshot: Snapshot,
+  others: OtherStations,
+) {
+  <div class="lists">
+    <dl class="stats">
+      <div><dt>"New"</dt><dd>{preview.new.size.with_commas()}</dd></div>
+      <div><dt>"Already there"</dt><dd>{preview.already_there.with_commas()}</dd></div>
+      <div><dt>"Left out"</dt><dd>{preview.left_out.size.with_commas()}</dd></div>
+    </dl>
+    if plan is :refused(refusal) and not refusal.mistimed.is_empty() {
+      <div class="mistimed">
+        <h3>"In your log at another time"</h3>
+        <MistimedList mistimed={refusal.mistimed}/>
+      </div>
+    }
+    if plan is :allowed(_, removed) and not removed.is_empty() {
+      <div class="removed">
+        <h3>"Entries to remove"</h3>
+        <EntryList label="Entries to remove" entries={removed} others={others}/>
+      </div>
+    }
+    if not preview.left_out.is_empty() {
+      <div class="left-out">
+        <h3>"Contacts left out"</h3>
+        <LeftOutList left_out={preview.left_out} format={format} snapshot={snapshot}/>
+      </div>
+    }
+    if not preview.new.is_empty() {
+      <div class="new">
+        <h3>"New contacts"</h3>
+        <EntryList label="New contacts" entries={preview.new} others={others}/>
+      </div>
+    }
+  </div>
+}
 
 data EntryRow { position: Int, entry: Entry }
 
@@ -24,7 +65,7 @@ const entry_columns = [
   column("entry.heard", "Heard"),
 ]
 
-pub view EntryList(label: Str, entries: List<Entry>, others: OtherStations) {
+view EntryList(label: Str, entries: List<Entry>, others: OtherStations) {
   live rows =
     List.filled_by(entries.size, position => EntryRow { position, entry: entries[position] })
   live table = data_table.table(@rows, row => "{row.position}", entry_columns)
@@ -50,7 +91,7 @@ const mistimed_columns = [
   column("in_file", "The file"),
 ]
 
-pub view MistimedList(mistimed: List<Mistimed>) {
+view MistimedList(mistimed: List<Mistimed>) {
   live rows = List.filled_by(mistimed.size, position => MistimedRow {
     position,
     entry: mistimed[position].entry,
@@ -80,7 +121,7 @@ data LeftOutRow { place: Int, reason: Reason }
 
 LeftOutRow is fields.Fields
 
-pub view LeftOutList(left_out: List<LeftOut>, format: Format, snapshot: Snapshot) {
+view LeftOutList(left_out: List<LeftOut>, format: Format, snapshot: Snapshot) {
   live rows = left_out.map(it => LeftOutRow { place: it.place, reason: it.reason })
   live columns = [
     column("place", if format is :cabrillo { "Line" } else { "Record" }),
