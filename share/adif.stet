@@ -6,50 +6,85 @@ import ./utc
 // The fields that are used, by their names in the file.
 type Field = qso_date | time_on | call | stx | stx_string | srx | srx_string | station_callsign
 
-// A record is garbled if a value runs past the file's end, or if it gives one field two values, as
-// when the <EOR> between two contacts is missing.
-type Record { values: Map<Field, List<u8>> = Map(), is_garbled: Bool = false }
+// A record is the fields up to an <EOR>, an <EOH> or the file's end. It's garbled if a value runs
+// past the file's end, or if it gives one field two values, as when an <EOR> is missing.
+type Record {
+  values: Map<Field, List<u8>> = Map(),
+  is_garbled: Bool = false,
+  ends_at: Boundary = :end_of_file,
+}
+
+type Boundary = eor | eoh | end_of_file
 
 // `length` is that of the value that follows, if the tag has one. `end` is where the tag ends.
 type Tag { name: Text, length: Size?, end: Size }
 
+// A file is ADIF if it has a field or an <EOH> anywhere.
+type Reader { file: [u8], at: Int = 0, is_adif: Bool = false, found: List<Contact> = [] }
+
 // Returns none if this isn't an ADIF file.
 pub fn contacts(file: [u8]) -> List<Contact>? {
-  var found = List<Contact>(), record = Record {}
-  var at = 0, is_adif = false, may_be_header = true
-  while next_tag(file, at) is some(tag) {
-    at = tag.end
-    if tag.length is some(length) {
-      is_adif = true
-      if length > file.size - at {
-        record.is_garbled = true
-      } else {
-        record.add(tag.name, file[at..at + length])
-        at += length
-      }
-    } else if tag.name == "eor" {
-      found.push(Contact { place: found.size + 1, reading: record.reading() })
-      if record.is_contact() { may_be_header = false }
-      record = Record {}
-    } else if tag.name == "eoh" {
-      // A header's text may mention <EOR>. But if two files were joined, the first's contacts stay,
-      // even one that has no end.
-      if may_be_header and not record.has_time_or_number() {
-        found.clear()
-      } else if record.is_contact() or record.is_garbled {
-        found.push(Contact { place: found.size + 1, reading: :faulty(:unreadable) })
-      }
+  var reader = Reader { file }
+  reader.read_opening()
+  while not reader.is_done() {
+    record = reader.next_record()
+    reader.list(record)
+  }
 
-      (record, is_adif, may_be_header) = (Record {}, true, false)
+  if reader.is_adif { reader.found } else { none }
+}
+
+// Reads up to the end of the header, or of the first contact if that comes sooner. A header's text
+// may mention <EOR> or give a callsign, so its <EOH> takes back whatever was listed.
+fn Reader.read_opening(edit self) {
+  while not @is_done() {
+    record = @next_record()
+    if record.ends_at is :eoh and not record.has_time_or_number() { return @found.clear() }
+    @list(record)
+    if record.is_contact() { return }
+  }
+}
+
+fn Reader.list(edit self, record: Record) {
+  if record.is_listed() {
+    @found.push(Contact { place: @found.size + 1, reading: record.reading() })
+  }
+}
+
+fn Record.is_listed(self) -> Bool {
+  match @ends_at {
+    :eor => true
+
+    // This is the header of a file that was joined on, and maybe an unfinished contact before it.
+    // A header can have a STATION_CALLSIGN, so it takes another field to show a contact.
+    :eoh => @is_garbled or @is_contact()
+
+    // No header follows, so any field is from a contact that was cut off.
+    :end_of_file => @is_garbled or not @values.is_empty()
+  }
+}
+
+fn Reader.is_done(self) -> Bool { @at == @file.size }
+
+fn Reader.next_record(edit self) -> Record {
+  var record = Record {}
+  while next_tag(@file, @at) is some(tag) {
+    @at = tag.end
+    if tag.length is not none or tag.name == "eoh" { @is_adif = true }
+    match tag.length {
+      some(length) if length > @file.size - @at => record.is_garbled = true
+      some(length) => {
+        record.add(tag.name, @file[@at..@at + length])
+        @at += length
+      }
+      none if tag.name == "eor" => return Record { ..record, ends_at: :eor }
+      none if tag.name == "eoh" => return Record { ..record, ends_at: :eoh }
+      none => {}
     }
   }
 
-  // The file was cut off within a contact.
-  if not record.values.is_empty() or record.is_garbled {
-    found.push(Contact { place: found.size + 1, reading: :faulty(:unreadable) })
-  }
-
-  if is_adif { found } else { none }
+  @at = @file.size
+  record
 }
 
 // Any text may come between tags, even a stray < or >.
@@ -74,7 +109,6 @@ fn Record.add(edit self, name: Str, value: [u8]) {
   @values[field] = trimmed
 }
 
-// A header may name the station, so that alone doesn't make a contact.
 fn Record.is_contact(self) -> Bool { @values.has(:call) or @has_time_or_number() }
 
 fn Record.has_time_or_number(self) -> Bool {
@@ -82,7 +116,7 @@ fn Record.has_time_or_number(self) -> Bool {
 }
 
 fn Record.reading(self) -> Reading {
-  if @is_garbled { return :faulty(:unreadable) }
+  if @is_garbled or @ends_at is not :eor { return :faulty(:unreadable) }
   date = @values.get(:qso_date) else return :faulty(:lacks(:date))
   clock = @values.get(:time_on) else return :faulty(:lacks(:time))
   call = @values.get(:call) else return :faulty(:lacks(:call))

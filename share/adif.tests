@@ -44,6 +44,12 @@ test "a contact with no <EOR> is unreadable, though another file's header follow
     == ["1: {as_read}", "2: 2027-03-01 08:41 - N3CY 2 17", "3: 2027-03-01 08:50 - K4DI 3 9"]
 }
 
+test "a station's callsign alone is a header's before an <EOH>, and a contact's at the file's end" {
+  own_call = "<STATION_CALLSIGN:4>W1AW"
+  expect summaries("{with_bo}<EOR>{own_call}<EOH>") == ["1: {as_read}"]
+  expect summaries("{with_bo}<EOR>{own_call}") == ["1: {as_read}", "2: unreadable"]
+}
+
 test "a length counts bytes, so a name in UTF-8 or Latin-1 does no harm" {
   name = each(concat(["<NAME:7>Müller"]), concat(["<NAME:6>M", [0xFC], "ller"]))
   expect summaries(concat([name, with_bo, "<EOR>"])) == ["1: {as_read}"]
