@@ -82,7 +82,7 @@ pub fn read_own(user: User, stored: Private<Entry>) -> Entry? {
   stored.read(private_rows.read_as(user.id))
 }
 
-// The log of each station that took part, in the order that its entries were made.
+// The log of each station that took part, in the order of its entries' numbers.
 pub fn closed_logs(db: State, contest_id: Int) -> Logs {
   claim are_saved_logs(result, db, contest_id)
   claim are_listed(result, db.stations_in(contest_id), db.entries, contest_id)

@@ -7,7 +7,7 @@ import ./state { EntryKey }
 pub type Entries = store.Table<EntryKey, Private<Entry>>
 pub type Row = (EntryKey, Private<Entry>)
 
-// An operator's rows in a contest, in the order that they were made.
+// An operator's rows in a contest, in the order of their numbers.
 pub spec fn saved(entries: Entries, contest_id: Int, operator_id: Str) -> [Row] {
   opaque
 

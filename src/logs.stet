@@ -24,7 +24,7 @@ export query mine(user: User, db: State, contest_id: Int) -> List<LoggedEntry> {
   logged.sorted_by(it => (it.entry.at, it.number)).reversed()
 }
 
-// A page works out a contact's `first_press` from this.
+// A page gets all of its times from this: its clock, a contest's phase and a contact's first press.
 export query time_now(_user: User, now: Now) -> Moment { now }
 
 // `first_press` is when the operator first tried to log this contact, by the server's clock. It can

@@ -120,8 +120,9 @@ test "only its operator corrects or deletes an entry, and not from a screen that
 type LogStep = add | delete_newest | delete_oldest | restart
 type LogSteps = List<LogStep> where it.size <= 12
 
-// A screen knows an entry by its number, for as long as that screen stays open. These entries all
-// have the same time, so the log's order is the order that they were made in.
+// A screen knows an entry by its number, for as long as that screen stays open. These entries have
+// no first press, and all have the same time, so the log's order is the order that they were made
+// in.
 test "a number only ever means one entry, and later entries have higher ones" (steps: LogSteps) {
   play(() => {
     id = announced()

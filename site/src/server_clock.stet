@@ -1,5 +1,7 @@
-// Works out what the server's clock said when something happened here, even if the connection was
-// down then. This device's clocks only measure how long before or after a reading that was.
+// The server's clock, as the page knows it. The page's own clock, each contest's phase, the warning
+// before closing and a contact's first press all rest on this. It can date something even if the
+// connection was down then, since this device's clocks only measure how far that was from a
+// reading.
 import ../../src/logs
 
 // Neither clock is enough alone. The date jumps when it's set, and the other may stop in a sleep.
