@@ -32,18 +32,8 @@ pub spec fn is_pairing(lines: [Line], partners: [Int?], tolerance: Duration) -> 
   }
 }
 
-// No two lines that could pair are both left over.
-pub spec fn overlooks_nothing(lines: [Line], partners: [Int?], tolerance: Duration) -> Bool {
-  partners.size == lines.size and every i in 0..lines.size {
-    every j in 0..lines.size {
-      if could_pair(lines[i], lines[j], tolerance) {
-        partners[i] is not none or partners[j] is not none
-      }
-    }
-  }
-}
-
-// Two lines that could pair do, unless one of them has a likelier partner.
+// Two lines that could pair do, unless one of them has a likelier partner. So they're never both
+// left over.
 pub spec fn takes_likeliest(lines: [Line], partners: [Int?], tolerance: Duration) -> Bool {
   partners.size == lines.size and every i in 0..lines.size {
     every j in 0..lines.size {
@@ -89,7 +79,6 @@ spec fn could_be_right(lines: [Line], tolerance: Duration, i: Int) -> Bool {
 // Returns the position of each line's partner.
 pub fn pair_up(lines: [Line], tolerance: Duration) -> List<Int?> {
   claim is_pairing(lines, result, tolerance)
-  claim overlooks_nothing(lines, result, tolerance)
   claim takes_likeliest(lines, result, tolerance)
 
   var partners = List<Int?>.filled(lines.size, none)

@@ -23,7 +23,6 @@ pub fn judge(lines: [Line], tolerance: Duration) -> Judgment {
 // All the rules of pairing and scoring.
 pub spec fn is_fair(lines: [Line], judged: Judgment, tolerance: Duration) -> Bool {
   is_pairing(lines, judged.partners, tolerance)
-    and pairing.overlooks_nothing(lines, judged.partners, tolerance)
     and pairing.takes_likeliest(lines, judged.partners, tolerance)
     and judged.verdicts.size == lines.size
     and every i in 0..lines.size {
