@@ -40,9 +40,9 @@ Scoring:
 
 ## Other rules
 Contests:
-- A contest lasts less than 24 hours. It may be announced after it has happened. Once it has begun and someone has entered, its hours can only be made longer. It can be deleted only if it's open and nobody has ever entered it. So one that was announced for a wrong, past day, and that someone has entered, is closed and announced again.
+- A contest lasts less than 24 hours. Once it has begun and someone has entered, its hours can only be made longer. It can be deleted only if it's open and nobody has ever entered it. So one that was announced for a wrong, past day, and that someone has entered, is closed and announced again.
 - The manager chooses how far apart two entries' times may be, from 1 to 15 minutes. It's 3 unless they change it, and a gap of exactly that much still pairs.
-- A manager can close the logs at any time after the start. The question before closing names the stations that haven't finished and those that have left, and closing is refused if either list changes while it's being asked. It isn't asked while the server can't be reached.
+- A manager can close the logs at any time after the start. The question before closing names the stations that haven't finished and those that have left, and isn't asked while the server can't be reached. If someone else changes either list while the page is open, even during that question, closing is refused once.
 
 Stations:
 - A callsign has 3 to 12 letters, digits and slashes, with at least one letter and one digit. Case and surrounding spaces don't matter. An operator can correct theirs until the logs are closed.
@@ -70,7 +70,7 @@ Uploads and downloads:
 - While the logs are open and my station is in the contest, I can download my log as the server has it then, oldest entry first. It has 0 for the frequency, XX for the mode, and no signal reports.
 
 Results:
-- A contact is worth one point to each operator who copied it correctly. There are no penalties, and stations with equal points share a place.
+- There are no penalties, and stations with equal points share a place.
 - If an entry could pair with several, a choice comes last if it would blame an operator who heard a number that another choice has. Otherwise the best agreement in numbers comes first, then the closest times, and then the earliest.
 - The one contact that counts between two stations is the first in which either scores. So a second contact doesn't make up for a miscopy, unless both miscopied the first. Any later entry with that station is repeated, whatever else is wrong with it.
 - A miscopied callsign loses the contact for both operators. Each is told what probably happened.

@@ -1,12 +1,35 @@
 # Log Check
 
-A web app for an amateur radio club's contests. Operators work each other for an evening, and each keeps a private log. When a manager closes the logs, the app pairs their entries and scores the ones that were copied correctly. Everyone then sees the standings, which stations left, and why each lost contact was missing, miscopied or repeated. NOTES.md has the rules.
+Log Check is a web app that scores an amateur radio club's contests. Operators spend an evening contacting each other and exchanging serial numbers, and each keeps a private log. When a manager closes the logs, the app pairs their entries, and gives a point to each operator who copied the other's number correctly. Everyone then sees the standings, and why each lost contact was missing, miscopied or repeated. SPEC.md is the owner's brief, and NOTES.md has the rules in detail.
 
-    ADMIN_EMAIL=you@example.com ADMIN_PASSWORD=a-long-password stet run --watch
+## A first contest
+You need Stet, and Node 22.15 or later. Start the app from this folder, with an account for its first admin:
 
-Open http://127.0.0.1:8081, sign in as that admin, and announce a contest. Others create their own accounts, with a code that `stet run` prints in place of mailing it. It needs Node 22.15 or later. With no settings it still starts, but has no admin.
+    ADMIN_EMAIL=admin@example.com ADMIN_PASSWORD=a-long-password stet run --watch
 
-Admins make people managers on the People screen, and can demote or disable each other. To let in only those whom a manager invites, edit share/joining.stet. A station that a manager takes out can enter again, so disable the account of someone who shouldn't.
+A contest can be announced after it has happened, and its logs typed in from paper. This example does that, so it works at any hour.
+
+1. **Announce it.** Open http://127.0.0.1:8081, and sign in with that address and password. Press "Announce a contest". Give it the title First Sprint, and have it run from 00:00 to 23:59 on 1 January 2027. Press "Announce".
+2. **Enter a station.** Type W1AW as "Your callsign", and press "Enter the contest".
+3. **Enter another.** Open the same address in a private window, and press "Create an account". Join as Bo, with bo@example.com and the password another-password. The terminal prints the code that would be mailed to him. Type it in, open First Sprint, and enter it as K2BO.
+4. **Log a contact on each side.** Type these into the two windows' forms, and press "Log it" in each. Bo mishears the 1 that W1AW sends as a 7.
+
+   | In the log of | Callsign | Sent | Heard | Time (UTC) |
+   |-|-|-|-|-|
+   | W1AW | K2BO | 1 | 4 | 1905 |
+   | K2BO | W1AW | 4 | 7 | 1906 |
+
+5. **Close the logs.** Reload the admin's window, press "Close the logs", and then press "Close and score". Without the reload you'd have to do that twice, since the page stops a manager once if the stations have changed while it was open.
+6. **Read the result.** Both windows now show the standings. W1AW is first with 1 point, and K2BO is second with none. Press "See your checked log" in each to see why.
+
+   | In the log of | Result | Why |
+   |-|-|-|
+   | W1AW | Scored | K2BO miscopied 001 as 007, which costs only them. |
+   | K2BO | Miscopied | W1AW sent 001, but you logged 007. |
+
+While a contest is on the air, operators can leave the time blank.
+
+Admins make people managers on the People screen, and can demote or disable each other. Without those two settings the app still starts, but adds no admin. To let in only those whom a manager invites, edit share/joining.stet. A station that a manager takes out can enter again, so disable the account of someone who shouldn't.
 
 ## Uploading a log
 "Upload a log" takes a Cabrillo or ADIF file of up to 2 MB (2,000,000 bytes), whatever its name. Case, Windows line ends, UTF-8's byte-order mark, and names in UTF-8 or Latin-1 do no harm. Times are UTC. Nothing is saved until you confirm its preview. "Add to my log" is the default, and "Replace my log" also removes the entries that the file lacks. The page reads the file, and the server gets only the entries that are confirmed. So a second contact on another band is still a repeat.
@@ -65,70 +88,53 @@ If she adds it again with its times moved 7 minutes later, the second contact st
 **Anyone who joins may enter,** so one person with several accounts can confirm their own contacts, or crowd a contest. Joining by invitation guards against such extra accounts.
 
 ## What's proved, and what's tested
-`stet prove --thorough` proves what follows. It trusts Stet to save the data, and to say who is calling. It's only tested that a valid change goes through, and isn't refused or ended by a crash.
+`stet prove --thorough` proves the rules below, for every input. It trusts Stet to save the data, and to say who is calling. The rules say what a change does if it's saved. That a valid one goes through is only tested.
 
-**Who may change what,** for every route, including any that's added later (src/state.stet):
-- Only its operator changes a log, and nobody does once it's closed.
-- Only a manager announces, edits or closes a contest. A closed contest is never reopened, and its settings, stations and results never change.
-- Only its operator enters or changes a station, except that a manager can take one out.
-- A station is never erased. One that leaves is saved with who withdrew it or took it out.
+**Who may change what** (src/state.stet). This holds for every route, even one that's added later.
+- Only its operator changes a log or a station, except that a manager can take a station out. Whoever withdraws or takes out a station is saved with it.
+- Only a manager announces, edits or closes a contest. Once it's closed, nothing in it changes.
 
-**Logs are private** (src/privacy.stet):
-- Until my contest is closed, what my log holds makes no difference to anyone else: not to their replies, their refusals or what their changes do. Keeping my log changes nothing else in the app's data.
-- If my station has left, that stays so after closing. Closing one contest tells nothing of another's logs.
-- Those two rules cover the calls that are listed in that file. For joining, signing in, passwords, invitations and the list of people, they're only tested. They say nothing of how long a reply takes.
-- In any route, even a later one, a saved entry can be read only for its operator, or once its contest is closed.
+**Logs are private** (src/privacy.stet).
+- Until my contest is closed, nothing in my log makes any difference to what the server tells anyone else. If my station has left, that stays so afterward.
+- That's only tested for joining, signing in, passwords, invitations and the list of people. It says nothing of how long a reply takes.
 
-**The results come from the logs** (src/logs.stet, src/closing.stet, src/results.stet and src/departures.stet):
-- A new or corrected entry is saved as it was typed, and only if its time is within the contest. A new one with no time gets the minute that the page gives for the first press of "Log it". No change to one entry touches another.
-- A contact that's sent again, with the same first press and callsign, stays one entry. That isn't proved if the entry has been given another callsign in between, or another contact had that first press, to the microsecond.
-- However a contest is closed, its saved results are the check of its saved logs, with its own tolerance. Every station that wasn't withdrawn is in them, and no other is ranked. Results that an earlier release saved aren't checked again.
-- Each checked log has each of its station's entries once, and unchanged.
-- The standings list each station once, best first. A station's four counts are its checked log's, its points are the entries that scored, and its place is one more than the number of stations with more points.
-- The standings and checked logs that the server sends are those that were saved.
-- Once a contest is closed, everyone is sent the same stations as having left: each that entered and isn't taking part, once. So every entrant is either ranked or in that list.
+**The results come from the logs** (src/logs.stet, src/closing.stet, src/results.stet and src/departures.stet).
+- The server saves an entry as it was sent, only with a time within the contest, and touches no other.
+- A contact that's sent again with the same first press and callsign stays one entry, unless an entry with another callsign has that first press.
+- Closing saves the check of just the logs of the stations that took part, with every entry once and unchanged. The standings' counts and places follow from that check, and the server sends what was saved.
+- Everyone who entered a closed contest is either ranked or listed as having left.
 
-**An upload's preview is right for the contacts that were read, and the server saves just what the page sends** (share/upload.stet and src/log_uploads.stet). Reading the file is only tested, and so is the page's step from the preview to what it sends, such as that adding removes nothing.
-- Each new entry is a contact that was read, with its time moved by just the given minutes, in the given direction. That time is within the contest, and at most 5 minutes ahead. The next three rules go by the moved times too.
-- The preview's three counts add up to the contacts that were read.
-- A contact is new if it was made under my callsign, the form would take it, and my log lacks it. An entry is listed for removal if the file lacks it. Equal ones are matched one for one, so if the file has a contact three times and my log has it once, two are new. A file of just my log's entries changes nothing.
-- A file that I've just uploaded has nothing new in it, if it's moved the same way. It may have later: once I've corrected or deleted one of its entries, or if a contact that was left out can now be logged.
-- However a file is moved, the preview refuses to add a contact unless every entry with that callsign and those numbers would then have a contact of its own in the file. So it isn't logged twice, apart from the open question in NOTES.md. That a refusal stops "Confirm" is only tested, and the server can't check this one, since it never sees the file.
-- Confirming succeeds only if my log and callsign are still as the page saw them. It then removes and adds just the entries that the page sends, and numbers the new ones in order, after all that were there.
-- What it adds is within the contest, at most 5 minutes ahead, and not with my own callsign. The log ends up with 1 to 1,000 entries, and at most 20 with one callsign.
+**The check is fair** (src/check/).
+- Each entry pairs with at most one other. Two that could pair do, unless one has a likelier partner by the order in NOTES.md.
+- An entry scores only if the other station logged mine within the tolerance, and sent the number that I heard. If I logged that station just once, that's also enough.
+- Two stations score in at most one contact, which is the first that either copied correctly.
+- Any other entry is missing, miscopied or repeated, with a reason that's true of the logs. A reason that says "probably" is a guess.
+- A number that someone else miscopies never costs me a point, unless the numbers between me and the station that I worked are ambiguous. They are if one entry shares a number with two that it could pair with, or if the miscopy equals the number sent in an entry that it could pair with.
 
-**The check is fair,** for any logs (src/check/):
-- Each entry pairs with at most one other. The two name each other's stations and are within the tolerance. Two entries that could pair do, unless one has a likelier partner by the order in NOTES.md.
-- An entry scores only if it has a partner, and has the number that the partner sent.
-- Two stations score in at most one contact, which is the first in which either copied the other correctly.
-- After that contact, any entry with the same station is repeated. So is an earlier one that's paired and right. Any other that doesn't score is miscopied if it has a partner, and missing if it hasn't.
-- The reason that's given is true of the logs. That a callsign was "probably" miscopied is a guess, from an unpaired entry whose numbers and time fit.
-- If I logged a station just once, and it logged me within the tolerance and sent the number that I heard, I score, whatever else its log has.
-- A number that someone else miscopies never costs me a point, unless the numbers between me and the station that I worked are ambiguous. They are if one entry shares a number with two that it could pair with, or if the miscopy equals the number sent in one that it could pair with. Limits has those cases. This is only about numbers: a miscopied callsign, or a time that's too far off, loses the contact for both.
+**An upload's preview is right for the contacts that were read** (share/previews.stet, share/upload_guarantees.stet and src/log_uploads.stet).
+- Its three counts add up to those contacts. The new ones are just those that weren't made under another callsign, that the form would take and that my log lacks, with their times moved as I chose. The entries that replacing would remove are just those that the file lacks.
+- A file that I've just uploaded has nothing new in it, if it's moved the same way. However it's moved, the preview refuses an addition that would log a contact twice, unless I've corrected its callsign or numbers, or a contact under another callsign stands for its entry (see Limits). The server can't check this, since it never sees the file.
+- The server saves just the change that the page sends, and only if my log and callsign are still as the page saw them. It holds that change to the form's rules and the log's limits.
 
-**Checked as the server runs,** and not proved: no two stations in a contest share a callsign, and only a manager sets someone else's name.
+**Two rules are checked on every call,** and aren't proved: no two stations in a contest share a callsign, and only a manager sets someone else's name.
 
-**Only tested,** by `stet test --thorough --scripts`:
-- With ambiguous numbers, a miscopy costs someone else only in the two cases under Limits, and never if it's the only slip.
-- Entries with the same minute in one log are checked in the order that they were made. Which reason is given, if several are true.
-- That the page gives every try at a contact the same first press, and that it's right by the server's clock, through outages, sleeps and a wrong clock on the device.
-- That the time box shows the minute that a contact gets, and that the form says "Logged" only when the log has the contact, even if its entry was deleted or corrected between tries.
-- That the page's clock, a contest's badge and the warning before closing go by the server's clock. The compiler checks that only site/src/server_clock.stet reads the device's date.
-- Reading a typed time or callsign, deleting an entry, never giving its number to another, listing my own log, and the limits on callsigns, typed logs and changes to a contest's hours.
-- Finding every contact in a file, reading its fields, and writing a download.
-- In a preview: reading the typed minutes and using them, whether a contact that isn't new is already there or left out, the reasons and their times, which entries and times a refusal to add lists, and that adding a moved download changes nothing.
-- That the page sends just the change that it showed, with the log that it was worked out for, whatever the network does.
-- A hundred full logs can be checked within one request's time and memory, whatever their times and numbers have in common.
-- The order of the stations that left, what's shown of how each did, who is told before closing, and that closing is refused if they've changed.
-- "Who worked whom", the winners in the list of contests, and which operator's name goes with a station.
-- Accounts, races, lost replies and crashes, and all of the page, including the words for each reason.
+**Everything else is only tested,** by `stet test --thorough --scripts`. That includes:
+- All of the page. So it's only tested that it shows the results as they were saved, dates a contact rightly, gives every try the same first press, and sends just the upload that it showed, and none that it refused.
+- Finding and reading a file's contacts, writing a download, and reading a typed time or callsign.
+- Whether a contact that isn't new is already there or left out, and the reasons and lists that a preview gives.
+- That with ambiguous numbers, a miscopy costs someone else only in the two cases under Limits, and never if it's the only slip.
+- The order in which one minute's entries are checked, and which reason is given if several are true.
+- Deleting an entry, the limits on typed logs and on changing a contest's hours, the winners in the list of contests, and "Who worked whom".
+- Accounts, races, lost replies and crashes, and that a hundred full logs can be checked within one request.
 
 test/large_contest.py, which needs Python 3, runs 18,400 entries from 31 stations through the built server, and replaces a full log by an upload.
 
 ## The code
 - src/ is the server. src/state.stet has the saved data and its rules, and src/access.stet says who may see what. src/privacy.stet and its part are proofs, and never run.
 - src/check/ is the log check, as plain functions. Read pairing, verdicts, findings and standings, in that order. true_reports, guarantees and miscopies have only specifications and proofs.
-- site/ is the page, which starts in site/src/app.stet. share/ has the types and rules that both sides use, and reads log files.
+- site/ is the page, which starts in site/src/app.stet. A contact goes from entry_form through first_press and tries. An upload goes from upload_dialog through upload_plan and upload_saver.
+- share/ has the types and rules that both sides use. For uploads, read upload, file_formats, previews and refusals, in that order. upload_guarantees has only proofs.
+- The tests in src/ are mostly scenes, which run the real page and server. Their shared steps are in src/testing/, and the sample contests and files are in share/samples.tests.
 - After changing a saved type, run `stet accept`, and commit saved/. Commit what `stet prove` saves in proofs/ too.
 
 The tables are extra/data_table's, apart from "Who worked whom". That's a square of marks whose rows and columns have to stay in the same order, so there's nothing to sort, filter or page. The log doesn't use data_table's editing grid, since a correction is one checked change to a whole entry. People, and the stations that left, are the starter's lists. An upload uses the `uploads` part's button, but not its queue or its list, since no file is sent. Its drop zone is left out too, as the log has just the one button for a file.
