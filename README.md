@@ -32,7 +32,9 @@ While a contest is on the air, operators can leave the time blank.
 Admins make people managers on the People screen, and can demote or disable each other. Without those two settings the app still starts, but adds no admin. To let in only those whom a manager invites, edit share/joining.stet. A station that a manager takes out can enter again, so disable the account of someone who shouldn't.
 
 ## Uploading a log
-"Upload a log" takes a Cabrillo or ADIF file of up to 2 MB (2,000,000 bytes), whatever its name. Case, Windows line ends, UTF-8's byte-order mark, and names in UTF-8 or Latin-1 do no harm. Times are UTC. Nothing is saved until you confirm its preview. "Add to my log" is the default, and "Replace my log" also removes the entries that the file lacks. The page reads the file, and the server gets only the entries that are confirmed. So a second contact on another band is still a repeat.
+"Upload a log" takes a Cabrillo or ADIF file of up to 2 MB (2,000,000 bytes), whatever its name. Case, Windows line ends, UTF-8's byte-order mark, and names in UTF-8 or Latin-1 do no harm. Times are UTC.
+
+The page reads the file and shows a preview, and nothing is saved until you confirm that. "Add to my log" is the default. "Replace my log" also removes the entries that the file lacks, even typed ones, and lists them first. The server gets only the entries, which have no band, so a second contact on another band is still a repeat.
 
 **Cabrillo** begins with `START-OF-LOG:`, after any blank lines. Each line that begins with `QSO:` is a contact, and other lines are ignored. Its fields, between spaces or tabs, are frequency, mode, date, time, my callsign, number sent, their callsign and number heard.
 
@@ -49,7 +51,7 @@ Admins make people managers on the People screen, and can demote or disable each
 "Download my log" saves a Cabrillo file, which can be uploaded again.
 
 **To put a wrong clock right,** set "Move its times" in the preview, to as many as 1,440 minutes. If the computer's clock was 7 minutes fast, choose 7 minutes earlier. If it was on local time, five hours behind UTC, choose 300 minutes later. A contact that's left out for its time shows that date and time, as moved, so you can see how far off the file still is.
-- If you've already uploaded the file, choose it again, set the move and pick "Replace my log", since adding is refused if it would log a contact a second time. Replacing also removes what you typed that the file lacks, and lists that first.
+- If you've already uploaded the file, choose it again, set the move and pick "Replace my log", since adding is refused if it would log a contact a second time.
 - That refusal lists each entry that has a new contact's callsign and both numbers at another time, even one that you typed. If it's the entry that's wrong, you can correct it instead.
 - If you typed your log by a wrong clock, download it, and replace the log with that file, moved.
 - The move isn't remembered, so set it again for a later file from the same computer.
@@ -96,7 +98,7 @@ If she adds it again with its times moved 7 minutes later, the second contact st
 
 **Logs are private** (src/privacy.stet).
 - Until my contest is closed, nothing in my log makes any difference to what the server tells anyone else. If my station has left, that stays so afterward.
-- That's only tested for joining, signing in, passwords, invitations and the list of people. It says nothing of how long a reply takes.
+- The proof covers the calls that are listed in that file, and says nothing of how long a reply takes. For joining, signing in, passwords, invitations and the list of people, the rule is only tested.
 
 **The results come from the logs** (src/logs.stet, src/closing.stet, src/results.stet and src/departures.stet).
 - The server saves an entry as it was sent, only with a time within the contest, and touches no other.
@@ -112,7 +114,7 @@ If she adds it again with its times moved 7 minutes later, the second contact st
 - A number that someone else miscopies never costs me a point, unless the numbers between me and the station that I worked are ambiguous. They are if one entry shares a number with two that it could pair with, or if the miscopy equals the number sent in an entry that it could pair with.
 
 **An upload's preview is right for the contacts that were read** (share/previews.stet, share/upload_guarantees.stet and src/log_uploads.stet).
-- Its three counts add up to those contacts. The new ones are just those that weren't made under another callsign, that the form would take and that my log lacks, with their times moved as I chose. The entries that replacing would remove are just those that the file lacks.
+- Its three counts add up to those contacts. The new ones are just those that weren't made under another callsign, that the form would take and that my log lacks, with their times moved as I chose. The entries that it finds for removal are just those that the file lacks.
 - A file that I've just uploaded has nothing new in it, if it's moved the same way. However it's moved, the preview refuses an addition that would log a contact twice, unless I've corrected its callsign or numbers, or a contact under another callsign stands for its entry (see Limits). The server can't check this, since it never sees the file.
 - The server saves just the change that the page sends, and only if my log and callsign are still as the page saw them. It holds that change to the form's rules and the log's limits.
 
